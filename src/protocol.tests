@@ -1,0 +1,28 @@
+test "a malformed request is told why" {
+  for (line, reason) in [
+    ("", "unknown"),
+    ("contact p a b 0 1 1", "unknown"),
+    ("CONTACT p a b 0 1", "args"),
+    ("CONTACT p a a 0 1 1", "bad"),
+    ("CONTACT p a b 1 1 1", "bad"),
+    ("CONTACT p a b -1 1 1", "bad"),
+    ("CONTACT p a b 0 253402300800000 1", "bad"),
+    ("CONTACT p a b 0 1 0", "bad"),
+    ("CONTACT p a b 0 1 1000000000001", "bad"),
+    ("CONTACT p a b 0 1 99999999999999999999", "bad"),
+    ("CONTACT p/q a b 0 1 1", "bad"),
+    ("CONTACT p A b 0 1 1", "bad"),
+    ("CONTACT p a {"b".repeat(33)} 0 1 1", "bad"),
+  ] {
+    expect rejection_of(line) == reason
+  }
+}
+
+fn rejection_of(line: Str) -> Text {
+  _ = parse(line) catch reason { return reason.name }
+  "accepted"
+}
+
+test "no line makes the parser panic" (line: List<u8>) {
+  _ = parse(line) catch _ { return }
+}

@@ -1,0 +1,16 @@
+// The stored data, and the rules that every change to it has to follow.
+import server/saved_state
+import server/store
+import ./contacts { Contact }
+
+pub type State { pub contacts: store.Table<Text, Frozen<Contact>> = store.Table() }
+
+pub State is store.Tables
+
+pub const database = saved_state.Database<State>.new()
+
+pub fn State.new() -> State { State {} }
+
+pub State is saved_state.Stored {
+  fn rules(_before: State, _after: State, edit _tx: saved_state.Tx) {}
+}

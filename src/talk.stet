@@ -1,0 +1,57 @@
+// Handles one connection. A write gets its reply only once it's safely on disk.
+import error
+import net
+import server/listener
+import server/rules
+import ./commands
+import ./protocol
+import ./rejection { Rejection }
+import ./state { database }
+import ./units { Time }
+
+const max_line_size = 1_024
+
+pub const options: listener.Options = listener.Options {
+  request_read_timeout: 30s,
+  shutdown_timeout: 4s,
+  files_per_connection: 0,
+}
+
+pub fn handle_connection(edit connection: listener.Connection) {
+  loop {
+    connection.mark_idle()  // A shutdown doesn't wait for a connection that is between requests.
+    line = connection.read_line(max_line_size)
+    lines = respond(line) catch e {
+      match e {
+        // The client may be speaking another protocol, so its later lines mustn't run as commands.
+        Rejection(:unknown) => return connection.send("ERR unknown\n")
+        Rejection(reason) => {
+          connection.send("ERR {reason.name}\n")
+          continue
+        }
+        error.Error(failure) => {
+          Log.line("can't save a change: {failure}")
+          return connection.send("ERR down\n")
+        }
+      }
+    }
+
+    send_ok(edit connection, lines)
+  }
+}
+
+fn respond(line: [u8]) -> List<Text> {
+  command = protocol.parse(line)
+  database.change(rules.no_caller(), (state, tx) => {
+    now = Time.of(tx.now.ms()) else panic("the clock is set to before 1970 or after 9999")
+    commands.run(edit state, command, now)
+  })
+}
+
+fn send_ok(edit connection: listener.Connection, lines: [Text]) {
+  connection.send("OK {lines.size}\n")
+  for line in lines { connection.send("{line}\n") }
+}
+
+// The protocol has no message for the end of a connection.
+pub fn send_goodbye(_socket: net.Conn, _reason: listener.EndReason) {}

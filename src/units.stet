@@ -1,0 +1,16 @@
+// Names, times and amounts. Each one's range is part of its type, so it's checked once, where it's
+// read from a request or from the disk.
+
+// Milliseconds since 1970 in UTC, up to the end of the year 9999.
+pub type Time = Int where 0 <= it <= 253_402_300_799_999
+
+pub type Rate = Int where 1 <= it <= 1_000_000_000_000  // In bytes a second.
+
+pub type Name = Text where is_name(it)
+
+// A satellite, a ground station or any other place where a batch can wait.
+pub type Stop = Name
+
+fn is_name(text: Str) -> Bool {
+  1 <= text.size <= 32 and text.bytes.all(c => c is 'a'..='z' | '0'..='9' | '-' | '_' | '.')
+}
