@@ -4,19 +4,19 @@ import ./contacts { Contact, Window }
 import ./protocol { Command }
 import ./rejection { Rejection }
 import ./state { State }
-import ./units { Time }
+import ./units { Id, id_of, Name, Time }
 
 // Returns the lines that follow the reply's "OK".
-pub fn run(edit state: State, command: Command, now: Time) -> List<Text> {
+pub fn run(edit state: State, caller: Name, command: Command, now: Time) -> List<Text> {
   match command {
     :advertise(name, window) => {
-      advertise(edit state, name, window, now)
+      advertise(edit state, id_of(caller, name), window, now)
       []
     }
   }
 }
 
-fn advertise(edit state: State, id: Str, window: Window, now: Time) {
+fn advertise(edit state: State, id: Id, window: Window, now: Time) {
   if state.contacts.get(id) is some(known) {
     if known.window != window { fail Rejection.exists }
     return  // The station is repeating a request whose reply it didn't get.

@@ -3,8 +3,18 @@ import server/scenarios { checkpoint, power_loss, send_sigterm, start, write_byt
 
 with scenarios
 
+const tokens = "TOKENS=oslo:token-for-oslo-0000,nome:token-for-nome-0000,ops:token-for-ops-0000"
+
+// Starts the server, and signs in on a connection for each caller, which has the caller's name.
 fn with_server(scenario: fn()) {
-  scenarios.run(main, settings: ["--listen", "127.0.0.1:8090"], scenario)
+  scenarios.run(main, settings: [tokens, "--listen", "127.0.0.1:8090"], () => {
+    for caller in ["oslo", "nome", "ops"] { sign_in(caller, caller) }
+    scenario()
+  })
+}
+
+fn sign_in(connection: Str, caller: Str) {
+  expect send(connection, "AUTH token-for-{caller}-0000") == "OK 0"
 }
 
 // Returns the time that's so many seconds after a moment in 2096, long after a scene begins.
@@ -18,10 +28,11 @@ fn send(connection: Str, request: Str) -> Text {
 
 test "an advertised window survives a power failure" {
   with_server(() => {
-    expect send("before", "CONTACT pass sat oslo {at(0)} {at(60)} 100") == "OK 0"
+    expect send("oslo", "CONTACT pass sat oslo {at(0)} {at(60)} 100") == "OK 0"
 
     power_loss()
     start([])
+    sign_in("after", "oslo")
     expect send("after", "CONTACT pass sat oslo {at(0)} {at(61)} 100") == "ERR exists"
     expect send("after", "CONTACT old sat oslo 0 1 100") == "ERR past"
   })
@@ -29,10 +40,33 @@ test "an advertised window survives a power failure" {
 
 test "a line that isn't a command closes the connection, and the lines after it aren't run" {
   with_server(() => {
-    reply = write_bytes("stranger", "HELLO\nCONTACT pass sat oslo {at(0)} {at(60)} 1\n", 1s)
+    reply = write_bytes("oslo", "HELLO\nCONTACT pass sat oslo {at(0)} {at(60)} 1\n", 1s)
     expect reply.bytes() == "ERR unknown\n"
     expect reply.is_closed()
-    expect send("oslo", "CONTACT pass sat oslo {at(0)} {at(60)} 2") == "OK 0"
+    sign_in("again", "oslo")
+    expect send("again", "CONTACT pass sat oslo {at(0)} {at(60)} 2") == "OK 0"
+  })
+}
+
+test "a caller who hasn't given a right token is turned away" {
+  with_server(() => {
+    request = "CONTACT pass sat oslo {at(0)} {at(60)} 1"
+    reply = write_bytes("stranger", "{each("AUTH wrong", "AUTH", request)}\n{request}\n", 1s)
+    expect reply.bytes() == "ERR auth\n"
+    expect reply.is_closed()
+  })
+}
+
+test "two stations can use the same name" {
+  with_server(() => {
+    expect send("oslo", "CONTACT pass sat oslo {at(0)} {at(60)} 100") == "OK 0"
+    expect send("nome", "CONTACT pass sat nome {at(0)} {at(60)} 100") == "OK 0"
+  })
+}
+
+test "the server won't start with a caller's name that could pass for part of an id" {
+  scenarios.run(main, autostart: false, settings: ["TOKENS=a/b:token-for-ab-0000"], () => {
+    expect scenarios.run_command("--listen 127.0.0.1:8090").exit_code == 2
   })
 }
 

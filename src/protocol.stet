@@ -5,6 +5,13 @@ import ./units { Name, Rate, Time }
 
 pub type Command = advertise(name: Name, window: Window)
 
+// Returns the token in a connection's first line.
+pub fn parse_sign_in(line: [u8]) -> Text {
+  text = line.utf8() else fail Rejection.auth
+  ["AUTH", token] = text.words().list() else fail Rejection.auth
+  token
+}
+
 pub fn parse(line: [u8]) -> Command {
   text = line.utf8() else fail Rejection.unknown
   match text.words().list()[..] {

@@ -3,5 +3,7 @@ pub type Rejection =
   | unknown  // There's no such command.
   | args     // It has the wrong number of arguments.
   | bad      // An argument is malformed or out of range.
+  | auth     // The caller hasn't signed in, or its token is wrong.
+  | later    // Its address has tried too many wrong tokens.
   | exists   // That name is in use for something different.
   | past     // The window has already ended.

@@ -2,8 +2,9 @@
 import server/saved_state
 import server/store
 import ./contacts { Contact }
+import ./units { Id }
 
-pub type State { pub contacts: store.Table<Text, Frozen<Contact>> = store.Table() }
+pub type State { pub contacts: store.Table<Id, Frozen<Contact>> = store.Table() }
 
 pub State is store.Tables
 

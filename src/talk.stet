@@ -1,13 +1,15 @@
 // Handles one connection. A write gets its reply only once it's safely on disk.
 import error
 import net
+import server/auth_throttle
+import server/config
 import server/listener
 import server/rules
 import ./commands
 import ./protocol
 import ./rejection { Rejection }
 import ./state { database }
-import ./units { Time }
+import ./units { Name, Time }
 
 const max_line_size = 1_024
 
@@ -17,11 +19,18 @@ pub const options: listener.Options = listener.Options {
   files_per_connection: 0,
 }
 
-pub fn handle_connection(edit connection: listener.Connection) {
+pub fn handle_connection(edit connection: listener.Connection, tokens: config.Tokens) {
+  connection.mark_idle()
+  first_line = connection.read_line(max_line_size)
+  caller = sign_in(connection, first_line, tokens) catch reason {
+    return connection.send("ERR {reason.name}\n")
+  }
+
+  send_ok(edit connection, [])
   loop {
     connection.mark_idle()  // A shutdown doesn't wait for a connection that is between requests.
     line = connection.read_line(max_line_size)
-    lines = respond(line) catch e {
+    lines = respond(caller, line) catch e {
       match e {
         // The client may be speaking another protocol, so its later lines mustn't run as commands.
         Rejection(:unknown) => return connection.send("ERR unknown\n")
@@ -40,11 +49,20 @@ pub fn handle_connection(edit connection: listener.Connection) {
   }
 }
 
-fn respond(line: [u8]) -> List<Text> {
+// Returns the caller's name.
+fn sign_in(connection: listener.Connection, line: [u8], tokens: config.Tokens) -> Name {
+  match auth_throttle.verify_token_text(connection.socket, protocol.parse_sign_in(line), tokens) {
+    :valid(name) => Name.of(name) else panic("main has checked every name in TOKENS")
+    :invalid => fail Rejection.auth
+    :try_later => fail Rejection.later
+  }
+}
+
+fn respond(caller: Name, line: [u8]) -> List<Text> {
   command = protocol.parse(line)
   database.change(rules.no_caller(), (state, tx) => {
     now = Time.of(tx.now.ms()) else panic("the clock is set to before 1970 or after 9999")
-    commands.run(edit state, command, now)
+    commands.run(edit state, caller, command, now)
   })
 }
 

@@ -11,6 +11,12 @@ pub type Name = Text where is_name(it)
 // A satellite, a ground station or any other place where a batch can wait.
 pub type Stop = Name
 
+// Stands for a contact or a batch. It begins with its owner's name, so two callers' names never
+// clash, and a caller has no way to name what belongs to another.
+pub type Id = Text
+
+pub fn id_of(owner: Name, name: Name) -> Id { "{owner}/{name}" }
+
 fn is_name(text: Str) -> Bool {
   1 <= text.size <= 32 and text.bytes.all(c => c is 'a'..='z' | '0'..='9' | '-' | '_' | '.')
 }
