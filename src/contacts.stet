@@ -1,13 +1,53 @@
-// A contact is a window in which one stop can send to another.
+// A contact is a window in which one stop can send to another. It carries one batch at a time, so
+// booking room on it means taking a slot of its time.
 import server/store
-import ./units { Rate, Stop, Time }
+import ./units { BatchNumber, ByteCount, Rate, Stop, Time }
 
 // It's open from `start` up to `end`, in one direction.
 pub data Window { from: Stop, to: Stop, start: Time, end: Time, rate: Rate }
   where from != to and start < end
 
-pub type Contact { pub readonly window: Window }
+// The first byte leaves at `depart`, and the last has arrived by `arrive`.
+pub data Slot { depart: Time, arrive: Time } where depart < arrive
+
+// A batch, as much of it as a contact needs to know.
+pub data Cargo { batch: BatchNumber, bytes: ByteCount }
+
+pub data Booking { cargo: Cargo, slot: Slot }
+
+pub type Contact {
+  pub readonly window: Window,
+  pub readonly bookings: List<Booking> = [],  // In order of time.
+}
 
 pub Contact is store.Row, Equal
 
 pub fn Contact.new(window: Window) -> Contact { Contact { window } }
+
+// Rounds up to a whole millisecond, or the last bytes could be left behind.
+fn sending_time(bytes: ByteCount, rate: Rate) -> Int { (bytes * 1_000).ceil_div(rate) }
+
+// Returns the position of the first booking that's still unfinished at this time.
+fn Contact.first_unfinished(self, time: Time) -> Size {
+  @bookings.partition_point(booking => booking.slot.arrive <= time)
+}
+
+// Returns the first slot that can carry the cargo, and doesn't begin before `ready`.
+pub fn Contact.earliest_slot(self, cargo: Cargo, ready: Time) -> Slot? {
+  duration = sending_time(cargo.bytes, @window.rate)
+  var depart = max(ready, @window.start)
+  for booking in @bookings[@first_unfinished(depart)..] {
+    if booking.slot.depart >= depart + duration { break }
+    depart = booking.slot.arrive
+  }
+
+  if depart + duration > @window.end { return none }
+  Slot { depart, arrive: depart + duration }
+}
+
+// Books the slot that `earliest_slot` returns.
+pub fn Contact.book(edit self, cargo: Cargo, ready: Time) -> Slot? {
+  slot = try @earliest_slot(cargo, ready)
+  @bookings.insert(@first_unfinished(slot.depart), Booking { cargo, slot })
+  slot
+}

@@ -4,7 +4,11 @@
 // Milliseconds since 1970 in UTC, up to the end of the year 9999.
 pub type Time = Int where 0 <= it <= 253_402_300_799_999
 
+pub type ByteCount = Int where 1 <= it <= 1_000_000_000_000_000
 pub type Rate = Int where 1 <= it <= 1_000_000_000_000  // In bytes a second.
+
+// Batches are numbered in the order that they were first routed.
+pub type BatchNumber = distinct Int
 
 pub type Name = Text where is_name(it)
 

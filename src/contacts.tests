@@ -1,0 +1,39 @@
+// It's open from 1,000 to 2,000, and carries one byte each millisecond.
+fn one_pass() -> Contact {
+  Contact(Window { from: "sat", to: "oslo", start: 1_000, end: 2_000, rate: 1_000 })
+}
+
+fn cargo(bytes: ByteCount) -> Cargo { Cargo { batch: BatchNumber(1), bytes } }
+
+test "a batch waits for the window to open, and for its own data" {
+  expect one_pass().earliest_slot(cargo(100), 0) == Slot { depart: 1_000, arrive: 1_100 }
+  expect one_pass().earliest_slot(cargo(100), 1_500) == Slot { depart: 1_500, arrive: 1_600 }
+}
+
+test "a window can be filled exactly, and no further" {
+  var contact = one_pass()
+  expect contact.book(cargo(1_001), 0) is none
+  expect contact.book(cargo(600), 0) == Slot { depart: 1_000, arrive: 1_600 }
+  expect contact.book(cargo(400), 0) == Slot { depart: 1_600, arrive: 2_000 }
+  expect contact.book(cargo(1), 0) is none
+}
+
+test "a batch takes the first gap that's large enough" {
+  var contact = one_pass()
+  for ready in [1_500, 1_100] { expect contact.book(cargo(100), ready)?.depart == ready }
+
+  expect contact.earliest_slot(cargo(100), 0)?.depart == 1_000
+  expect contact.earliest_slot(cargo(101), 0)?.depart == 1_200
+  expect contact.earliest_slot(cargo(301), 0)?.depart == 1_600
+  expect contact.earliest_slot(cargo(401), 0) is none
+}
+
+test "a slot is rounded up to a whole millisecond" {
+  expect sending_time(1, 3) == 334
+  expect sending_time(1, 1_000_000_000_000) == 1
+}
+
+test "the largest batch on the slowest window doesn't overflow" {
+  window = Window { from: "sat", to: "oslo", start: 0, end: 253_402_300_799_999, rate: 1 }
+  expect Contact(window).earliest_slot(cargo(1_000_000_000_000_000), window.end) is none
+}
