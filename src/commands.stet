@@ -1,8 +1,11 @@
 // The commands that write. Each one edits a draft of the State, which is discarded if the command
 // is rejected, so a command doesn't have to undo its earlier edits.
+import ./batches { Batch, Request }
 import ./contacts { Contact, Window }
+import ./planner { Planner }
 import ./protocol { Command }
 import ./rejection { Rejection }
+import ./reports
 import ./state { State }
 import ./units { Id, id_of, Name, Time }
 
@@ -13,6 +16,7 @@ pub fn run(edit state: State, caller: Name, command: Command, now: Time) -> List
       advertise(edit state, id_of(caller, name), window, now)
       []
     }
+    :route(name, request) => route(edit state, id_of(caller, name), request, now)
   }
 }
 
@@ -24,4 +28,20 @@ fn advertise(edit state: State, id: Id, window: Window, now: Time) {
 
   if window.end <= now { fail Rejection.past }
   state.contacts.insert(id, Frozen.of(Contact(window)))
+}
+
+fn route(edit state: State, id: Id, request: Request, now: Time) -> List<Text> {
+  if state.find_batch(id) is some((_, known)) {
+    if known.request != request { fail Rejection.exists }
+    return reports.in_full(known)  // A repeated request doesn't book a second route.
+  }
+
+  number = state.new_batch_number()
+  var planner = Planner(state, now), batch = Batch(id, request)
+  planner.route(number, edit batch)
+  if not batch.is_routed() { fail Rejection.undeliverable }
+
+  state.save_batch(number, batch)
+  planner.finish(edit state)
+  reports.in_full(batch)
 }

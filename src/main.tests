@@ -1,4 +1,5 @@
 // These tests run the real main on a simulated network, disk and clock.
+import tasks
 import server/scenarios { checkpoint, power_loss, send_sigterm, start, write_bytes }
 
 with scenarios
@@ -78,5 +79,30 @@ test "a shutdown doesn't wait for an idle client" {
     expect since.exit_codes() == [0]
     elapsed_ms = checkpoint().at - since.at
     expect elapsed_ms < 1_000
+  })
+}
+
+test "peers that ask at once don't get the same room" {
+  with_server(() => {
+    expect send("oslo", "CONTACT pass sat oslo {at(0)} {at(60)} 100") == "OK 0"
+    request = "ROUTE b sat oslo 2500 0 {at(60)}"
+    replies =
+      simulate(only: [], () => tasks.map(["oslo", "nome", "ops"], peer => send(peer, request)))
+    expect replies.map(reply => copy reply.cut_last('\n').1 else reply).sorted() == [
+      "ERR undeliverable",
+      "HOP oslo/pass sat oslo {at(0)} {at(25)}",
+      "HOP oslo/pass sat oslo {at(25)} {at(50)}",
+    ]
+  })
+}
+
+test "a route that can't be saved books nothing" {
+  with_server(() => {
+    expect send("oslo", "CONTACT pass sat oslo {at(0)} {at(60)} 100") == "OK 0"
+    scenarios.set_disk_fault(:full)
+    expect send("ops", "ROUTE b sat oslo 6000 0 {at(60)}") == "ERR down"
+
+    scenarios.set_disk_fault(:ok)
+    expect send("nome", "ROUTE b sat oslo 6000 0 {at(60)}").starts_with("OK 2\nROUTED nome/b")
   })
 }

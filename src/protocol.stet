@@ -1,9 +1,13 @@
-// Parses a line into a request. README.md describes the protocol.
+// Parses a line into a message. README.md describes the protocol.
+import ./batches { Request }
 import ./contacts { Window }
 import ./rejection { Rejection }
-import ./units { Name, Rate, Time }
+import ./units { ByteCount, Name, Rate, Time }
 
-pub type Command = advertise(name: Name, window: Window)
+pub type Message = command(Command) | look_up(name: Name)
+
+// The messages that write.
+pub type Command = advertise(name: Name, window: Window) | route(name: Name, request: Request)
 
 // Returns the token in a connection's first line.
 pub fn parse_sign_in(line: [u8]) -> Text {
@@ -12,12 +16,15 @@ pub fn parse_sign_in(line: [u8]) -> Text {
   token
 }
 
-pub fn parse(line: [u8]) -> Command {
+pub fn parse(line: [u8]) -> Message {
   text = line.utf8() else fail Rejection.unknown
   match text.words().list()[..] {
     ["CONTACT", name, from, to, start, end, rate] =>
-      :advertise(parse_name(name), parse_window(from, to, start, end, rate))
-    ["CONTACT", ..] => fail Rejection.args
+      :command(:advertise(parse_name(name), parse_window(from, to, start, end, rate)))
+    ["ROUTE", name, from, to, bytes, ready, deadline] =>
+      :command(:route(parse_name(name), parse_request(from, to, bytes, ready, deadline)))
+    ["BATCH", name] => :look_up(parse_name(name))
+    ["CONTACT" | "ROUTE" | "BATCH", ..] => fail Rejection.args
     else => fail Rejection.unknown
   }
 }
@@ -32,6 +39,18 @@ fn parse_window(from: Str, to: Str, start: Str, end: Str, rate: Str) -> Window {
     start: opens,
     end: closes,
     rate: Rate.of(parse_number(rate)) else fail Rejection.bad,
+  }
+}
+
+fn parse_request(from: Str, to: Str, bytes: Str, ready: Str, deadline: Str) -> Request {
+  if from == to { fail Rejection.bad }
+
+  Request {
+    from: parse_name(from),
+    to: parse_name(to),
+    bytes: ByteCount.of(parse_number(bytes)) else fail Rejection.bad,
+    ready: parse_time(ready),
+    deadline: parse_time(deadline),
   }
 }
 

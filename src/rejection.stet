@@ -1,9 +1,11 @@
 // Why a request was rejected. The client gets "ERR" and the case's name.
 pub type Rejection =
-  | unknown  // There's no such command.
-  | args     // It has the wrong number of arguments.
-  | bad      // An argument is malformed or out of range.
-  | auth     // The caller hasn't signed in, or its token is wrong.
-  | later    // Its address has tried too many wrong tokens.
-  | exists   // That name is in use for something different.
-  | past     // The window has already ended.
+  | unknown        // There's no such command.
+  | args           // It has the wrong number of arguments.
+  | bad            // An argument is malformed or out of range.
+  | auth           // The caller hasn't signed in, or its token is wrong.
+  | later          // Its address has tried too many wrong tokens.
+  | exists         // That name is in use for something different.
+  | missing        // The caller has nothing by that name.
+  | past           // The window has already ended.
+  | undeliverable  // No route arrives by the deadline.

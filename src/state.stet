@@ -1,10 +1,22 @@
 // The stored data, and the rules that every change to it has to follow.
 import server/saved_state
 import server/store
+import ./batches { Batch }
 import ./contacts { Contact }
-import ./units { Id }
+import ./units { BatchNumber, Id }
 
-pub type State { pub contacts: store.Table<Id, Frozen<Contact>> = store.Table() }
+data BatchIndexes { id: store.Index<Id> }
+
+BatchIndexes is store.Indexes<BatchNumber, Batch> {
+  fn add_keys(edit self, _number: BatchNumber, batch: Batch) { @id.add_unique(batch.id) }
+}
+
+pub type State {
+  pub contacts: store.Table<Id, Frozen<Contact>> = store.Table(),
+  pub readonly batches: store.Table<BatchNumber, Batch, store.InMemory, BatchIndexes> =
+    store.Table(),
+  batches_numbered: Int = 0,
+}
 
 pub State is store.Tables
 
@@ -14,4 +26,15 @@ pub fn State.new() -> State { State {} }
 
 pub State is saved_state.Stored {
   fn rules(_before: State, _after: State, edit _tx: saved_state.Tx) {}
+}
+
+pub fn State.find_batch(self, id: Id) -> (BatchNumber, Batch)? { @batches.find(it => it.id, id) }
+
+pub fn State.new_batch_number(edit self) -> BatchNumber {
+  @batches_numbered += 1
+  BatchNumber(@batches_numbered)
+}
+
+pub fn State.save_batch(edit self, number: BatchNumber, take batch: Batch) {
+  @batches.put(number, batch)
 }

@@ -1,4 +1,5 @@
-// Handles one connection. A write gets its reply only once it's safely on disk.
+// Handles one connection. A write gets its reply only once it's safely on disk, and a read sees
+// only what's on disk.
 import error
 import net
 import server/auth_throttle
@@ -6,8 +7,9 @@ import server/config
 import server/listener
 import server/rules
 import ./commands
-import ./protocol
+import ./protocol { Command }
 import ./rejection { Rejection }
+import ./queries
 import ./state { database }
 import ./units { Name, Time }
 
@@ -59,7 +61,13 @@ fn sign_in(connection: listener.Connection, line: [u8], tokens: config.Tokens) -
 }
 
 fn respond(caller: Name, line: [u8]) -> List<Text> {
-  command = protocol.parse(line)
+  match protocol.parse(line) {
+    :command(command) => run_command(caller, command)
+    :look_up(name) => queries.look_up(database.state(), caller, name)
+  }
+}
+
+fn run_command(caller: Name, command: Command) -> List<Text> {
   database.change(rules.no_caller(), (state, tx) => {
     now = Time.of(tx.now.ms()) else panic("the clock is set to before 1970 or after 9999")
     commands.run(edit state, caller, command, now)

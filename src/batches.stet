@@ -1,0 +1,38 @@
+// A batch of observations, and the hops that are planned for it.
+import server/store
+import ./contacts { Slot }
+import ./units { ByteCount, Id, Stop, Time }
+
+// What a peer asked for. All of the batch is at `from` by `ready`.
+pub data Request { from: Stop, to: Stop, bytes: ByteCount, ready: Time, deadline: Time }
+  where from != to
+
+pub data Hop { contact: Id, from: Stop, to: Stop, slot: Slot }
+
+pub type Batch {
+  pub readonly id: Id,
+  pub readonly request: Request,
+  pub readonly hops: List<Hop> = [],
+}
+
+pub Batch is store.Row, Equal
+
+pub fn Batch.new(id: Id, request: Request) -> Batch { Batch { id, request } }
+
+// Where the batch's hops leave it.
+pub fn Batch.last_stop(self) -> Stop {
+  if @hops.last() is some(hop) { hop.to } else { @request.from }
+}
+
+// When all of the batch is at its last stop.
+pub fn Batch.arrival(self) -> Time {
+  if @hops.last() is some(hop) { hop.slot.arrive } else { @request.ready }
+}
+
+pub fn Batch.is_routed(self) -> Bool { @last_stop() == @request.to }
+
+pub fn Batch.add_hop(edit self, take hop: Hop) {
+  require hop.from == @last_stop() and hop.slot.arrive <= @request.deadline
+
+  @hops.push(hop)
+}

@@ -1,0 +1,33 @@
+// A node with no network, disk or clock, for tests of the commands.
+import ./commands
+import ./protocol
+import ./queries
+import ./state { State }
+import ./units { Name, Time }
+
+pub data Node { state: State = State.new(), now: Time = 0 }
+
+// Returns a node that has accepted these lines.
+pub fn node_after(lines: [Str]) -> Node {
+  var node = Node {}
+  for line in lines {
+    expect not node.send(line).any(reply => reply.starts_with("ERR"))
+  }
+
+  node
+}
+
+// Handles a line as talk.stet does. Returns the lines after the "OK", or the one line of an error.
+pub fn Node.send(edit self, line: Str, caller: Name = "me") -> List<Text> {
+  var draft = copy @state
+  lines = respond(edit draft, caller, line, @now) catch reason { return ["ERR {reason.name}"] }
+  @state = draft
+  lines
+}
+
+fn respond(edit state: State, caller: Name, line: Str, now: Time) -> List<Text> {
+  match protocol.parse(line) {
+    :command(command) => commands.run(edit state, caller, command, now)
+    :look_up(name) => queries.look_up(state, caller, name)
+  }
+}

@@ -1,0 +1,11 @@
+// The lines that tell a caller about a batch. README.md describes them.
+import ./batches { Batch, Hop }
+
+// The batch's outcome, followed by its hops.
+pub fn in_full(batch: Batch) -> List<Text> { [outcome(batch)] + batch.hops.map(hop_line) }
+
+fn outcome(batch: Batch) -> Text { "ROUTED {batch.id} {batch.arrival()}" }
+
+fn hop_line(hop: Hop) -> Text {
+  "HOP {hop.contact} {hop.from} {hop.to} {hop.slot.depart} {hop.slot.arrive}"
+}
