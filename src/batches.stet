@@ -29,10 +29,16 @@ pub fn Batch.arrival(self) -> Time {
   if @hops.last() is some(hop) { hop.slot.arrive } else { @request.ready }
 }
 
+// A saved batch that isn't routed is undeliverable, and stays at its last stop.
 pub fn Batch.is_routed(self) -> Bool { @last_stop() == @request.to }
 
 pub fn Batch.add_hop(edit self, take hop: Hop) {
   require hop.from == @last_stop() and hop.slot.arrive <= @request.deadline
 
   @hops.push(hop)
+}
+
+// Removes and returns the hops that depart at this time or later.
+pub fn Batch.cut_from(edit self, time: Time) -> List<Hop> {
+  @hops.split_off(@hops.partition_point(hop => hop.slot.depart < time))
 }

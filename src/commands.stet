@@ -16,18 +16,29 @@ pub fn run(edit state: State, caller: Name, command: Command, now: Time) -> List
       advertise(edit state, id_of(caller, name), window, now)
       []
     }
+    :cancel(name) => cancel(edit state, id_of(caller, name), now)
     :route(name, request) => route(edit state, id_of(caller, name), request, now)
   }
 }
 
 fn advertise(edit state: State, id: Id, window: Window, now: Time) {
   if state.contacts.get(id) is some(known) {
+    if known.withdrawn_at is not none { fail Rejection.withdrawn }
     if known.window != window { fail Rejection.exists }
     return  // The station is repeating a request whose reply it didn't get.
   }
 
   if window.end <= now { fail Rejection.past }
   state.contacts.insert(id, Frozen.of(Contact(window)))
+}
+
+fn cancel(edit state: State, id: Id, now: Time) -> List<Text> {
+  contact = state.contacts.get(id) else fail Rejection.missing
+  if contact.withdrawn_at is not none { return [] }
+
+  var planner = Planner(state, now)
+  planner.withdraw(state, id)
+  planner.finish(edit state).map(reports.outcome)
 }
 
 fn route(edit state: State, id: Id, request: Request, now: Time) -> List<Text> {
@@ -42,6 +53,5 @@ fn route(edit state: State, id: Id, request: Request, now: Time) -> List<Text> {
   if not batch.is_routed() { fail Rejection.undeliverable }
 
   state.save_batch(number, batch)
-  planner.finish(edit state)
-  reports.in_full(batch)
+  reports.in_full(batch) + planner.finish(edit state).map(reports.outcome)
 }

@@ -18,6 +18,7 @@ pub data Booking { cargo: Cargo, slot: Slot }
 pub type Contact {
   pub readonly window: Window,
   pub readonly bookings: List<Booking> = [],  // In order of time.
+  pub readonly withdrawn_at: Time? = none,
 }
 
 pub Contact is store.Row, Equal
@@ -34,6 +35,8 @@ fn Contact.first_unfinished(self, time: Time) -> Size {
 
 // Returns the first slot that can carry the cargo, and doesn't begin before `ready`.
 pub fn Contact.earliest_slot(self, cargo: Cargo, ready: Time) -> Slot? {
+  if @withdrawn_at is not none { return none }
+
   duration = sending_time(cargo.bytes, @window.rate)
   var depart = max(ready, @window.start)
   for booking in @bookings[@first_unfinished(depart)..] {
@@ -50,4 +53,16 @@ pub fn Contact.book(edit self, cargo: Cargo, ready: Time) -> Slot? {
   slot = try @earliest_slot(cargo, ready)
   @bookings.insert(@first_unfinished(slot.depart), Booking { cargo, slot })
   slot
+}
+
+// Does nothing if the booking has already been lost.
+pub fn Contact.release(edit self, booking: Booking) {
+  position = @first_unfinished(booking.slot.depart)
+  if @bookings.get(position) == booking { _ = @bookings.remove(position) }
+}
+
+// Returns the bookings that are lost, which includes one that's partly sent.
+pub fn Contact.withdraw(edit self, now: Time) -> List<Booking> {
+  @withdrawn_at = now
+  @bookings.split_off(@first_unfinished(now))
 }

@@ -106,3 +106,45 @@ test "a route that can't be saved books nothing" {
     expect send("nome", "ROUTE b sat oslo 6000 0 {at(60)}").starts_with("OK 2\nROUTED nome/b")
   })
 }
+
+// Oslo's pass is the first, and Nome's is the fallback.
+fn advertise_two_passes() {
+  expect send("oslo", "CONTACT pass sat home {at(0)} {at(60)} 100") == "OK 0"
+  expect send("nome", "CONTACT pass sat home {at(100)} {at(160)} 100") == "OK 0"
+}
+
+fn route_by(station: Str, depart: Int) -> Text {
+  arrive = at(depart + 10)
+  "OK 2\nROUTED ops/b {arrive}\nHOP {station}/pass sat home {at(depart)} {arrive}"
+}
+
+test "a route that races with a cancellation doesn't stay on the canceled window" {
+  with_server(() => {
+    advertise_two_passes()
+    _ = simulate(
+      only: [],
+      () => tasks.all(
+        () => send("ops", "ROUTE b sat home 1000 0 {at(900)}"),
+        () => send("oslo", "CANCEL pass"),
+      ),
+    )
+    expect send("ops", "BATCH b") == route_by("nome", 100)
+  })
+}
+
+// This runs many times, each with a different fault inside `simulate`: a crash, a power loss, a
+// full disk or a failed sync, at each write and sync in turn.
+test "whatever fails, a cancellation and its replanning happen together, and a confirmed one is kept" {
+  with_server(() => {
+    advertise_two_passes()
+    expect send("ops", "ROUTE b sat home 1000 0 {at(900)}") == route_by("oslo", 0)
+    reply = simulate(() => send("oslo", "CANCEL pass"))
+
+    for caller in ["ops", "oslo"] { sign_in("{caller}-again", caller) }
+    route = send("ops-again", "BATCH b")
+    window = send("oslo-again", "CONTACT pass sat home {at(0)} {at(60)} 100")
+    was_saved = route == route_by("nome", 100) and window == "ERR withdrawn"
+    was_dropped = route == route_by("oslo", 0) and window == "OK 0"
+    expect was_saved or (was_dropped and not reply.starts_with("OK"))
+  })
+}

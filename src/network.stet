@@ -1,6 +1,6 @@
 // A working copy of the contacts, arranged for searching. One request may plan thousands of
 // batches, so it reads the contacts from the store once, and saves the ones it edited at its end.
-import ./contacts { Cargo, Contact, Slot }
+import ./contacts { Booking, Cargo, Contact, Slot }
 import ./units { Id, Stop, Time }
 
 // A contact is shared with the store until its first edit.
@@ -13,16 +13,34 @@ pub type Network {
   pub readonly links: List<Link> = [],
   pub readonly departures: Map<Stop, List<LinkIndex>> = Map(),
   pub readonly edited: Set<LinkIndex> = Set(),
+  indexes: Map<Id, LinkIndex> = Map(),
 }
 
 pub fn Network.new() -> Network { Network {} }
 
 pub fn Network.add(edit self, id: Id, take contact: Frozen<Contact>) {
   @departures.get_or_insert(contact.window.from, []).push(@links.size)
+  @indexes[id] = @links.size
   @links.push(Link { id, contact })
 }
 
 pub fn Network.book(edit self, link: LinkIndex, cargo: Cargo, ready: Time) -> Slot? {
   @edited.add(link)
   @links[link].contact.edit_value(contact => contact.book(cargo, ready))
+}
+
+pub fn Network.release(edit self, id: Id, booking: Booking) {
+  link = @link_to_edit(id)
+  @links[link].contact.edit_value(contact => contact.release(booking))
+}
+
+pub fn Network.withdraw(edit self, id: Id, now: Time) -> List<Booking> {
+  link = @link_to_edit(id)
+  @links[link].contact.edit_value(contact => contact.withdraw(now))
+}
+
+fn Network.link_to_edit(edit self, id: Id) -> LinkIndex {
+  link = @indexes.get(id) else panic("every stored contact is in the network")
+  @edited.add(link)
+  link
 }

@@ -7,7 +7,10 @@ import ./units { ByteCount, Name, Rate, Time }
 pub type Message = command(Command) | look_up(name: Name)
 
 // The messages that write.
-pub type Command = advertise(name: Name, window: Window) | route(name: Name, request: Request)
+pub type Command =
+  | advertise(name: Name, window: Window)
+  | cancel(name: Name)
+  | route(name: Name, request: Request)
 
 // Returns the token in a connection's first line.
 pub fn parse_sign_in(line: [u8]) -> Text {
@@ -21,10 +24,11 @@ pub fn parse(line: [u8]) -> Message {
   match text.words().list()[..] {
     ["CONTACT", name, from, to, start, end, rate] =>
       :command(:advertise(parse_name(name), parse_window(from, to, start, end, rate)))
+    ["CANCEL", name] => :command(:cancel(parse_name(name)))
     ["ROUTE", name, from, to, bytes, ready, deadline] =>
       :command(:route(parse_name(name), parse_request(from, to, bytes, ready, deadline)))
     ["BATCH", name] => :look_up(parse_name(name))
-    ["CONTACT" | "ROUTE" | "BATCH", ..] => fail Rejection.args
+    ["CONTACT" | "CANCEL" | "ROUTE" | "BATCH", ..] => fail Rejection.args
     else => fail Rejection.unknown
   }
 }

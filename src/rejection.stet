@@ -8,4 +8,5 @@ pub type Rejection =
   | exists         // That name is in use for something different.
   | missing        // The caller has nothing by that name.
   | past           // The window has already ended.
+  | withdrawn      // The window by that name was canceled.
   | undeliverable  // No route arrives by the deadline.

@@ -4,7 +4,13 @@ import ./batches { Batch, Hop }
 // The batch's outcome, followed by its hops.
 pub fn in_full(batch: Batch) -> List<Text> { [outcome(batch)] + batch.hops.map(hop_line) }
 
-fn outcome(batch: Batch) -> Text { "ROUTED {batch.id} {batch.arrival()}" }
+pub fn outcome(batch: Batch) -> Text {
+  if batch.is_routed() {
+    "ROUTED {batch.id} {batch.arrival()}"
+  } else {
+    "UNDELIVERABLE {batch.id} {batch.last_stop()}"
+  }
+}
 
 fn hop_line(hop: Hop) -> Text {
   "HOP {hop.contact} {hop.from} {hop.to} {hop.slot.depart} {hop.slot.arrive}"

@@ -30,6 +30,10 @@ pub State is saved_state.Stored {
 
 pub fn State.find_batch(self, id: Id) -> (BatchNumber, Batch)? { @batches.find(it => it.id, id) }
 
+pub fn State.batch(self, number: BatchNumber) -> Batch {
+  @batches.get(number) else panic("a booking's batch is stored")
+}
+
 pub fn State.new_batch_number(edit self) -> BatchNumber {
   @batches_numbered += 1
   BatchNumber(@batches_numbered)
