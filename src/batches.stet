@@ -1,11 +1,17 @@
 // A batch of observations, and the hops that are planned for it.
 import server/store
 import ./contacts { Slot }
-import ./units { ByteCount, Id, Stop, Time }
+import ./units { ByteCount, Id, Priority, Stop, Time }
 
 // What a peer asked for. All of the batch is at `from` by `ready`.
-pub data Request { from: Stop, to: Stop, bytes: ByteCount, ready: Time, deadline: Time }
-  where from != to
+pub data Request {
+  from: Stop,
+  to: Stop,
+  bytes: ByteCount,
+  priority: Priority,
+  ready: Time,
+  deadline: Time,
+} where from != to
 
 pub data Hop { contact: Id, from: Stop, to: Stop, slot: Slot }
 

@@ -49,7 +49,7 @@ fn route(edit state: State, id: Id, request: Request, now: Time) -> List<Text> {
 
   number = state.new_batch_number()
   var planner = Planner(state, now), batch = Batch(id, request)
-  planner.route(number, edit batch)
+  planner.route(state, number, edit batch)
   if not batch.is_routed() { fail Rejection.undeliverable }
 
   state.save_batch(number, batch)

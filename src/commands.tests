@@ -5,7 +5,7 @@ const relay: [Str] = ["CONTACT pass sat oslo 100 200 1000", "CONTACT fiber oslo 
 
 test "a route waits for the pass, and leaves each stop once all of the batch is there" {
   var node = node_after(relay)
-  route = node.send("ROUTE a sat home 40 0 900")
+  route = node.send("ROUTE a sat home 40 normal 0 900")
   expect route
     == ["ROUTED me/a 160", "HOP me/pass sat oslo 100 140", "HOP me/fiber oslo home 140 160"]
   expect node.send("BATCH a") == route
@@ -14,26 +14,27 @@ test "a route waits for the pass, and leaves each stop once all of the batch is 
 
 test "a later batch queues behind an earlier one, until the pass is full" {
   var node = node_after(relay)
-  expect node.send("ROUTE a sat home 40 0 900")[0] == "ROUTED me/a 160"
-  expect node.send("ROUTE b sat home 61 0 900") == ["ERR undeliverable"]
+  expect node.send("ROUTE a sat home 40 normal 0 900")[0] == "ROUTED me/a 160"
+  expect node.send("ROUTE b sat home 61 normal 0 900") == ["ERR undeliverable"]
   expect node.send("BATCH b") == ["ERR missing"]
-  expect node.send("ROUTE b sat home 60 0 900")[0] == "ROUTED me/b 230"
+  expect node.send("ROUTE b sat home 60 normal 0 900")[0] == "ROUTED me/b 230"
 }
 
 test "a repeated request gets the same answer, and books nothing more" {
   var node = node_after(relay)
-  expect node.send("ROUTE a sat home 50 0 900") == node.send("ROUTE a sat home 50 0 900")
-  expect node.send("ROUTE a sat home 49 0 900") == ["ERR exists"]
+  expect node.send("ROUTE a sat home 50 normal 0 900")
+    == node.send("ROUTE a sat home 50 normal 0 900")
+  expect node.send("ROUTE a sat home 49 normal 0 900") == ["ERR exists"]
   expect node.send(relay[0]) == []
-  expect node.send("ROUTE b sat home 50 0 900")[1] == "HOP me/pass sat oslo 150 200"
+  expect node.send("ROUTE b sat home 50 normal 0 900")[1] == "HOP me/pass sat oslo 150 200"
 }
 
 test "nothing is planned in the past" {
   var node = node_after(relay)
   node.now = 150
-  expect node.send("ROUTE a sat oslo 10 0 900")[1] == "HOP me/pass sat oslo 150 160"
-  expect node.send("ROUTE b sat oslo 10 0 149") == ["ERR undeliverable"]
-  expect node.send("ROUTE c sat oslo 10 180 170") == ["ERR undeliverable"]
+  expect node.send("ROUTE a sat oslo 10 normal 0 900")[1] == "HOP me/pass sat oslo 150 160"
+  expect node.send("ROUTE b sat oslo 10 normal 0 149") == ["ERR undeliverable"]
+  expect node.send("ROUTE c sat oslo 10 normal 180 170") == ["ERR undeliverable"]
   expect node.send("CONTACT gone sat oslo 100 150 1000") == ["ERR past"]
 }
 
@@ -43,13 +44,13 @@ const two_ways: [Str] = [
   "CONTACT fiber oslo home 0 900 2000",
   "CONTACT later sat nome 300 380 1000",
   "CONTACT cable nome home 0 900 2000",
-  "ROUTE a sat home 40 0 900",
+  "ROUTE a sat home 40 normal 0 900",
 ]
 
 test "a cancellation moves the batches that still fit, oldest first, and reports the others" {
   var node = node_after(two_ways)
-  expect node.send("ROUTE b sat home 10 190 900")[0] == "ROUTED me/b 205"
-  expect node.send("ROUTE c sat home 40 0 900")[0] == "ROUTED me/c 200"
+  expect node.send("ROUTE b sat home 10 normal 190 900")[0] == "ROUTED me/b 205"
+  expect node.send("ROUTE c sat home 40 normal 0 900")[0] == "ROUTED me/c 200"
   expect node.send("CANCEL pass")
     == ["ROUTED me/a 360", "ROUTED me/b 365", "UNDELIVERABLE me/c sat"]
   expect node.send("BATCH a")
@@ -59,14 +60,14 @@ test "a cancellation moves the batches that still fit, oldest first, and reports
 
 test "a new route that would miss the deadline isn't taken" {
   var node = node_after(two_ways[..4])
-  expect node.send("ROUTE a sat home 40 0 359")[0] == "ROUTED me/a 160"
+  expect node.send("ROUTE a sat home 40 normal 0 359")[0] == "ROUTED me/a 160"
   expect node.send("CANCEL pass") == ["UNDELIVERABLE me/a sat"]
 }
 
 test "a replanned batch gives back the rest of its old route" {
   var node = node_after(two_ways)
   expect node.send("CANCEL fiber") == ["ROUTED me/a 360"]
-  expect node.send("ROUTE b sat oslo 100 0 900")[0] == "ROUTED me/b 200"
+  expect node.send("ROUTE b sat oslo 100 normal 0 900")[0] == "ROUTED me/b 200"
 }
 
 test "a batch that has left is replanned from where it's going, once it's there" {
@@ -105,5 +106,5 @@ test "only its owner can cancel a window, and it stays canceled" {
   expect node.send("CANCEL pass", caller: "other") == ["ERR missing"]
   for _ in 0..2 { expect node.send("CANCEL pass") == [] }
   expect node.send(relay[0]) == ["ERR withdrawn"]
-  expect node.send("ROUTE a sat oslo 1 0 900") == ["ERR undeliverable"]
+  expect node.send("ROUTE a sat oslo 1 normal 0 900") == ["ERR undeliverable"]
 }

@@ -1,7 +1,7 @@
 // A contact is a window in which one stop can send to another. It carries one batch at a time, so
 // booking room on it means taking a slot of its time.
 import server/store
-import ./units { BatchNumber, ByteCount, Rate, Stop, Time }
+import ./units { BatchNumber, ByteCount, Priority, Rate, Stop, Time }
 
 // It's open from `start` up to `end`, in one direction.
 pub data Window { from: Stop, to: Stop, start: Time, end: Time, rate: Rate }
@@ -11,9 +11,20 @@ pub data Window { from: Stop, to: Stop, start: Time, end: Time, rate: Rate }
 pub data Slot { depart: Time, arrive: Time } where depart < arrive
 
 // A batch, as much of it as a contact needs to know.
-pub data Cargo { batch: BatchNumber, bytes: ByteCount }
+pub data Cargo { batch: BatchNumber, bytes: ByteCount, priority: Priority }
 
 pub data Booking { cargo: Cargo, slot: Slot }
+
+// The right to displace bookings of a lower priority than this one. At `:bulk` it displaces none.
+pub data RightOfWay { priority: Priority, now: Time }
+
+// A transmission that has begun is never interrupted.
+fn RightOfWay.displaces(self, booking: Booking) -> Bool {
+  booking.cargo.priority.rank < @priority.rank and booking.slot.depart >= @now
+}
+
+// A slot that has just been booked, and the bookings that were in its way.
+pub data Booked { slot: Slot, lost: List<Booking> }
 
 pub type Contact {
   pub readonly window: Window,
@@ -34,14 +45,14 @@ fn Contact.first_unfinished(self, time: Time) -> Size {
 }
 
 // Returns the first slot that can carry the cargo, and doesn't begin before `ready`.
-pub fn Contact.earliest_slot(self, cargo: Cargo, ready: Time) -> Slot? {
+pub fn Contact.earliest_slot(self, cargo: Cargo, ready: Time, right: RightOfWay) -> Slot? {
   if @withdrawn_at is not none { return none }
 
   duration = sending_time(cargo.bytes, @window.rate)
   var depart = max(ready, @window.start)
   for booking in @bookings[@first_unfinished(depart)..] {
     if booking.slot.depart >= depart + duration { break }
-    depart = booking.slot.arrive
+    if not right.displaces(booking) { depart = booking.slot.arrive }
   }
 
   if depart + duration > @window.end { return none }
@@ -49,10 +60,14 @@ pub fn Contact.earliest_slot(self, cargo: Cargo, ready: Time) -> Slot? {
 }
 
 // Books the slot that `earliest_slot` returns.
-pub fn Contact.book(edit self, cargo: Cargo, ready: Time) -> Slot? {
-  slot = try @earliest_slot(cargo, ready)
-  @bookings.insert(@first_unfinished(slot.depart), Booking { cargo, slot })
-  slot
+pub fn Contact.book(edit self, cargo: Cargo, ready: Time, right: RightOfWay) -> Booked? {
+  slot = try @earliest_slot(cargo, ready, right)
+  first = @first_unfinished(slot.depart)
+  end = @bookings.partition_point(booking => booking.slot.depart < slot.arrive)
+  lost = copy @bookings[first..end]
+  @bookings.remove_range(first, end)
+  @bookings.insert(first, Booking { cargo, slot })
+  Booked { slot, lost }
 }
 
 // Does nothing if the booking has already been lost.

@@ -85,7 +85,7 @@ test "a shutdown doesn't wait for an idle client" {
 test "peers that ask at once don't get the same room" {
   with_server(() => {
     expect send("oslo", "CONTACT pass sat oslo {at(0)} {at(60)} 100") == "OK 0"
-    request = "ROUTE b sat oslo 2500 0 {at(60)}"
+    request = "ROUTE b sat oslo 2500 normal 0 {at(60)}"
     replies =
       simulate(only: [], () => tasks.map(["oslo", "nome", "ops"], peer => send(peer, request)))
     expect replies.map(reply => copy reply.cut_last('\n').1 else reply).sorted() == [
@@ -100,10 +100,11 @@ test "a route that can't be saved books nothing" {
   with_server(() => {
     expect send("oslo", "CONTACT pass sat oslo {at(0)} {at(60)} 100") == "OK 0"
     scenarios.set_disk_fault(:full)
-    expect send("ops", "ROUTE b sat oslo 6000 0 {at(60)}") == "ERR down"
+    expect send("ops", "ROUTE b sat oslo 6000 normal 0 {at(60)}") == "ERR down"
 
     scenarios.set_disk_fault(:ok)
-    expect send("nome", "ROUTE b sat oslo 6000 0 {at(60)}").starts_with("OK 2\nROUTED nome/b")
+    expect send("nome", "ROUTE b sat oslo 6000 normal 0 {at(60)}")
+      .starts_with("OK 2\nROUTED nome/b")
   })
 }
 
@@ -124,7 +125,7 @@ test "a route that races with a cancellation doesn't stay on the canceled window
     _ = simulate(
       only: [],
       () => tasks.all(
-        () => send("ops", "ROUTE b sat home 1000 0 {at(900)}"),
+        () => send("ops", "ROUTE b sat home 1000 normal 0 {at(900)}"),
         () => send("oslo", "CANCEL pass"),
       ),
     )
@@ -137,7 +138,7 @@ test "a route that races with a cancellation doesn't stay on the canceled window
 test "whatever fails, a cancellation and its replanning happen together, and a confirmed one is kept" {
   with_server(() => {
     advertise_two_passes()
-    expect send("ops", "ROUTE b sat home 1000 0 {at(900)}") == route_by("oslo", 0)
+    expect send("ops", "ROUTE b sat home 1000 normal 0 {at(900)}") == route_by("oslo", 0)
     reply = simulate(() => send("oslo", "CANCEL pass"))
 
     for caller in ["ops", "oslo"] { sign_in("{caller}-again", caller) }

@@ -1,6 +1,6 @@
 // A working copy of the contacts, arranged for searching. One request may plan thousands of
 // batches, so it reads the contacts from the store once, and saves the ones it edited at its end.
-import ./contacts { Booking, Cargo, Contact, Slot }
+import ./contacts { Booked, Booking, Cargo, Contact, RightOfWay }
 import ./units { Id, Stop, Time }
 
 // A contact is shared with the store until its first edit.
@@ -24,9 +24,15 @@ pub fn Network.add(edit self, id: Id, take contact: Frozen<Contact>) {
   @links.push(Link { id, contact })
 }
 
-pub fn Network.book(edit self, link: LinkIndex, cargo: Cargo, ready: Time) -> Slot? {
+pub fn Network.book(
+  edit self,
+  link: LinkIndex,
+  cargo: Cargo,
+  ready: Time,
+  right: RightOfWay,
+) -> Booked? {
   @edited.add(link)
-  @links[link].contact.edit_value(contact => contact.book(cargo, ready))
+  @links[link].contact.edit_value(contact => contact.book(cargo, ready, right))
 }
 
 pub fn Network.release(edit self, id: Id, booking: Booking) {

@@ -1,15 +1,21 @@
 // Gives batches their routes. A Planner lasts for one change to the State.
 import ./batches { Batch, Hop }
-import ./contacts { Booking, Cargo }
-import ./network { Network }
-import ./search { Trip }
+import ./contacts { Booking, Cargo, RightOfWay }
+import ./network { LinkIndex, Network }
+import ./search { Path, Trip }
 import ./state { State }
-import ./units { BatchNumber, Id, Time }
+import ./units { BatchNumber, Id, Priority, Time }
 
 pub type Planner {
   network: Network,
   now: Time,
   displaced: Map<BatchNumber, Batch> = Map(),  // The batches that have lost a booking.
+  queue: Heap<Cargo> = Heap(),  // The same batches, in the order that they're replanned.
+}
+
+// A batch can only displace lower priorities, so in this order each is replanned just once.
+fn goes_first(a: Cargo, b: Cargo) -> Bool {
+  (-a.priority.rank, a.batch) < (-b.priority.rank, b.batch)
 }
 
 pub fn Planner.new(state: State, now: Time) -> Planner {
@@ -18,24 +24,61 @@ pub fn Planner.new(state: State, now: Time) -> Planner {
   Planner { network, now }
 }
 
-// Books the earliest route from the batch's last stop, if one arrives in time.
-pub fn Planner.route(edit self, number: BatchNumber, edit batch: Batch) {
+// Books the earliest route from the batch's last stop, if one arrives in time. Any batches that
+// it displaces are replanned by `finish`.
+pub fn Planner.route(edit self, state: State, number: BatchNumber, edit batch: Batch) {
+  request = batch.request
+  cargo = Cargo { batch: number, bytes: request.bytes, priority: request.priority }
   trip = Trip {
-    cargo: Cargo { batch: number, bytes: batch.request.bytes },
+    cargo,
     from: batch.last_stop(),
-    to: batch.request.to,
+    to: request.to,
     ready: max(batch.arrival(), @now),
-    deadline: batch.request.deadline,
+    deadline: request.deadline,
   }
 
-  path = search.earliest_path(@network, trip) else return
-  for index in path.links {
-    slot = @network.book(index, trip.cargo, max(batch.arrival(), @now))
-      else panic("the search found room on this contact")
-    link = @network.links[index]
+  path = @gentlest_path(trip) else return
+  for position, leg in path.legs {
+    ready = max(batch.arrival(), @now)
+    needed_by = path.legs.get(position + 1)?.slot.depart else path.arrival
+    right = @gentlest_right(leg.link, cargo, ready, needed_by)
+    booked = @network.book(leg.link, cargo, ready, right) else panic("that right finds a slot")
+
+    link = @network.links[leg.link]
     window = link.contact.window
-    batch.add_hop(Hop { contact: link.id, from: window.from, to: window.to, slot })
+    batch.add_hop(Hop { contact: link.id, from: window.from, to: window.to, slot: booked.slot })
+    for lost in booked.lost { @displace(state, lost) }
   }
+}
+
+// The rights of way that this cargo may use, from the one that displaces nobody to its own.
+fn Planner.rights_of(self, cargo: Cargo) -> List<RightOfWay> {
+  allowed = Priority.all.filter(priority => priority.rank <= cargo.priority.rank)
+  allowed.map(priority => RightOfWay { priority, now: @now })
+}
+
+// Returns a path that arrives earliest, found with the weakest right of way that arrives then.
+fn Planner.gentlest_path(self, trip: Trip) -> Path? {
+  paths = @rights_of(trip.cargo).filter_map(right => search.earliest_path(@network, trip, right))
+  paths.min_by(path => path.arrival)
+}
+
+// Returns the weakest right of way that gets the cargo across a link in time. So a batch that would
+// only wait at the next stop waits for free room here instead, and displaces nobody.
+fn Planner.gentlest_right(
+  self,
+  link: LinkIndex,
+  cargo: Cargo,
+  ready: Time,
+  needed_by: Time,
+) -> RightOfWay {
+  contact = @network.links[link].contact
+  for right in @rights_of(cargo) {
+    slot = contact.earliest_slot(cargo, ready, right) else continue
+    if slot.arrive <= needed_by { return right }
+  }
+
+  panic("the search found room on this link")
 }
 
 pub fn Planner.withdraw(edit self, state: State, contact: Id) {
@@ -46,18 +89,21 @@ pub fn Planner.withdraw(edit self, state: State, contact: Id) {
 // that it has begun, since those can't be undone, and is replanned from where they end.
 fn Planner.displace(edit self, state: State, lost: Booking) {
   number = lost.cargo.batch
+  if not @displaced.has(number) { @queue.push(lost.cargo, goes_first) }
+
   edit batch = @displaced.get_or_insert_by(number, () => state.batch(number))
   for hop in batch.cut_from(min(lost.slot.depart, @now)) {
     @network.release(hop.contact, Booking { cargo: lost.cargo, slot: hop.slot })
   }
 }
 
-// Replans the displaced batches, oldest first, saves them and the contacts, and returns them.
+// Replans the displaced batches and any that those displace, saves them and the contacts, and
+// returns them.
 pub fn Planner.finish(take self, edit state: State) -> List<Batch> {
   var replanned = List<Batch>()
-  for number in @displaced.keys().sorted() {
-    var batch = @displaced.swap_remove(number) else panic("each number is taken once")
-    @route(number, edit batch)
+  while @queue.pop(goes_first) is some(Cargo { batch: number, .. }) {
+    var batch = @displaced.swap_remove(number) else panic("a queued batch is displaced")
+    @route(state, number, edit batch)
     state.save_batch(number, batch)
     replanned.push(batch)
   }

@@ -2,7 +2,7 @@
 import ./batches { Request }
 import ./contacts { Window }
 import ./rejection { Rejection }
-import ./units { ByteCount, Name, Rate, Time }
+import ./units { ByteCount, Name, Priority, Rate, Time }
 
 pub type Message = command(Command) | look_up(name: Name)
 
@@ -25,8 +25,8 @@ pub fn parse(line: [u8]) -> Message {
     ["CONTACT", name, from, to, start, end, rate] =>
       :command(:advertise(parse_name(name), parse_window(from, to, start, end, rate)))
     ["CANCEL", name] => :command(:cancel(parse_name(name)))
-    ["ROUTE", name, from, to, bytes, ready, deadline] =>
-      :command(:route(parse_name(name), parse_request(from, to, bytes, ready, deadline)))
+    ["ROUTE", name, from, to, bytes, priority, ready, deadline] =>
+      :command(:route(parse_name(name), parse_request(from, to, bytes, priority, ready, deadline)))
     ["BATCH", name] => :look_up(parse_name(name))
     ["CONTACT" | "CANCEL" | "ROUTE" | "BATCH", ..] => fail Rejection.args
     else => fail Rejection.unknown
@@ -46,13 +46,21 @@ fn parse_window(from: Str, to: Str, start: Str, end: Str, rate: Str) -> Window {
   }
 }
 
-fn parse_request(from: Str, to: Str, bytes: Str, ready: Str, deadline: Str) -> Request {
+fn parse_request(
+  from: Str,
+  to: Str,
+  bytes: Str,
+  priority: Str,
+  ready: Str,
+  deadline: Str,
+) -> Request {
   if from == to { fail Rejection.bad }
 
   Request {
     from: parse_name(from),
     to: parse_name(to),
     bytes: ByteCount.of(parse_number(bytes)) else fail Rejection.bad,
+    priority: Priority.from_name(priority) else fail Rejection.bad,
     ready: parse_time(ready),
     deadline: parse_time(deadline),
   }

@@ -13,10 +13,11 @@ test "a malformed request is told why" {
     ("CONTACT p/q a b 0 1 1", "bad"),
     ("CONTACT p A b 0 1 1", "bad"),
     ("CONTACT p a {"b".repeat(33)} 0 1 1", "bad"),
-    ("ROUTE b a b 1 0", "args"),
-    ("ROUTE b a a 1 0 9", "bad"),
-    ("ROUTE b a b 0 0 9", "bad"),
-    ("ROUTE b a b 1000000000000001 0 9", "bad"),
+    ("ROUTE b a b 1 normal 0", "args"),
+    ("ROUTE b a a 1 normal 0 9", "bad"),
+    ("ROUTE b a b 0 normal 0 9", "bad"),
+    ("ROUTE b a b 1000000000000001 normal 0 9", "bad"),
+    ("ROUTE b a b 1 high 0 9", "bad"),
     ("BATCH", "args"),
   ] {
     expect rejection_of(line) == reason

@@ -11,10 +11,15 @@ fn network_of(windows: [(Str, Str, Int, Int)]) -> Network {
   network
 }
 
-const ten_bytes = Cargo { batch: BatchNumber(1), bytes: 10 }
+const ten_bytes = Cargo { batch: BatchNumber(1), bytes: 10, priority: :bulk }
+const yields = RightOfWay { priority: :bulk, now: 0 }
 
-fn path_home(network: Network, deadline: Time = 1_000) -> Path? {
-  earliest_path(network, Trip { cargo: ten_bytes, from: "sat", to: "home", ready: 0, deadline })
+data Found { links: List<LinkIndex>, arrival: Time }
+
+fn path_home(network: Network, deadline: Time = 1_000) -> Found? {
+  trip = Trip { cargo: ten_bytes, from: "sat", to: "home", ready: 0, deadline }
+  path = try earliest_path(network, trip, yields)
+  Found { links: path.legs.map(leg => leg.link), arrival: path.arrival }
 }
 
 test "a later pass wins if it connects sooner" {
@@ -25,7 +30,7 @@ test "a later pass wins if it connects sooner" {
     ("nome", "home", 0, 600),
     ("sat", "home", 300, 400),
   ])
-  expect path_home(network) == Path { links: [2, 3], arrival: 120 }
+  expect path_home(network) == Found { links: [2, 3], arrival: 120 }
 }
 
 test "a batch misses a window that closes before all of it could arrive and leave again" {
@@ -47,8 +52,8 @@ test "a window goes one way, and a cycle doesn't trap the search" {
 
 test "earlier reservations delay a batch, and then send it another way" {
   var network = network_of([("sat", "home", 0, 100), ("sat", "home", 15, 100)])
-  _ = network.book(0, ten_bytes, 0)
-  expect path_home(network) == Path { links: [0], arrival: 20 }
-  _ = network.book(0, ten_bytes, 0)
-  expect path_home(network) == Path { links: [1], arrival: 25 }
+  _ = network.book(0, ten_bytes, 0, yields)
+  expect path_home(network) == Found { links: [0], arrival: 20 }
+  _ = network.book(0, ten_bytes, 0, yields)
+  expect path_home(network) == Found { links: [1], arrival: 25 }
 }

@@ -7,6 +7,12 @@ pub type Time = Int where 0 <= it <= 253_402_300_799_999
 pub type ByteCount = Int where 1 <= it <= 1_000_000_000_000_000
 pub type Rate = Int where 1 <= it <= 1_000_000_000_000  // In bytes a second.
 
+pub table Priority | rank: Int {
+  bulk             | 0
+  normal           | 1
+  urgent           | 2
+}
+
 // Batches are numbered in the order that they were first routed.
 pub type BatchNumber = distinct Int
 
