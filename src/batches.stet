@@ -1,7 +1,7 @@
 // A batch of observations, and the hops that are planned for it.
 import server/store
-import ./contacts { Slot }
-import ./units { ByteCount, Id, Priority, Stop, Time }
+import ./contacts { Cargo, Slot, Window }
+import ./units { BatchNumber, ByteCount, Id, Priority, Stop, Time }
 
 // What a peer asked for. All of the batch is at `from` by `ready`.
 pub data Request {
@@ -15,6 +15,10 @@ pub data Request {
 
 pub data Hop { contact: Id, from: Stop, to: Stop, slot: Slot }
 
+pub fn Hop.over(contact: Id, window: Window, slot: Slot) -> Hop {
+  Hop { contact, from: window.from, to: window.to, slot }
+}
+
 pub type Batch {
   pub readonly id: Id,
   pub readonly request: Request,
@@ -24,6 +28,10 @@ pub type Batch {
 pub Batch is store.Row, Equal
 
 pub fn Batch.new(id: Id, request: Request) -> Batch { Batch { id, request } }
+
+pub fn Batch.cargo(self, number: BatchNumber) -> Cargo {
+  Cargo { batch: number, bytes: @request.bytes, priority: @request.priority }
+}
 
 // Where the batch's hops leave it.
 pub fn Batch.last_stop(self) -> Stop {
@@ -44,7 +52,12 @@ pub fn Batch.add_hop(edit self, take hop: Hop) {
   @hops.push(hop)
 }
 
-// Removes and returns the hops that depart at this time or later.
-pub fn Batch.cut_from(edit self, time: Time) -> List<Hop> {
-  @hops.split_off(@hops.partition_point(hop => hop.slot.depart < time))
+// Returns the position of the first hop that departs at this time or later.
+fn Batch.first_hop_from(self, time: Time) -> Size {
+  @hops.partition_point(hop => hop.slot.depart < time)
 }
+
+pub fn Batch.has(self, hop: Hop) -> Bool { @hops.get(@first_hop_from(hop.slot.depart)) == hop }
+
+// Removes and returns the hops that depart at this time or later.
+pub fn Batch.cut_from(edit self, time: Time) -> List<Hop> { @hops.split_off(@first_hop_from(time)) }

@@ -70,10 +70,13 @@ pub fn Contact.book(edit self, cargo: Cargo, ready: Time, right: RightOfWay) -> 
   Booked { slot, lost }
 }
 
+pub fn Contact.has(self, booking: Booking) -> Bool {
+  @bookings.get(@first_unfinished(booking.slot.depart)) == booking
+}
+
 // Does nothing if the booking has already been lost.
 pub fn Contact.release(edit self, booking: Booking) {
-  position = @first_unfinished(booking.slot.depart)
-  if @bookings.get(position) == booking { _ = @bookings.remove(position) }
+  if @has(booking) { _ = @bookings.remove(@first_unfinished(booking.slot.depart)) }
 }
 
 // Returns the bookings that are lost, which includes one that's partly sent.

@@ -1,4 +1,5 @@
 // A node with no network, disk or clock, for tests of the commands.
+import server/saved_state
 import ./commands
 import ./protocol
 import ./queries
@@ -21,6 +22,7 @@ pub fn node_after(lines: [Str]) -> Node {
 pub fn Node.send(edit self, line: Str, caller: Name = "me") -> List<Text> {
   var draft = copy @state
   lines = respond(edit draft, caller, line, @now) catch reason { return ["ERR {reason.name}"] }
+  expect follows_rules(@state, draft)
   @state = draft
   lines
 }
@@ -30,4 +32,10 @@ fn respond(edit state: State, caller: Name, line: Str, now: Time) -> List<Text> 
     :command(command) => commands.run(edit state, caller, command, now)
     :look_up(name) => queries.look_up(state, caller, name)
   }
+}
+
+pub fn follows_rules(before: State, after: State) -> Bool {
+  var tx = saved_state.fake_tx("", Moment.epoch())
+  saved_state.run_rules(before, after, edit tx)
+  tx.broken_rule is none
 }

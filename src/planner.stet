@@ -27,14 +27,13 @@ pub fn Planner.new(state: State, now: Time) -> Planner {
 // Books the earliest route from the batch's last stop, if one arrives in time. Any batches that
 // it displaces are replanned by `finish`.
 pub fn Planner.route(edit self, state: State, number: BatchNumber, edit batch: Batch) {
-  request = batch.request
-  cargo = Cargo { batch: number, bytes: request.bytes, priority: request.priority }
+  cargo = batch.cargo(number)
   trip = Trip {
     cargo,
     from: batch.last_stop(),
-    to: request.to,
+    to: batch.request.to,
     ready: max(batch.arrival(), @now),
-    deadline: request.deadline,
+    deadline: batch.request.deadline,
   }
 
   path = @gentlest_path(trip) else return
@@ -45,8 +44,7 @@ pub fn Planner.route(edit self, state: State, number: BatchNumber, edit batch: B
     booked = @network.book(leg.link, cargo, ready, right) else panic("that right finds a slot")
 
     link = @network.links[leg.link]
-    window = link.contact.window
-    batch.add_hop(Hop { contact: link.id, from: window.from, to: window.to, slot: booked.slot })
+    batch.add_hop(Hop.over(link.id, link.contact.window, booked.slot))
     for lost in booked.lost { @displace(state, lost) }
   }
 }

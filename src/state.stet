@@ -1,8 +1,8 @@
 // The stored data, and the rules that every change to it has to follow.
 import server/saved_state
 import server/store
-import ./batches { Batch }
-import ./contacts { Contact }
+import ./batches { Batch, Hop }
+import ./contacts { Booking, Contact }
 import ./units { BatchNumber, Id }
 
 data BatchIndexes { id: store.Index<Id> }
@@ -25,7 +25,51 @@ pub const database = saved_state.Database<State>.new()
 pub fn State.new() -> State { State {} }
 
 pub State is saved_state.Stored {
-  fn rules(_before: State, _after: State, edit _tx: saved_state.Tx) {}
+  // A route is stored twice, as its batch's hops and as its contacts' bookings. This checks after
+  // every change that the two still agree, and nothing is saved if they don't.
+  fn rules(before: State, after: State, edit tx: saved_state.Tx) {
+    batches_agree = after.batches.all_changes(before.batches, (number, was, now) => {
+      after.agrees_on_hops(number, was) and after.agrees_on_hops(number, now)
+    })
+
+    tx.guard_rule("a batch's hops are booked, and the ones that it gave up aren't", batches_agree)
+
+    contacts_agree = after.contacts.all_changes(before.contacts, (id, was, now) => {
+      after.agrees_on_bookings(id, was, except: now)
+        and after.agrees_on_bookings(id, now, except: was)
+    })
+
+    tx.guard_rule(
+      "a contact's bookings are in routes, and the ones that it lost aren't",
+      contacts_agree,
+    )
+  }
+}
+
+// Whether a hop is both in its batch's route and booked on its contact, or else is neither.
+fn State.agrees_on(self, hop: Hop, booking: Booking) -> Bool {
+  number = booking.cargo.batch
+  is_planned =
+    @batches.read(number, batch => batch.cargo(number) == booking.cargo and batch.has(hop))
+  is_booked = @contacts.read(hop.contact, contact => {
+    contact.window.from == hop.from and contact.window.to == hop.to and contact.has(booking)
+  })
+
+  (is_planned == true) == (is_booked == true)
+}
+
+fn State.agrees_on_hops(self, number: BatchNumber, row: Batch?) -> Bool {
+  batch = row else return true
+  batch.hops.all(hop => @agrees_on(hop, Booking { cargo: batch.cargo(number), slot: hop.slot }))
+}
+
+// Leaves out the bookings that `except` has too, since a change touches few of a contact's.
+fn State.agrees_on_bookings(self, id: Id, row: Frozen<Contact>?, except: Frozen<Contact>?) -> Bool {
+  contact = row else return true
+  contact.bookings.all(booking => {
+    is_unchanged = except is some(other) and other.has(booking)
+    is_unchanged or @agrees_on(Hop.over(id, contact.window, booking.slot), booking)
+  })
 }
 
 pub fn State.find_batch(self, id: Id) -> (BatchNumber, Batch)? { @batches.find(it => it.id, id) }
