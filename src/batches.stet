@@ -23,6 +23,7 @@ pub type Batch {
   pub readonly id: Id,
   pub readonly request: Request,
   pub readonly hops: List<Hop> = [],
+  pub revision: Int = 0,  // Set by State.save_batch.
 }
 
 pub Batch is store.Row, Equal

@@ -149,3 +149,39 @@ test "whatever fails, a cancellation and its replanning happen together, and a c
     expect was_saved or (was_dropped and not reply.starts_with("OK"))
   })
 }
+
+fn receive(connection: Str, timeout: Duration) -> Text {
+  write_bytes(connection, "", timeout).bytes().utf8_lossy().trim_end()
+}
+
+test "a watching owner hears of a cancellation at once, and one that was away hears later" {
+  with_server(() => {
+    expect send("oslo", "CONTACT pass sat home {at(0)} {at(60)} 100") == "OK 0"
+    expect send("ops", "ROUTE b sat home 1000 normal 0 {at(900)}") == route_by("oslo", 0)
+    expect send("ops", "WATCH 1") == ""
+
+    report = "OK 2\nCURSOR 2\nUNDELIVERABLE ops/b sat"
+    expect send("oslo", "CANCEL pass") == "OK 1\nUNDELIVERABLE ops/b sat"
+    expect receive("ops", 10ms) == report
+
+    power_loss()
+    start([])
+    sign_in("back", "ops")
+    expect send("back", "WATCH 1") == report
+  })
+}
+
+test "a watch with no news ends after 30 seconds, or at a shutdown" {
+  with_server(() => {
+    expect send("ops", "WATCH 1") == "ERR bad"
+    expect send("ops", "WATCH 0") == ""
+    expect receive("ops", 19s) == ""
+    expect receive("ops", 3s) == "OK 1\nCURSOR 0"
+
+    expect send("ops", "WATCH 0") == ""
+    since = checkpoint()
+    send_sigterm()
+    expect since.exit_codes() == [0]
+    expect receive("ops", 1s) == "OK 1\nCURSOR 0"
+  })
+}

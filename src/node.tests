@@ -31,6 +31,7 @@ fn respond(edit state: State, caller: Name, line: Str, now: Time) -> List<Text> 
   match protocol.parse(line) {
     :command(command) => commands.run(edit state, caller, command, now)
     :look_up(name) => queries.look_up(state, caller, name)
+    :watch(cursor) => queries.news(state, caller, cursor)
   }
 }
 

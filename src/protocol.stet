@@ -4,7 +4,7 @@ import ./contacts { Window }
 import ./rejection { Rejection }
 import ./units { ByteCount, Name, Priority, Rate, Time }
 
-pub type Message = command(Command) | look_up(name: Name)
+pub type Message = command(Command) | look_up(name: Name) | watch(cursor: Int)
 
 // The messages that write.
 pub type Command =
@@ -28,7 +28,8 @@ pub fn parse(line: [u8]) -> Message {
     ["ROUTE", name, from, to, bytes, priority, ready, deadline] =>
       :command(:route(parse_name(name), parse_request(from, to, bytes, priority, ready, deadline)))
     ["BATCH", name] => :look_up(parse_name(name))
-    ["CONTACT" | "CANCEL" | "ROUTE" | "BATCH", ..] => fail Rejection.args
+    ["WATCH", cursor] => :watch(parse_number(cursor))
+    ["CONTACT" | "CANCEL" | "ROUTE" | "BATCH" | "WATCH", ..] => fail Rejection.args
     else => fail Rejection.unknown
   }
 }

@@ -3,12 +3,15 @@ import server/saved_state
 import server/store
 import ./batches { Batch, Hop }
 import ./contacts { Booking, Contact }
-import ./units { BatchNumber, Id }
+import ./units { BatchNumber, Id, Name, owner_of }
 
-data BatchIndexes { id: store.Index<Id> }
+data BatchIndexes { id: store.Index<Id>, news: store.Index<(Text, Int)> }
 
 BatchIndexes is store.Indexes<BatchNumber, Batch> {
-  fn add_keys(edit self, _number: BatchNumber, batch: Batch) { @id.add_unique(batch.id) }
+  fn add_keys(edit self, _number: BatchNumber, batch: Batch) {
+    @id.add_unique(batch.id)
+    @news.add((owner_of(batch.id), batch.revision))
+  }
 }
 
 pub type State {
@@ -16,6 +19,7 @@ pub type State {
   pub readonly batches: store.Table<BatchNumber, Batch, store.InMemory, BatchIndexes> =
     store.Table(),
   batches_numbered: Int = 0,
+  pub readonly last_revision: Int = 0,
 }
 
 pub State is store.Tables
@@ -83,6 +87,14 @@ pub fn State.new_batch_number(edit self) -> BatchNumber {
   BatchNumber(@batches_numbered)
 }
 
+// Returns an owner's batches that were saved after this revision, in that order.
+pub fn State.batches_after(self, owner: Name, revision: Int, limit: Size) -> List<Batch> {
+  @batches.all_by(it => it.news).under(owner).after((owner, revision)).limit(limit).values()
+}
+
+// Each save gets the next revision, which is how the batch's owner finds out about it.
 pub fn State.save_batch(edit self, number: BatchNumber, take batch: Batch) {
+  @last_revision += 1
+  batch.revision = @last_revision
   @batches.put(number, batch)
 }

@@ -14,6 +14,7 @@ import ./state { database }
 import ./units { Name, Time }
 
 const max_line_size = 1_024
+const max_watch = 30s
 
 pub const options: listener.Options = listener.Options {
   request_read_timeout: 30s,
@@ -32,7 +33,7 @@ pub fn handle_connection(edit connection: listener.Connection, tokens: config.To
   loop {
     connection.mark_idle()  // A shutdown doesn't wait for a connection that is between requests.
     line = connection.read_line(max_line_size)
-    lines = respond(caller, line) catch e {
+    lines = respond(edit connection, caller, line) catch e {
       match e {
         // The client may be speaking another protocol, so its later lines mustn't run as commands.
         Rejection(:unknown) => return connection.send("ERR unknown\n")
@@ -40,8 +41,9 @@ pub fn handle_connection(edit connection: listener.Connection, tokens: config.To
           connection.send("ERR {reason.name}\n")
           continue
         }
+        listener.EndReason(reason) => fail reason
         error.Error(failure) => {
-          Log.line("can't save a change: {failure}")
+          Log.line("the store failed: {failure}")
           return connection.send("ERR down\n")
         }
       }
@@ -60,10 +62,14 @@ fn sign_in(connection: listener.Connection, line: [u8], tokens: config.Tokens) -
   }
 }
 
-fn respond(caller: Name, line: [u8]) -> List<Text> {
+fn respond(edit connection: listener.Connection, caller: Name, line: [u8]) -> List<Text> {
   match protocol.parse(line) {
     :command(command) => run_command(caller, command)
     :look_up(name) => queries.look_up(database.state(), caller, name)
+    :watch(cursor) => {
+      wait_for_news(edit connection, caller, cursor)
+      queries.news(database.state(), caller, cursor)
+    }
   }
 }
 
@@ -72,6 +78,19 @@ fn run_command(caller: Name, command: Command) -> List<Text> {
     now = Time.of(tx.now.ms()) else panic("the clock is set to before 1970 or after 9999")
     commands.run(edit state, caller, command, now)
   })
+}
+
+// Returns early if the server is shutting down.
+fn wait_for_news(edit connection: listener.Connection, caller: Name, cursor: Int) {
+  if cursor > database.state().last_revision { return }
+
+  connection.flush()
+  give_up_at = Clock.monotonic() + max_watch
+  while Clock.monotonic() < give_up_at and not listener.is_draining() {
+    if queries.has_news(database.state(), caller, cursor) { return }
+    watch = database.watch(state => queries.has_news(state, caller, cursor))
+    _ = connection.wait_for(watch.key, 1s, () => watch.is_due())
+  }
 }
 
 fn send_ok(edit connection: listener.Connection, lines: [Text]) {

@@ -26,6 +26,7 @@ pub type Stop = Name
 pub type Id = Text
 
 pub fn id_of(owner: Name, name: Name) -> Id { "{owner}/{name}" }
+pub fn owner_of(id: Id) -> Text { id.cut('/').0 }
 
 fn is_name(text: Str) -> Bool {
   1 <= text.size <= 32 and text.bytes.all(c => c is 'a'..='z' | '0'..='9' | '-' | '_' | '.')
