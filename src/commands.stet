@@ -18,6 +18,10 @@ pub fn run(edit state: State, caller: Name, command: Command, now: Time) -> List
     }
     :cancel(name) => cancel(edit state, id_of(caller, name), now)
     :route(name, request) => route(edit state, id_of(caller, name), request, now)
+    :drop(name) => {
+      drop(edit state, id_of(caller, name), now)
+      []
+    }
   }
 }
 
@@ -54,4 +58,11 @@ fn route(edit state: State, id: Id, request: Request, now: Time) -> List<Text> {
 
   state.save_batch(number, batch)
   reports.in_full(batch) + planner.finish(edit state).map(reports.outcome)
+}
+
+fn drop(edit state: State, id: Id, now: Time) {
+  (number, _) = state.find_batch(id) else fail Rejection.missing
+  var planner = Planner(state, now)
+  planner.forget(edit state, number)
+  _ = planner.finish(edit state)
 }

@@ -108,3 +108,11 @@ test "only its owner can cancel a window, and it stays canceled" {
   expect node.send(relay[0]) == ["ERR withdrawn"]
   expect node.send("ROUTE a sat oslo 1 normal 0 900") == ["ERR undeliverable"]
 }
+
+test "only its owner can drop a batch, which frees its room and its name" {
+  var node = node_after(relay + ["ROUTE a sat home 100 normal 0 900"])
+  expect node.send("DROP a", caller: "other") == ["ERR missing"]
+  expect node.send("DROP a") == []
+  expect node.send("DROP a") == ["ERR missing"]
+  expect node.send("ROUTE a sat home 98 normal 0 900")[0] == "ROUTED me/a 247"
+}

@@ -8,6 +8,7 @@ import tasks
 import server/config
 import server/listener
 import server/saved_state
+import ./expiry
 import ./state { database }
 import ./talk
 import ./units { Name }
@@ -34,6 +35,7 @@ fn run_listener(address: net.Address, tokens: config.Tokens) {
     port => Console.line("listening on {address.line_with_port(port)}"),
     connection => talk.handle_connection(edit connection, tokens),
     talk.send_goodbye,
+    background: expiry.forget_old_regularly,
   )
   if not has_listened { tasks.quit(1) }
 }

@@ -185,3 +185,19 @@ test "a watch with no news ends after 30 seconds, or at a shutdown" {
     expect receive("ops", 1s) == "OK 1\nCURSOR 0"
   })
 }
+
+test "the server follows its clock, and forgets a batch a day after it arrives" {
+  with_server(() => {
+    advertise_two_passes()
+    expect send("ops", "ROUTE b sat home 1000 normal 0 {at(900)}") == route_by("oslo", 0)
+
+    scenarios.move_clock(Duration.from_ms(at(20) - checkpoint().at))
+    expect send("oslo", "CANCEL pass") == "OK 0"  // The batch has already crossed it.
+    expect send("ops", "BATCH b") == route_by("oslo", 0)
+
+    scenarios.move_clock(24h)
+    scenarios.wait(61s)
+    sign_in("later", "ops")
+    expect send("later", "BATCH b") == "ERR missing"
+  })
+}

@@ -1,5 +1,6 @@
 // A working copy of the contacts, arranged for searching. One request may plan thousands of
 // batches, so it reads the contacts from the store once, and saves the ones it edited at its end.
+import ./batches { Hop }
 import ./contacts { Booked, Booking, Cargo, Contact, RightOfWay }
 import ./units { Id, Stop, Time }
 
@@ -35,9 +36,11 @@ pub fn Network.book(
   @links[link].contact.edit_value(contact => contact.book(cargo, ready, right))
 }
 
-pub fn Network.release(edit self, id: Id, booking: Booking) {
-  link = @link_to_edit(id)
-  @links[link].contact.edit_value(contact => contact.release(booking))
+pub fn Network.release(edit self, cargo: Cargo, hops: [Hop]) {
+  for hop in hops {
+    link = @link_to_edit(hop.contact)
+    @links[link].contact.edit_value(contact => contact.release(Booking { cargo, slot: hop.slot }))
+  }
 }
 
 pub fn Network.withdraw(edit self, id: Id, now: Time) -> List<Booking> {

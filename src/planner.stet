@@ -83,6 +83,13 @@ pub fn Planner.withdraw(edit self, state: State, contact: Id) {
   for lost in @network.withdraw(contact, @now) { @displace(state, lost) }
 }
 
+// Removes a batch, and frees its bookings.
+pub fn Planner.forget(edit self, edit state: State, number: BatchNumber) {
+  batch = state.batch(number)
+  @network.release(batch.cargo(number), batch.hops)
+  state.remove_batch(number)
+}
+
 // Frees the rest of the route of a batch that has lost a booking. The batch keeps the earlier hops
 // that it has begun, since those can't be undone, and is replanned from where they end.
 fn Planner.displace(edit self, state: State, lost: Booking) {
@@ -90,9 +97,7 @@ fn Planner.displace(edit self, state: State, lost: Booking) {
   if not @displaced.has(number) { @queue.push(lost.cargo, goes_first) }
 
   edit batch = @displaced.get_or_insert_by(number, () => state.batch(number))
-  for hop in batch.cut_from(min(lost.slot.depart, @now)) {
-    @network.release(hop.contact, Booking { cargo: lost.cargo, slot: hop.slot })
-  }
+  @network.release(lost.cargo, batch.cut_from(min(lost.slot.depart, @now)))
 }
 
 // Replans the displaced batches and any that those displace, saves them and the contacts, and

@@ -11,6 +11,7 @@ pub type Command =
   | advertise(name: Name, window: Window)
   | cancel(name: Name)
   | route(name: Name, request: Request)
+  | drop(name: Name)
 
 // Returns the token in a connection's first line.
 pub fn parse_sign_in(line: [u8]) -> Text {
@@ -27,9 +28,10 @@ pub fn parse(line: [u8]) -> Message {
     ["CANCEL", name] => :command(:cancel(parse_name(name)))
     ["ROUTE", name, from, to, bytes, priority, ready, deadline] =>
       :command(:route(parse_name(name), parse_request(from, to, bytes, priority, ready, deadline)))
+    ["DROP", name] => :command(:drop(parse_name(name)))
     ["BATCH", name] => :look_up(parse_name(name))
     ["WATCH", cursor] => :watch(parse_number(cursor))
-    ["CONTACT" | "CANCEL" | "ROUTE" | "BATCH" | "WATCH", ..] => fail Rejection.args
+    ["CONTACT" | "CANCEL" | "ROUTE" | "DROP" | "BATCH" | "WATCH", ..] => fail Rejection.args
     else => fail Rejection.unknown
   }
 }

@@ -98,3 +98,5 @@ pub fn State.save_batch(edit self, number: BatchNumber, take batch: Batch) {
   batch.revision = @last_revision
   @batches.put(number, batch)
 }
+
+pub fn State.remove_batch(edit self, number: BatchNumber) { @batches.remove(number) }

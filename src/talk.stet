@@ -11,7 +11,7 @@ import ./protocol { Command }
 import ./rejection { Rejection }
 import ./queries
 import ./state { database }
-import ./units { Name, Time }
+import ./units { Name, time_of }
 
 const max_line_size = 1_024
 const max_watch = 30s
@@ -75,8 +75,7 @@ fn respond(edit connection: listener.Connection, caller: Name, line: [u8]) -> Li
 
 fn run_command(caller: Name, command: Command) -> List<Text> {
   database.change(rules.no_caller(), (state, tx) => {
-    now = Time.of(tx.now.ms()) else panic("the clock is set to before 1970 or after 9999")
-    commands.run(edit state, caller, command, now)
+    commands.run(edit state, caller, command, time_of(tx.now))
   })
 }
 

@@ -4,6 +4,10 @@
 // Milliseconds since 1970 in UTC, up to the end of the year 9999.
 pub type Time = Int where 0 <= it <= 253_402_300_799_999
 
+pub fn time_of(now: Moment) -> Time {
+  Time.of(now.ms()) else panic("the clock is set to before 1970 or after 9999")
+}
+
 pub type ByteCount = Int where 1 <= it <= 1_000_000_000_000_000
 pub type Rate = Int where 1 <= it <= 1_000_000_000_000  // In bytes a second.
 

@@ -1,0 +1,46 @@
+// Forgets the batches and contacts that have been over for a day, so that the node doesn't fill up.
+import tasks
+import server/rules
+import ./batches { Batch }
+import ./contacts { Contact }
+import ./planner { Planner }
+import ./state { database, State }
+import ./units { Time, time_of }
+
+const keep_for = 24h.ms()
+
+// The report of an undeliverable batch is kept past its deadline, since its owner expects the batch
+// until then.
+fn is_batch_old(batch: Batch, now: Time) -> Bool {
+  over_at = if batch.is_routed() { batch.arrival() } else { batch.request.deadline }
+  now - over_at >= keep_for
+}
+
+// A contact outlives the batches that crossed it.
+fn is_contact_old(contact: Contact, now: Time) -> Bool {
+  over_at = min(contact.window.end, contact.withdrawn_at else contact.window.end)
+  now - over_at >= keep_for and contact.bookings.is_empty()
+}
+
+pub fn forget_old(edit state: State, now: Time) {
+  var planner = Planner(state, now)
+  for number in state.batches.all().keys() {
+    if is_batch_old(state.batch(number), now) { planner.forget(edit state, number) }
+  }
+
+  _ = planner.finish(edit state)
+  for (id, contact) in state.contacts.all().to_list() {
+    if is_contact_old(contact, now) { state.contacts.remove(id) }
+  }
+}
+
+pub fn forget_old_regularly() {
+  while tasks.sleep(1m) is :woke {
+    database.change(rules.no_caller(), (state, tx) => {
+      tx.allow_when_full()
+      forget_old(edit state, time_of(tx.now))
+    }) catch e {
+      Log.line("can't forget old batches and contacts yet: {e}")
+    }
+  }
+}
