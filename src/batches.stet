@@ -23,7 +23,8 @@ pub type Batch {
   pub readonly id: Id,
   pub readonly request: Request,
   pub readonly hops: List<Hop> = [],
-  pub revision: Int = 0,  // Set by State.save_batch.
+  pub is_over_quota: Bool = false,  // It had a route, but the node had no room to keep it.
+  pub revision: Int = 0,            // Set by State.save_batch.
 }
 
 pub Batch is store.Row, Equal

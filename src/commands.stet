@@ -4,20 +4,27 @@ import ./batches { Batch, Request }
 import ./contacts { Contact, Window }
 import ./planner { Planner }
 import ./protocol { Command }
+import ./quotas { Quotas }
 import ./rejection { Rejection }
 import ./reports
 import ./state { State }
 import ./units { Id, id_of, Name, Time }
 
 // Returns the lines that follow the reply's "OK".
-pub fn run(edit state: State, caller: Name, command: Command, now: Time) -> List<Text> {
+pub fn run(
+  edit state: State,
+  caller: Name,
+  command: Command,
+  now: Time,
+  quotas: Quotas,
+) -> List<Text> {
   match command {
     :advertise(name, window) => {
-      advertise(edit state, id_of(caller, name), window, now)
+      advertise(edit state, id_of(caller, name), window, now, quotas)
       []
     }
-    :cancel(name) => cancel(edit state, id_of(caller, name), now)
-    :route(name, request) => route(edit state, id_of(caller, name), request, now)
+    :cancel(name) => cancel(edit state, id_of(caller, name), now, quotas)
+    :route(name, request) => route(edit state, id_of(caller, name), request, now, quotas)
     :drop(name) => {
       drop(edit state, id_of(caller, name), now)
       []
@@ -25,7 +32,7 @@ pub fn run(edit state: State, caller: Name, command: Command, now: Time) -> List
   }
 }
 
-fn advertise(edit state: State, id: Id, window: Window, now: Time) {
+fn advertise(edit state: State, id: Id, window: Window, now: Time, quotas: Quotas) {
   if state.contacts.get(id) is some(known) {
     if known.withdrawn_at is not none { fail Rejection.withdrawn }
     if known.window != window { fail Rejection.exists }
@@ -33,27 +40,31 @@ fn advertise(edit state: State, id: Id, window: Window, now: Time) {
   }
 
   if window.end <= now { fail Rejection.past }
+  if state.contacts.size() >= quotas.contacts { fail Rejection.full }
   state.contacts.insert(id, Frozen.of(Contact(window)))
 }
 
-fn cancel(edit state: State, id: Id, now: Time) -> List<Text> {
+fn cancel(edit state: State, id: Id, now: Time, quotas: Quotas) -> List<Text> {
   contact = state.contacts.get(id) else fail Rejection.missing
   if contact.withdrawn_at is not none { return [] }
 
-  var planner = Planner(state, now)
+  var planner = Planner(state, now, quotas)
   planner.withdraw(state, id)
   planner.finish(edit state).map(reports.outcome)
 }
 
-fn route(edit state: State, id: Id, request: Request, now: Time) -> List<Text> {
+fn route(edit state: State, id: Id, request: Request, now: Time, quotas: Quotas) -> List<Text> {
   if state.find_batch(id) is some((_, known)) {
     if known.request != request { fail Rejection.exists }
     return reports.in_full(known)  // A repeated request doesn't book a second route.
   }
 
+  if state.batches.size() >= quotas.batches { fail Rejection.full }
+
   number = state.new_batch_number()
-  var planner = Planner(state, now), batch = Batch(id, request)
-  planner.route(state, number, edit batch)
+  var planner = Planner(state, now, quotas), batch = Batch(id, request)
+  planner.route(state, number, edit batch, quotas.hops_to_admit)
+  if batch.is_over_quota { fail Rejection.full }
   if not batch.is_routed() { fail Rejection.undeliverable }
 
   state.save_batch(number, batch)

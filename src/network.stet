@@ -25,6 +25,8 @@ pub fn Network.add(edit self, id: Id, take contact: Frozen<Contact>) {
   @links.push(Link { id, contact })
 }
 
+pub fn Network.booking_count(self) -> Int { @links.sum(link => link.contact.bookings.size) }
+
 pub fn Network.book(
   edit self,
   link: LinkIndex,

@@ -3,10 +3,11 @@ import server/saved_state
 import ./commands
 import ./protocol
 import ./queries
+import ./quotas { Quotas }
 import ./state { State }
 import ./units { Name, Time }
 
-pub data Node { state: State = State.new(), now: Time = 0 }
+pub data Node { state: State = State.new(), now: Time = 0, quotas: Quotas = Quotas {} }
 
 // Returns a node that has accepted these lines.
 pub fn node_after(lines: [Str]) -> Node {
@@ -21,15 +22,18 @@ pub fn node_after(lines: [Str]) -> Node {
 // Handles a line as talk.stet does. Returns the lines after the "OK", or the one line of an error.
 pub fn Node.send(edit self, line: Str, caller: Name = "me") -> List<Text> {
   var draft = copy @state
-  lines = respond(edit draft, caller, line, @now) catch reason { return ["ERR {reason.name}"] }
+  lines = respond(edit draft, caller, line, @now, @quotas) catch reason {
+    return ["ERR {reason.name}"]
+  }
+
   expect follows_rules(@state, draft)
   @state = draft
   lines
 }
 
-fn respond(edit state: State, caller: Name, line: Str, now: Time) -> List<Text> {
+fn respond(edit state: State, caller: Name, line: Str, now: Time, quotas: Quotas) -> List<Text> {
   match protocol.parse(line) {
-    :command(command) => commands.run(edit state, caller, command, now)
+    :command(command) => commands.run(edit state, caller, command, now, quotas)
     :look_up(name) => queries.look_up(state, caller, name)
     :watch(cursor) => queries.news(state, caller, cursor)
   }

@@ -2,6 +2,7 @@
 import ./batches { Batch, Hop }
 import ./contacts { Booking, Cargo, RightOfWay }
 import ./network { LinkIndex, Network }
+import ./quotas { Quotas }
 import ./search { Path, Trip }
 import ./state { State }
 import ./units { BatchNumber, Id, Priority, Time }
@@ -9,6 +10,7 @@ import ./units { BatchNumber, Id, Priority, Time }
 pub type Planner {
   network: Network,
   now: Time,
+  quotas: Quotas,
   displaced: Map<BatchNumber, Batch> = Map(),  // The batches that have lost a booking.
   queue: Heap<Cargo> = Heap(),  // The same batches, in the order that they're replanned.
 }
@@ -18,15 +20,21 @@ fn goes_first(a: Cargo, b: Cargo) -> Bool {
   (-a.priority.rank, a.batch) < (-b.priority.rank, b.batch)
 }
 
-pub fn Planner.new(state: State, now: Time) -> Planner {
+pub fn Planner.new(state: State, now: Time, quotas: Quotas = Quotas {}) -> Planner {
   var network = Network()
   for row in state.contacts.all() { network.add(row.key(), row.value()) }
-  Planner { network, now }
+  Planner { network, now, quotas }
 }
 
 // Books the earliest route from the batch's last stop, if one arrives in time. Any batches that
 // it displaces are replanned by `finish`.
-pub fn Planner.route(edit self, state: State, number: BatchNumber, edit batch: Batch) {
+pub fn Planner.route(
+  edit self,
+  state: State,
+  number: BatchNumber,
+  edit batch: Batch,
+  max_hops: Size,
+) {
   cargo = batch.cargo(number)
   trip = Trip {
     cargo,
@@ -36,7 +44,13 @@ pub fn Planner.route(edit self, state: State, number: BatchNumber, edit batch: B
     deadline: batch.request.deadline,
   }
 
+  batch.is_over_quota = false
   path = @gentlest_path(trip) else return
+  if @network.booking_count() + path.legs.size > max_hops {
+    batch.is_over_quota = true
+    return
+  }
+
   for position, leg in path.legs {
     ready = max(batch.arrival(), @now)
     needed_by = path.legs.get(position + 1)?.slot.depart else path.arrival
@@ -106,7 +120,7 @@ pub fn Planner.finish(take self, edit state: State) -> List<Batch> {
   var replanned = List<Batch>()
   while @queue.pop(goes_first) is some(Cargo { batch: number, .. }) {
     var batch = @displaced.swap_remove(number) else panic("a queued batch is displaced")
-    @route(state, number, edit batch)
+    @route(state, number, edit batch, @quotas.hops_to_replan)
     state.save_batch(number, batch)
     replanned.push(batch)
   }

@@ -9,4 +9,5 @@ pub type Rejection =
   | missing        // The caller has nothing by that name.
   | past           // The window has already ended.
   | withdrawn      // The window by that name was canceled.
+  | full           // The node has reached one of its quotas.
   | undeliverable  // No route arrives by the deadline.

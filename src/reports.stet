@@ -7,6 +7,8 @@ pub fn in_full(batch: Batch) -> List<Text> { [outcome(batch)] + batch.hops.map(h
 pub fn outcome(batch: Batch) -> Text {
   if batch.is_routed() {
     "ROUTED {batch.id} {batch.arrival()}"
+  } else if batch.is_over_quota {
+    "UNDELIVERABLE {batch.id} {batch.last_stop()} full"
   } else {
     "UNDELIVERABLE {batch.id} {batch.last_stop()}"
   }

@@ -8,6 +8,7 @@ import server/listener
 import server/rules
 import ./commands
 import ./protocol { Command }
+import ./quotas { Quotas }
 import ./rejection { Rejection }
 import ./queries
 import ./state { database }
@@ -75,7 +76,8 @@ fn respond(edit connection: listener.Connection, caller: Name, line: [u8]) -> Li
 
 fn run_command(caller: Name, command: Command) -> List<Text> {
   database.change(rules.no_caller(), (state, tx) => {
-    commands.run(edit state, caller, command, time_of(tx.now))
+    if command is :cancel(_) | :drop(_) { tx.allow_when_full() }
+    commands.run(edit state, caller, command, time_of(tx.now), Quotas {})
   })
 }
 
