@@ -70,6 +70,11 @@ pub fn Contact.book(edit self, cargo: Cargo, ready: Time, right: RightOfWay) -> 
   Booked { slot, lost }
 }
 
+pub fn Contact.is_free(self, slot: Slot) -> Bool {
+  next = @bookings.get(@first_unfinished(slot.depart)) else return true
+  next.slot.depart >= slot.arrive
+}
+
 pub fn Contact.has(self, booking: Booking) -> Bool {
   @bookings.get(@first_unfinished(booking.slot.depart)) == booking
 }

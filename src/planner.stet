@@ -71,8 +71,19 @@ fn Planner.rights_of(self, cargo: Cargo) -> List<RightOfWay> {
 
 // Returns a path that arrives earliest, found with the weakest right of way that arrives then.
 fn Planner.gentlest_path(self, trip: Trip) -> Path? {
-  paths = @rights_of(trip.cargo).filter_map(right => search.earliest_path(@network, trip, right))
-  paths.min_by(path => path.arrival)
+  own_right = RightOfWay { priority: trip.cargo.priority, now: @now }
+  earliest = try search.earliest_path(@network, trip, own_right)
+  if earliest.legs.all(leg => @network.links[leg.link].contact.is_free(leg.slot)) {
+    return earliest
+  }
+
+  as_early = Trip { ..trip, deadline: earliest.arrival }
+  for right in @rights_of(trip.cargo) {
+    if right == own_right { break }
+    if search.earliest_path(@network, as_early, right) is some(path) { return path }
+  }
+
+  earliest
 }
 
 // Returns the weakest right of way that gets the cargo across a link in time. So a batch that would
