@@ -1,0 +1,58 @@
+// Starts the built server, and talks to it on real sockets. The scripts share it.
+import exec
+import net
+import settings
+import tasks
+import server/listener
+
+pub type Client { socket: net.Conn, connection: listener.Connection }
+
+fn port_number() -> net.Port { settings.port("PORT") else panic("PORT isn't set") }
+
+// Each call starts the server on the same data, and has to end with a clean shutdown.
+pub fn with_server(scenario: fn()) {
+  program = Env.get("PROGRAM") else panic("PROGRAM isn't set")
+  command = exec.any_program(program, ["--listen", "127.0.0.1:{port_number()}"])
+  tokens = exec.EnvVar { name: "TOKENS", value: "oslo:token-for-oslo-0000,ops:token-for-ops-0000" }
+  how = exec.Start { output: :pipe, error: :inherit, settings: [tokens] }
+  :started(server) = exec.start(command, how) else panic("the server didn't start")
+  if Exec.stream(server, :output)?.next() is none { panic("the server didn't start") }
+
+  scenario()
+  if exec.stop(server, :term, 10s) is not :exited(0) { panic("the server didn't stop cleanly") }
+}
+
+pub fn sign_in(caller: Str) -> Client {
+  socket = net.connect("127.0.0.1", port_number()) catch e { panic("can't connect: {e}") }
+  connection = listener.wrap_outgoing(socket.id(), 5m)
+  var client = Client { socket, connection }
+  _ = client.ask("AUTH token-for-{caller}-0000")
+  client
+}
+
+// Returns the lines after the reply's "OK", and panics on any other reply.
+pub fn Client.ask(edit self, request: Str) -> List<Text> {
+  @connection.send("{request}\n") catch e { panic("can't send {request}: {e}") }
+  status = @read_line()
+  count = status.strip_prefix("OK ")?.to_int() else panic("{request} got {status}")
+  var lines = List<Text>()
+  for _ in 0..count { lines.push(@read_line()) }
+  lines
+}
+
+fn Client.read_line(edit self) -> Text {
+  line = @connection.read_line(1_024) catch e { panic("there was no reply: {e}") }
+  line.utf8_lossy()
+}
+
+// Sends so many requests, from 50 connections at once.
+pub fn send_all(caller: Str, count: Int, request: pure fn(Int) -> Text) {
+  _ = tasks.map_index(50, first => {
+    var client = sign_in(caller)
+    for i in first..count by 50 { _ = client.ask(request(i)) }
+  })
+}
+
+pub fn confirm(holds: Bool, rule: Str) {
+  if not holds { panic("it isn't true that {rule}") }
+}
