@@ -1,5 +1,7 @@
 // A contact is a window in which one stop can send to another. It carries one batch at a time, so
 // booking room on it means taking a slot of its time.
+part proofs/contacts
+
 import server/store
 import ./units { BatchNumber, ByteCount, Priority, Rate, Stop, Time }
 
@@ -28,8 +30,30 @@ pub data Booked { slot: Slot, lost: List<Booking> }
 
 pub type Contact {
   pub readonly window: Window,
-  pub readonly bookings: List<Booking> = [],  // In order of time.
+  pub readonly bookings: List<Booking> = [],
   pub readonly withdrawn_at: Time? = none,
+}
+  // Each slot is inside the window, and is long enough for its bytes.
+  claim every booking in @bookings {
+    @window.start <= booking.slot.depart
+      and booking.slot.arrive <= @window.end
+      and i128(booking.cargo.bytes) * 1_000
+        <= i128(booking.slot.arrive - booking.slot.depart) * @window.rate
+  }
+  // The slots are in order of time, and don't overlap.
+  claim every i in 1..@bookings.size { @bookings[i - 1].slot.arrive <= @bookings[i].slot.depart }
+  // A withdrawn contact keeps only what had already crossed it.
+  claim if @withdrawn_at is some(time) {
+    every booking in @bookings { booking.slot.arrive <= time }
+  }
+
+// **Capacity.** No contact is booked for more bytes than it can carry.
+pub proof fn never_overbooked(contact: Contact) {
+  spec window = contact.window
+  claim contact.bookings.sum(booking => booking.cargo.bytes) * 1_000
+    <= (window.end - window.start) * window.rate
+
+  booked_bytes_fit(contact, contact.bookings.size)
 }
 
 pub Contact is store.Row, Equal
@@ -37,20 +61,69 @@ pub Contact is store.Row, Equal
 pub fn Contact.new(window: Window) -> Contact { Contact { window } }
 
 // Rounds up to a whole millisecond, or the last bytes could be left behind.
-fn sending_time(bytes: ByteCount, rate: Rate) -> Int { (bytes * 1_000).ceil_div(rate) }
+fn sending_time(bytes: ByteCount, rate: Rate) -> Int {
+  claim result >= 1
+  claim (result - 1) * rate < bytes * 1_000 <= result * rate
+
+  (bytes * 1_000).ceil_div(rate)
+}
 
 // Returns the position of the first booking that's still unfinished at this time.
 fn Contact.first_unfinished(self, time: Time) -> Size {
+  claim result <= @bookings.size
+  claim every i in 0..@bookings.size { (i < result) == (@bookings[i].slot.arrive <= time) }
+
+  proof bookings_in_order(self)
   @bookings.partition_point(booking => booking.slot.arrive <= time)
+}
+
+// Whether the cargo could cross in this slot, once the right of way has displaced what it may.
+pub spec fn Contact.can_carry(self, cargo: Cargo, slot: Slot, right: RightOfWay) -> Bool {
+  @withdrawn_at is none
+    and @window.start <= slot.depart
+    and slot.arrive <= @window.end
+    and cargo.bytes * 1_000 <= (slot.arrive - slot.depart) * @window.rate
+    and every booking in @bookings {
+      if overlap(booking.slot, slot) { may_lose(booking, right) }
+    }
+}
+
+pub spec fn overlap(a: Slot, b: Slot) -> Bool { a.depart < b.arrive and b.depart < a.arrive }
+
+pub spec fn may_lose(booking: Booking, right: RightOfWay) -> Bool {
+  booking.slot.depart >= right.now and match booking.cargo.priority {
+    :bulk => right.priority is :normal | :urgent
+    :normal => right.priority is :urgent
+    :urgent => false
+  }
 }
 
 // Returns the first slot that can carry the cargo, and doesn't begin before `ready`.
 pub fn Contact.earliest_slot(self, cargo: Cargo, ready: Time, right: RightOfWay) -> Slot? {
+  claim if result is some(slot) { slot.depart >= ready and @can_carry(cargo, slot, right) }
+  claim every other: Slot {
+    if other.depart >= ready and @can_carry(cargo, other, right) {
+      result is some(slot) and slot.arrive <= other.arrive
+    }
+  }
+
   if @withdrawn_at is not none { return none }
 
+  proof bookings_in_order(self)
   duration = sending_time(cargo.bytes, @window.rate)
   var depart = max(ready, @window.start)
-  for booking in @bookings[@first_unfinished(depart)..] {
+  for i in @first_unfinished(depart)..@bookings.size {
+    invariant depart >= ready and depart >= @window.start
+    invariant every j in 0..i {
+      @bookings[j].slot.arrive <= depart or may_lose(@bookings[j], right)
+    }
+
+    invariant every j in i..@bookings.size { depart <= @bookings[j].slot.arrive }
+    invariant every other: Slot {
+      if other.depart >= ready and @can_carry(cargo, other, right) { depart <= other.depart }
+    }
+
+    booking = @bookings[i]
     if booking.slot.depart >= depart + duration { break }
     if not right.displaces(booking) { depart = booking.slot.arrive }
   }
@@ -61,6 +134,23 @@ pub fn Contact.earliest_slot(self, cargo: Cargo, ready: Time, right: RightOfWay)
 
 // Books the slot that `earliest_slot` returns.
 pub fn Contact.book(edit self, cargo: Cargo, ready: Time, right: RightOfWay) -> Booked? {
+  claim result?.slot == (old self).earliest_slot(cargo, ready, right)
+  claim if result is some(booked) {
+    booked.slot.depart >= ready and @bookings.has(Booking { cargo, slot: booked.slot })
+  }
+
+  // **Displacing.** Each earlier booking is kept, or else is returned, and the right allowed that.
+  claim every booking in old @bookings {
+    @bookings.has(booking) or (result is some(booked) and booked.lost.has(booking))
+  }
+
+  claim if result is some(booked) {
+    every booking in booked.lost {
+      overlap(booking.slot, booked.slot) and may_lose(booking, right)
+    }
+  }
+
+  proof bookings_in_order(self)
   slot = try @earliest_slot(cargo, ready, right)
   first = @first_unfinished(slot.depart)
   end = @bookings.partition_point(booking => booking.slot.depart < slot.arrive)
@@ -81,11 +171,18 @@ pub fn Contact.has(self, booking: Booking) -> Bool {
 
 // Does nothing if the booking has already been lost.
 pub fn Contact.release(edit self, booking: Booking) {
+  claim every other in old @bookings { other == booking or @bookings.has(other) }
+
   if @has(booking) { _ = @bookings.remove(@first_unfinished(booking.slot.depart)) }
 }
 
 // Returns the bookings that are lost, which includes one that's partly sent.
 pub fn Contact.withdraw(edit self, now: Time) -> List<Booking> {
+  claim @withdrawn_at == now
+  claim @bookings + result == old @bookings
+  claim every booking in result { booking.slot.arrive > now }
+
+  lost = @bookings.split_off(@first_unfinished(now))
   @withdrawn_at = now
-  @bookings.split_off(@first_unfinished(now))
+  lost
 }
