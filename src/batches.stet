@@ -26,6 +26,14 @@ pub type Batch {
   pub is_over_quota: Bool = false,  // It had a route, but the node had no room to keep it.
   pub revision: Int = 0,            // Set by State.save_batch.
 }
+  // **Order.** A batch leaves each stop only once all of it is there.
+  claim if @hops.first() is some(hop) {
+    hop.from == @request.from and hop.slot.depart >= @request.ready
+  }
+  claim every i in 1..@hops.size {
+    @hops[i].from == @hops[i - 1].to and @hops[i].slot.depart >= @hops[i - 1].slot.arrive
+  }
+  claim every hop in @hops { hop.slot.arrive <= @request.deadline }
 
 pub Batch is store.Row, Equal
 
@@ -49,6 +57,7 @@ pub fn Batch.arrival(self) -> Time {
 pub fn Batch.is_routed(self) -> Bool { @last_stop() == @request.to }
 
 pub fn Batch.add_hop(edit self, take hop: Hop) {
+  proved require hop.slot.depart >= @arrival()
   require hop.from == @last_stop() and hop.slot.arrive <= @request.deadline
 
   @hops.push(hop)
