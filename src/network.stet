@@ -16,6 +16,15 @@ pub type Network {
   pub readonly edited: Set<LinkIndex> = Set(),
   indexes: Map<Id, LinkIndex> = Map(),
 }
+  // A stop's departures are exactly the links that leave it.
+  claim every link in 0..@links.size {
+    @departures.get(@links[link].contact.window.from) is some(links) and links.has(link)
+  }
+  claim every stop, links in @departures {
+    every link in links {
+      link < @links.size and @links[link].contact.window.from == stop
+    }
+  }
 
 pub fn Network.new() -> Network { Network {} }
 
