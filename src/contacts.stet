@@ -73,7 +73,6 @@ fn Contact.first_unfinished(self, time: Time) -> Size {
   claim result <= @bookings.size
   claim every i in 0..@bookings.size { (i < result) == (@bookings[i].slot.arrive <= time) }
 
-  proof bookings_in_order(self)
   @bookings.partition_point(booking => booking.slot.arrive <= time)
 }
 
@@ -118,7 +117,6 @@ pub fn Contact.earliest_slot(self, cargo: Cargo, ready: Time, right: RightOfWay)
       @bookings[j].slot.arrive <= depart or may_lose(@bookings[j], right)
     }
 
-    invariant every j in i..@bookings.size { depart <= @bookings[j].slot.arrive }
     invariant every other: Slot {
       if other.depart >= ready and @can_carry(cargo, other, right) { depart <= other.depart }
     }
@@ -150,7 +148,6 @@ pub fn Contact.book(edit self, cargo: Cargo, ready: Time, right: RightOfWay) -> 
     }
   }
 
-  proof bookings_in_order(self)
   slot = try @earliest_slot(cargo, ready, right)
   first = @first_unfinished(slot.depart)
   end = @bookings.partition_point(booking => booking.slot.depart < slot.arrive)

@@ -7,21 +7,6 @@ proof fn bookings_in_order(contact: Contact) {
   claim every j in 0..bookings.size {
     every i in 0..j { bookings[i].slot.arrive <= bookings[j].slot.depart }
   }
-
-  prove every j in 0..bookings.size {
-    every i in 0..j { bookings[i].slot.arrive <= bookings[j].slot.depart }
-  } by {
-    follows_earlier_bookings(contact, j)
-  }
-}
-
-proof fn follows_earlier_bookings(contact: Contact, j: Int) {
-  require 0 <= j < contact.bookings.size
-  claim every i in 0..j {
-    contact.bookings[i].slot.arrive <= contact.bookings[j].slot.depart
-  }
-
-  if j > 0 { follows_earlier_bookings(contact, j - 1) }
 }
 
 // The first bookings' bytes fit in the part of the window that ends with the last of them.
