@@ -4,6 +4,7 @@
 - **May a batch be split?** The spec doesn't say. Here a batch crosses each hop whole, in one unbroken stretch of one window. So it can be undeliverable even though several gaps would hold it between them.
 - **Are two overlapping windows between the same stops the same radio?** Here they're separate channels, as an S-band and an X-band link would be. So one pass that's advertised under two names is booked as two.
 - **Who may use which stops and priorities?** Here every caller with a token may name any stop and any priority, and can cancel or drop only what it made.
+- **How much notice does a sender need?** Here it gets none: a replanned hop may depart at the moment of the cancellation, and a hop can be displaced up to its departure.
 - **Should a new window rescue an undeliverable batch?** Here the report is final, since its owner may have acted on it. The owner can ask again under a new name, from the stop that the report gives.
 
 ## Rules that must always hold
@@ -13,3 +14,16 @@
 4. A batch gets the earliest arrival that the windows and the reservations allow.
 5. A batch loses its place only to a cancellation or to a batch of higher priority, and its owner can always find out.
 6. What the node has confirmed survives a crash.
+
+## Other rules
+- A hop takes its bytes divided by the window's rate, rounded up to a millisecond. A signal's travel time isn't counted, and a stop can hold any amount of waiting data.
+- The node goes by its own clock, and assumes that batches move as planned. A hop has begun once the clock is past its departure. Nothing is planned in the past, and a window that has already ended is refused.
+- A hop that has begun is never displaced. If its window is canceled before it finishes, the whole batch is sent again from the stop that it was leaving.
+- A replanned batch keeps the hops that it has begun, and goes on from where they end.
+- Batches are replanned from the highest priority down, and the oldest first within a priority. A replanned batch may displace lower ones in turn, and those are listed too.
+- A higher priority takes its earliest arrival even if that makes a lower one undeliverable. It displaces nobody if a free route arrives as early, and only bulk if that's enough. On each hop it takes free room if that doesn't delay its next one.
+- Room that's freed doesn't move the batches that already have routes.
+- An undeliverable batch is replanned only if the hop that it's still crossing is canceled.
+- A new batch that can't be delivered isn't kept, and displaces nobody.
+- A name can't be used for something different until the node has forgotten it. So a corrected or restored window needs a new name, and the old one has to be canceled.
+- The node forgets a batch a day after its arrival, or a day after its deadline if it's undeliverable. It forgets a window a day after its end or cancellation, once the batches that crossed it are forgotten. Until then, both count toward the quotas.
