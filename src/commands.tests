@@ -116,3 +116,8 @@ test "only its owner can drop a batch, which frees its room and its name" {
   expect node.send("DROP a") == ["ERR missing"]
   expect node.send("ROUTE a sat home 98 normal 0 900")[0] == "ROUTED me/a 247"
 }
+
+test "a batch that hasn't left gives up its first hop too, if another way is better" {
+  var node = node_after(two_ways + ["CONTACT radio oslo home 500 900 1000"])
+  expect node.send("CANCEL fiber") == ["ROUTED me/a 360"]
+}

@@ -192,10 +192,12 @@ fn World.route(edit self, edit rng: random.Rng) {
   if polite == @jobs[name].arrival { expect reply.size == 1 + @jobs[name].steps.size }
 }
 
-test "every reply agrees with a model of the spec" (seed: u64) {
+test "every reply agrees with a model of the spec" (seed: u64, is_dense: Bool) {
   var rng = random.new(seed), world = World {}
-  for _ in 0..10 { world.advertise(edit rng) }
-  for _ in 0..50 {
+
+  // A sparse world strands more batches, and a dense one gives them other ways to compete for.
+  for _ in 0..(if is_dense { 30 } else { 10 }) { world.advertise(edit rng) }
+  for _ in 0..80 {
     match rng.below(10) {
       0..=1 => world.advertise(edit rng)
       2..=3 => world.cancel(edit rng)
