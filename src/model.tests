@@ -17,11 +17,14 @@ data Job {
   ready: Int,
   deadline: Int,
   steps: List<Step> = [],
-  arrival: Int? = none,  // As the node reported it. It's none if the job is undeliverable.
 }
 
-// A job's position in `jobs` is its name.
-data World { node: Node = Node {}, passes: Map<Text, Pass> = Map(), jobs: List<Job> = [] }
+data World {
+  node: Node = Node {},
+  passes: Map<Text, Pass> = Map(),
+  jobs: Map<Text, Job> = Map(),  // The oldest is first.
+  waiting: Set<Text> = Set(),    // The jobs that have lost a step, and have yet to be replanned.
+}
 
 fn number(word: Str) -> Int { word.to_int() else panic("a reply has a number here") }
 
@@ -35,6 +38,21 @@ fn Job.stop_after(self, steps: [Step]) -> Text {
 
 fn Job.time_after(self, steps: [Step]) -> Int { steps.last()?.arrive else @ready }
 
+fn Job.arrival(self) -> Int? {
+  if @stop_after(@steps) == @to { @time_after(@steps) } else { none }
+}
+
+fn Job.outcome(self, id: Str) -> Text {
+  arrival = @arrival() else return "UNDELIVERABLE {id} {@stop_after(@steps)}"
+  "ROUTED {id} {arrival}"
+}
+
+fn Job.report(self, id: Str) -> List<Text> {
+  [@outcome(id)] + @steps.map(s => "HOP {s.pass} {s.from} {s.to} {s.depart} {s.arrive}")
+}
+
+fn World.look_up(edit self, id: Str) -> List<Text> { @node.send("BATCH {id.trim_prefix("me/")}") }
+
 // ## What must hold after every request
 
 fn World.check_route(self, job: Job) {
@@ -46,107 +64,125 @@ fn World.check_route(self, job: Job) {
     expect (step.arrive - step.depart) * pass.rate >= job.bytes * 1_000
     expect step.from == job.stop_after(job.steps[..i])
     expect step.depart >= job.time_after(job.steps[..i])
-  }
-
-  if job.arrival is some(arrival) {
-    expect job.stop_after(job.steps) == job.to and job.time_after(job.steps) == arrival
-    expect arrival <= job.deadline
+    expect step.arrive <= job.deadline
   }
 }
 
 fn World.check_capacity(self) {
   for id, pass in @passes {
-    booked = @jobs.sum(job => job.bytes * job.steps.count(step => step.pass == id))
+    booked = @jobs.values().sum(job => job.bytes * job.steps.count(step => step.pass == id))
     expect booked * 1_000 <= (pass.end - pass.start) * pass.rate
   }
 
-  steps = @jobs.flat_map(job => job.steps)
+  steps = @steps_in_the_way(0)
   for i, step in steps {
     expect not steps[..i].any(other => step.collides_with(other))
   }
 }
 
+fn World.check(edit self) {
+  for id, job in copy @jobs {
+    expect @look_up(id) == job.report(id)
+    @check_route(job)
+  }
+
+  @check_capacity()
+}
+
 // ## The earliest arrival, by trying every millisecond of every window
 
-fn World.earliest_arrival(self, job: Job, done: [Step], taken: [Step]) -> Int? {
-  var reached = Map.of_pairs([(job.stop_after(done), job.time_after(done))])
+// Returns the step that leaves at this time, if the window is open for it and nothing is in its
+// way.
+fn World.try_step(self, job: Job, id: Str, depart: Int, taken: [Step]) -> Step? {
+  pass = try @passes.get(id)
+  if pass.canceled_at is not none or not pass.start <= depart < pass.end { return none }
+
+  var arrive = depart
+  while (arrive - depart) * pass.rate < job.bytes * 1_000 { arrive += 1 }
+  if arrive > min(pass.end, job.deadline) { return none }
+
+  step = Step { pass: id, from: pass.from, to: pass.to, depart, arrive }
+  if taken.any(other => step.collides_with(other)) { none } else { step }
+}
+
+// The job goes on from the end of its steps, and may displace the ranks that are below `right`.
+fn World.earliest_arrival(self, job: Job, right: Int) -> Int? {
+  taken = @steps_in_the_way(right)
+  var reached = Map.of_pairs([(job.stop_after(job.steps), job.time_after(job.steps))])
   for depart in @node.now..job.deadline {
     for id, pass in @passes {
-      if pass.canceled_at is not none or not pass.start <= depart < pass.end { continue }
       if not (reached.get(pass.from) is some(time) and time <= depart) { continue }
-
-      var arrive = depart
-      while (arrive - depart) * pass.rate < job.bytes * 1_000 { arrive += 1 }
-      step = Step { pass: id, from: pass.from, to: pass.to, depart, arrive }
-      if arrive > min(pass.end, job.deadline) { continue }
-      if taken.any(other => step.collides_with(other)) { continue }
-      reached[pass.to] = min(arrive, reached.get(pass.to) else arrive)
+      step = @try_step(job, id, depart, taken) else continue
+      reached[pass.to] = min(step.arrive, reached.get(pass.to) else step.arrive)
     }
   }
 
   reached.get(job.to)
 }
 
-// The steps that a job has to work around. Among the jobs that one request plans, which are
-// `planned`, an older one goes before a younger one of the same priority.
-fn World.steps_in_the_way(self, name: Int, rank: Int, planned: [Int]) -> List<Step> {
-  var taken = List<Step>()
-  for other, job in @jobs {
-    is_ahead = job.rank > rank or (job.rank == rank and (other < name or not planned.has(other)))
-    taken.extend(job.steps.filter(step => is_ahead or step.depart < @node.now))
-  }
-
-  taken
+fn World.steps_in_the_way(self, right: Int) -> List<Step> {
+  @jobs.values().flat_map(job => {
+    job.steps.filter(step => job.rank >= right or step.depart < @node.now)
+  })
 }
 
-// ## Judging a reply
+// ## Following the node's plans
 
-fn World.read_job(edit self, name: Int) {
-  lines = @node.send("BATCH {name}")
-  @jobs[name].steps = lines[1..].map(line => {
+fn World.steps_by_node(edit self, id: Str) -> List<Step> {
+  @look_up(id)[1..].map(line => {
     ["HOP", pass, from, to, depart, arrive] = line.words().list() else panic("it isn't a hop")
     Step { pass, from, to, depart: number(depart), arrive: number(arrive) }
   })
+}
 
-  @jobs[name].arrival = match lines[0].words().list() {
-    ["ROUTED", _, arrival, ..] => some(number(arrival))
-    ["UNDELIVERABLE", _, stop, ..] if stop == @jobs[name].stop_after(@jobs[name].steps) => none
-    else => panic("it isn't this batch's outcome")
+// Each job that has such a step loses it, and all those that it hasn't begun.
+fn World.displace(edit self, is_lost: fn(Step) -> Bool) {
+  for id, job in copy @jobs {
+    if not job.steps.any(step => is_lost(step)) { continue }
+    @jobs[id].steps = job.steps.filter(step => step.depart < @node.now and not is_lost(step))
+    @waiting.add(id)
   }
 }
 
-fn World.is_cut_off(self, step: Step) -> Bool {
-  @passes.get(step.pass)?.canceled_at is some(time) and step.arrive > time
+// Several routes may be equally good, so the model takes the one that the node chose, and judges it
+// by the room that there was when the job's turn came.
+fn World.plan(edit self, id: Text) {
+  job = copy @jobs[id]
+  planned = Job { ..job, steps: @steps_by_node(id) }
+  expect planned.steps.first_items(job.steps.size) == job.steps
+  expect planned.arrival() == @earliest_arrival(job, job.rank)
+  if planned.arrival() is none {
+    expect planned.steps == job.steps
+    return
+  }
+
+  // It displaces nobody if a free route arrives as early, and only bulk if that's enough.
+  var right = 0
+  while @earliest_arrival(job, right) != planned.arrival() { right += 1 }
+  for step in planned.steps[job.steps.size..] {
+    expect step.depart >= @node.now
+    expect not @steps_in_the_way(right).any(other => step.collides_with(other))
+    @displace(other => step.collides_with(other))
+  }
+
+  @jobs[id] = planned
 }
 
-fn World.judge(edit self, reply: [Text]) {
-  outcomes = reply.filter(line => not line.starts_with("HOP"))
-  listed = outcomes.map(line => number(line.words().list()[1].trim_prefix("me/")))
-  expect Set.of(listed).size == listed.size
-
-  before = copy @jobs
-  for name in 0..@jobs.size { @read_job(name) }
-  @check_capacity()
-
-  for name, job in @jobs {
-    @check_route(job)
-    if not listed.has(name) {
-      expect job == before[name]
-      continue
+// Returns the outcomes of the waiting jobs and of any that they displace, from the highest priority
+// down, and the oldest first within a priority.
+fn World.replan(edit self) -> List<Text> {
+  var outcomes = List<Text>()
+  for rank in reverse 0..priorities.size {
+    for id in @jobs.keys() {
+      if @jobs[id].rank != rank or not @waiting.has(id) { continue }
+      @waiting.swap_remove(id)
+      @plan(id)
+      outcomes.push(@jobs[id].outcome(id))
     }
-
-    // It's listed only if it's new, or has lost a step to a cancellation or a higher priority.
-    old_steps = before[name].steps
-    higher = @jobs.filter(other => other.rank > job.rank).flat_map(other => other.steps)
-    expect old_steps.is_empty() or old_steps.any(step => {
-      @is_cut_off(step) or higher.any(other => step.collides_with(other))
-    })
-
-    done = old_steps.filter(step => step.depart < @node.now and not @is_cut_off(step))
-    expect job.steps.first_items(done.size) == done
-    expect job.steps[done.size..].all(step => step.depart >= @node.now)
-    expect job.arrival == @earliest_arrival(job, done, @steps_in_the_way(name, job.rank, listed))
   }
+
+  expect @waiting.is_empty()
+  outcomes
 }
 
 // ## Random requests
@@ -168,9 +204,12 @@ fn World.advertise(edit self, edit rng: random.Rng) {
 
 fn World.cancel(edit self, edit rng: random.Rng) {
   name = rng.below(@passes.size)
-  edit pass = @passes.get("me/{name}") else panic("the passes are numbered from 0")
-  if pass.canceled_at is none { pass.canceled_at = @node.now }
-  @judge(@node.send("CANCEL {name}"))
+  id: Text = "me/{name}"
+  now = @node.now
+  reply = @node.send("CANCEL {name}")
+  if @passes[id].canceled_at is none { @passes[id].canceled_at = now }
+  @displace(step => step.pass == id and step.arrive > now)
+  expect reply == @replan()
 }
 
 fn World.route(edit self, edit rng: random.Rng) {
@@ -180,16 +219,16 @@ fn World.route(edit self, edit rng: random.Rng) {
   job = Job { from, to, bytes, rank, ready, deadline }
   name = @jobs.size
   reply = @node.send("ROUTE {name} {from} {to} {bytes} {priorities[rank]} {ready} {deadline}")
-  if reply == ["ERR undeliverable"] {
-    expect @earliest_arrival(job, [], @steps_in_the_way(name, rank, [])) is none
+  if @earliest_arrival(job, rank) is none {
+    expect reply == ["ERR undeliverable"]
     return
   }
 
-  // If it could have arrived as early without displacing anyone, it did.
-  polite = @earliest_arrival(job, [], @jobs.flat_map(other => other.steps))
-  @jobs.push(job)
-  @judge(reply)
-  if polite == @jobs[name].arrival { expect reply.size == 1 + @jobs[name].steps.size }
+  id: Text = "me/{name}"
+  @jobs[id] = job
+  @plan(id)
+  report = @jobs[id].report(id)
+  expect reply == report + @replan()
 }
 
 test "every reply agrees with a model of the spec" (seed: u64, is_dense: Bool) {
@@ -204,5 +243,7 @@ test "every reply agrees with a model of the spec" (seed: u64, is_dense: Bool) {
       4 => world.node.now += rng.below(6)
       else => world.route(edit rng)
     }
+
+    world.check()
   }
 }
