@@ -19,7 +19,12 @@ data Job {
   steps: List<Step> = [],
 }
 
+// A sparse world strands more batches, and a dense one gives them other ways to compete for. In a
+// chain, each window leads to the next stop, so routes are long and cross each other often.
+type Shape = sparse | dense | chain
+
 data World {
+  shape: Shape,
   node: Node = Node {},
   passes: Map<Text, Pass> = Map(),
   jobs: Map<Text, Job> = Map(),  // The oldest is first.
@@ -159,13 +164,34 @@ fn World.plan(edit self, id: Text) {
   // It displaces nobody if a free route arrives as early, and only bulk if that's enough.
   var right = 0
   while @earliest_arrival(job, right) != planned.arrival() { right += 1 }
-  for step in planned.steps[job.steps.size..] {
+
+  taken = @steps_in_the_way(0)
+  for i in job.steps.size..planned.steps.size {
+    step = planned.steps[i]
     expect step.depart >= @node.now
     expect not @steps_in_the_way(right).any(other => step.collides_with(other))
+    if not @steps_in_the_way(0).any(other => step.collides_with(other)) { continue }
+
     @displace(other => step.collides_with(other))
+    @check_had_to_displace(planned, i, taken)
   }
 
   @jobs[id] = planned
+}
+
+// A step displaces somebody only if free room on its window would delay the job's next step.
+// `taken` is what was booked when the job's turn came.
+fn World.check_had_to_displace(self, job: Job, i: Int, taken: [Step]) {
+  still_taken = @steps_in_the_way(0)
+  freed = taken.filter(step => not still_taken.has(step))
+  next = job.steps.get(i + 1)
+  if next is some(step) and freed.any(other => step.collides_with(other)) { return }
+
+  needed_by = next?.depart else job.steps[i].arrive
+  for depart in max(job.time_after(job.steps[..i]), @node.now)..needed_by {
+    free = @try_step(job, job.steps[i].pass, depart, taken) else continue
+    expect free.arrive > needed_by
+  }
 }
 
 // Returns the outcomes of the waiting jobs and of any that they displace, from the highest priority
@@ -192,8 +218,13 @@ fn two_stops(edit rng: random.Rng) -> (Str, Str) {
   (stops[from], stops[(from + 1 + rng.below(3)) % 4])
 }
 
+fn neighbors(edit rng: random.Rng) -> (Str, Str) {
+  from = rng.below(3)
+  (stops[from], stops[from + 1])
+}
+
 fn World.advertise(edit self, edit rng: random.Rng) {
-  (from, to) = two_stops(edit rng)
+  (from, to) = if @shape is :chain { neighbors(edit rng) } else { two_stops(edit rng) }
   start = max(@node.now - 3, 0) + rng.below(25)
   end = max(start, @node.now) + 1 + rng.below(20)
   rate = [700, 1_000, 3_000][rng.below(3)]
@@ -231,11 +262,9 @@ fn World.route(edit self, edit rng: random.Rng) {
   expect reply == report + @replan()
 }
 
-test "every reply agrees with a model of the spec" (seed: u64, is_dense: Bool) {
-  var rng = random.new(seed), world = World {}
-
-  // A sparse world strands more batches, and a dense one gives them other ways to compete for.
-  for _ in 0..(if is_dense { 30 } else { 10 }) { world.advertise(edit rng) }
+test "every reply agrees with a model of the spec" (seed: u64, shape: Shape) {
+  var rng = random.new(seed), world = World { shape }
+  for _ in 0..(if shape is :dense { 30 } else { 10 }) { world.advertise(edit rng) }
   for _ in 0..80 {
     match rng.below(10) {
       0..=1 => world.advertise(edit rng)

@@ -1,6 +1,6 @@
 // Gives batches their routes. A Planner lasts for one change to the State.
 import ./batches { Batch, Hop }
-import ./contacts { Booking, Cargo, RightOfWay }
+import ./contacts { Booking, Cargo, RightOfWay, Slot }
 import ./network { LinkIndex, Network }
 import ./quotas { Quotas }
 import ./search { Path, Trip }
@@ -54,7 +54,7 @@ pub fn Planner.route(
   for position, leg in path.legs {
     ready = max(batch.arrival(), @now)
     needed_by = path.legs.get(position + 1)?.slot.depart else path.arrival
-    right = @gentlest_right(leg.link, cargo, ready, needed_by)
+    (right, _) = @gentlest_slot(leg.link, cargo, ready, needed_by)
     booked = @network.book(leg.link, cargo, ready, right) else panic("that right finds a slot")
 
     link = @network.links[leg.link]
@@ -80,25 +80,40 @@ fn Planner.gentlest_path(self, trip: Trip) -> Path? {
   as_early = Trip { ..trip, deadline: earliest.arrival }
   for right in @rights_of(trip.cargo) {
     if right == own_right { break }
-    if search.earliest_path(@network, as_early, right) is some(path) { return path }
+    if search.earliest_path(@network, as_early, right) is some(path) {
+      return @unhurried(trip, path)
+    }
   }
 
-  earliest
+  @unhurried(trip, earliest)
 }
 
-// Returns the weakest right of way that gets the cargo across a link in time. So a batch that would
-// only wait at the next stop waits for free room here instead, and displaces nobody.
-fn Planner.gentlest_right(
+// Moves each leg to the gentlest slot that's in time for the next. It begins with the last, since a
+// leg that can wait gives the one before it more time too.
+fn Planner.unhurried(self, trip: Trip, take path: Path) -> Path {
+  for i in reverse 0..path.legs.size {
+    ready = if i == 0 { trip.ready } else { path.legs[i - 1].slot.arrive }
+    needed_by = path.legs.get(i + 1)?.slot.depart else path.arrival
+    (_, slot) = @gentlest_slot(path.legs[i].link, trip.cargo, ready, needed_by)
+    path.legs[i].slot = slot
+  }
+
+  path
+}
+
+// Returns the weakest right of way that gets the cargo across a link in time, and its slot. So a
+// batch that would only wait at the next stop waits for free room here, and displaces nobody.
+fn Planner.gentlest_slot(
   self,
   link: LinkIndex,
   cargo: Cargo,
   ready: Time,
   needed_by: Time,
-) -> RightOfWay {
+) -> (RightOfWay, Slot) {
   contact = @network.links[link].contact
   for right in @rights_of(cargo) {
     slot = contact.earliest_slot(cargo, ready, right) else continue
-    if slot.arrive <= needed_by { return right }
+    if slot.arrive <= needed_by { return (right, slot) }
   }
 
   panic("the search found room on this link")

@@ -66,6 +66,24 @@ test "a batch that has to displace on one hop still waits its turn on another" {
   ]
 }
 
+test "a batch takes free room on every hop that can wait, and not just on the last of them" {
+  var node = node_after([
+    "CONTACT pass sat oslo 0 100 1000",
+    "CONTACT relay oslo nome 10 100 1000",
+    "CONTACT fiber nome home 100 900 1000",
+    "ROUTE a sat oslo 10 bulk 0 10",
+    "ROUTE b oslo nome 40 bulk 0 900",
+    "ROUTE c nome home 10 bulk 0 900",
+  ])
+  expect node.send("ROUTE storm sat home 10 urgent 0 900") == [
+    "ROUTED me/storm 110",
+    "HOP me/pass sat oslo 10 20",
+    "HOP me/relay oslo nome 50 60",
+    "HOP me/fiber nome home 100 110",
+    "ROUTED me/c 120",
+  ]
+}
+
 test "after a cancellation, the higher priority gets the room that's left" {
   var node = node_after([
     "CONTACT first sat home 100 200 1000",
