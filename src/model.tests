@@ -4,6 +4,7 @@ import random
 import ./node { Node }
 
 const stops = ["a", "b", "c", "d"]
+const callers = ["ann", "ann2", "bo"]  // One name begins with another, and mustn't see its news.
 const priorities = ["bulk", "normal", "urgent"]
 
 data Pass { from: Text, to: Text, start: Int, end: Int, rate: Int, canceled_at: Int? = none }
@@ -29,6 +30,9 @@ data World {
   passes: Map<Text, Pass> = Map(),
   jobs: Map<Text, Job> = Map(),  // The oldest is first.
   waiting: Set<Text> = Set(),    // The jobs that have lost a step, and have yet to be replanned.
+  // The jobs that were planned since their owners last watched, in order.
+  unheard: List<Text> = [],
+  cursors: Map<Text, Int> = Map(),
 }
 
 fn number(word: Str) -> Int { word.to_int() else panic("a reply has a number here") }
@@ -56,7 +60,11 @@ fn Job.report(self, id: Str) -> List<Text> {
   [@outcome(id)] + @steps.map(s => "HOP {s.pass} {s.from} {s.to} {s.depart} {s.arrive}")
 }
 
-fn World.look_up(edit self, id: Str) -> List<Text> { @node.send("BATCH {id.trim_prefix("me/")}") }
+// Sends a request about an id, such as "ann/3", from its owner.
+fn World.send(edit self, verb: Str, id: Str, rest: Str = "") -> List<Text> {
+  [caller, name] = id.split('/').list() else panic("an id has an owner and a name")
+  @node.send("{verb} {name} {rest}", caller)
+}
 
 // ## What must hold after every request
 
@@ -87,7 +95,7 @@ fn World.check_capacity(self) {
 
 fn World.check(edit self) {
   for id, job in copy @jobs {
-    expect @look_up(id) == job.report(id)
+    expect @send("BATCH", id) == job.report(id)
     @check_route(job)
   }
 
@@ -134,7 +142,7 @@ fn World.steps_in_the_way(self, right: Int) -> List<Step> {
 // ## Following the node's plans
 
 fn World.steps_by_node(edit self, id: Str) -> List<Step> {
-  @look_up(id)[1..].map(line => {
+  @send("BATCH", id)[1..].map(line => {
     ["HOP", pass, from, to, depart, arrive] = line.words().list() else panic("it isn't a hop")
     Step { pass, from, to, depart: number(depart), arrive: number(arrive) }
   })
@@ -152,6 +160,9 @@ fn World.displace(edit self, is_lost: fn(Step) -> Bool) {
 // Several routes may be equally good, so the model takes the one that the node chose, and judges it
 // by the room that there was when the job's turn came.
 fn World.plan(edit self, id: Text) {
+  @unheard.retain(other => other != id)
+  @unheard.push(id)
+
   job = copy @jobs[id]
   planned = Job { ..job, steps: @steps_by_node(id) }
   expect planned.steps.first_items(job.steps.size) == job.steps
@@ -211,7 +222,85 @@ fn World.replan(edit self) -> List<Text> {
   outcomes
 }
 
+// ## What each request should get
+
+fn World.advertise(edit self, id: Text, pass: Pass) {
+  reply = @send("CONTACT", id, "{pass.from} {pass.to} {pass.start} {pass.end} {pass.rate}")
+  if @passes.get(id) is some(known) {
+    if known.canceled_at is not none {
+      expect reply == ["ERR withdrawn"]
+    } else {
+      expect reply == if known == pass { [] } else { ["ERR exists"] }
+    }
+  } else if pass.end <= @node.now {
+    expect reply == ["ERR past"]
+  } else {
+    expect reply == []
+    @passes[id] = pass
+  }
+}
+
+fn World.cancel(edit self, id: Text) {
+  (now, reply) = (@node.now, @send("CANCEL", id))
+  if not @passes.has(id) {
+    expect reply == ["ERR missing"]
+    return
+  }
+
+  if @passes[id].canceled_at is none { @passes[id].canceled_at = now }
+  @displace(step => step.pass == id and step.arrive > now)
+  expect reply == @replan()
+}
+
+fn Job.request(self) -> Text {
+  "{@from} {@to} {@bytes} {priorities[@rank]} {@ready} {@deadline}"
+}
+
+fn World.route(edit self, id: Text, job: Job) {
+  reply = @send("ROUTE", id, job.request())
+  if @jobs.get(id) is some(known) {
+    expect reply == if known.request() == job.request() { known.report(id) } else { ["ERR exists"] }
+  } else if @earliest_arrival(job, job.rank) is none {
+    expect reply == ["ERR undeliverable"]
+    expect @send("BATCH", id) == ["ERR missing"]
+  } else {
+    @jobs[id] = job
+    @plan(id)
+    report = @jobs[id].report(id)
+    expect reply == report + @replan()
+  }
+}
+
+fn World.drop(edit self, id: Text) {
+  expect @send("DROP", id) == if @jobs.has(id) { [] } else { ["ERR missing"] }
+  @forget_job(id)
+}
+
+fn World.forget_job(edit self, id: Text) {
+  expect @send("BATCH", id) == ["ERR missing"]
+  @jobs.retain((other, _) => other != id)
+  @unheard.retain(other => other != id)
+}
+
+// An owner hears of each of its jobs that was planned since it last watched, and of no others.
+fn World.watch(edit self, caller: Text) {
+  reply = @node.send("WATCH {@cursors.get(caller) else 0}", caller)
+  news = @unheard.filter(id => id.starts_with("{caller}/"))
+  expect reply[1..] == news.flat_map(id => @jobs[id].report(id))
+
+  @cursors[caller] = number(reply[0].trim_prefix("CURSOR "))
+  @unheard.retain(id => not news.has(id))
+}
+
 // ## Random requests
+
+// There are few enough of these that names clash, within one caller and between them.
+fn any_id(edit rng: random.Rng) -> Text { "{callers[rng.below(callers.size)]}/{rng.below(40)}" }
+
+// It's usually one of these.
+fn id_among(edit rng: random.Rng, ids: [Text]) -> Text {
+  if ids.is_empty() or rng.below(8) == 0 { any_id(edit rng) } else { ids[rng.below(ids.size)] }
+}
 
 fn two_stops(edit rng: random.Rng) -> (Str, Str) {
   from = rng.below(4)
@@ -223,56 +312,50 @@ fn neighbors(edit rng: random.Rng) -> (Str, Str) {
   (stops[from], stops[from + 1])
 }
 
-fn World.advertise(edit self, edit rng: random.Rng) {
+fn World.any_pass(self, edit rng: random.Rng) -> Pass {
   (from, to) = if @shape is :chain { neighbors(edit rng) } else { two_stops(edit rng) }
   start = max(@node.now - 3, 0) + rng.below(25)
-  end = max(start, @node.now) + 1 + rng.below(20)
-  rate = [700, 1_000, 3_000][rng.below(3)]
-  expect @node.send("CONTACT {@passes.size} {from} {to} {start} {end} {rate}") == []
-  id: Text = "me/{@passes.size}"
-  @passes[id] = Pass { from, to, start, end, rate }
+  Pass { from, to, start, end: start + 1 + rng.below(20), rate: [700, 1_000, 3_000][rng.below(3)] }
 }
 
-fn World.cancel(edit self, edit rng: random.Rng) {
-  name = rng.below(@passes.size)
-  id: Text = "me/{name}"
-  now = @node.now
-  reply = @node.send("CANCEL {name}")
-  if @passes[id].canceled_at is none { @passes[id].canceled_at = now }
-  @displace(step => step.pass == id and step.arrive > now)
-  expect reply == @replan()
-}
-
-fn World.route(edit self, edit rng: random.Rng) {
+fn World.any_job(self, edit rng: random.Rng) -> Job {
   (from, to) = two_stops(edit rng)
   (bytes, rank) = (1 + rng.below(8), rng.below(3))
   (ready, deadline) = (rng.below(@node.now + 15), @node.now + rng.below(60))
-  job = Job { from, to, bytes, rank, ready, deadline }
-  name = @jobs.size
-  reply = @node.send("ROUTE {name} {from} {to} {bytes} {priorities[rank]} {ready} {deadline}")
-  if @earliest_arrival(job, rank) is none {
-    expect reply == ["ERR undeliverable"]
-    return
-  }
+  Job { from, to, bytes, rank, ready, deadline }
+}
 
-  id: Text = "me/{name}"
-  @jobs[id] = job
-  @plan(id)
-  report = @jobs[id].report(id)
-  expect reply == report + @replan()
+// Sends a request again, as a caller would that didn't get the reply.
+fn World.repeat(edit self, edit rng: random.Rng) {
+  pass_id = id_among(edit rng, @passes.keys())
+  if @passes.get(pass_id) is some(pass) { @advertise(pass_id, Pass { ..pass, canceled_at: none }) }
+
+  job_id = id_among(edit rng, @jobs.keys())
+  if @jobs.get(job_id) is some(job) { @route(job_id, Job { ..job, steps: [] }) }
+}
+
+fn World.act(edit self, edit rng: random.Rng) {
+  match rng.below(25) {
+    0..=3 => @advertise(any_id(edit rng), @any_pass(edit rng))
+    4..=7 => @cancel(id_among(edit rng, @passes.keys()))
+    8..=9 => @node.now += rng.below(6)
+    10 => @drop(id_among(edit rng, @jobs.keys()))
+    11 => @repeat(edit rng)
+    12..=13 => @watch(callers[rng.below(callers.size)])
+    else => @route(any_id(edit rng), @any_job(edit rng))
+  }
 }
 
 test "every reply agrees with a model of the spec" (seed: u64, shape: Shape) {
   var rng = random.new(seed), world = World { shape }
-  for _ in 0..(if shape is :dense { 30 } else { 10 }) { world.advertise(edit rng) }
-  for _ in 0..80 {
-    match rng.below(10) {
-      0..=1 => world.advertise(edit rng)
-      2..=3 => world.cancel(edit rng)
-      4 => world.node.now += rng.below(6)
-      else => world.route(edit rng)
-    }
+  for _ in 0..(if shape is :dense { 35 } else { 12 }) {
+    world.advertise(any_id(edit rng), world.any_pass(edit rng))
+  }
 
+  for _ in 0..110 {
+    world.act(edit rng)
     world.check()
   }
+
+  for caller in callers { world.watch(caller) }
 }
