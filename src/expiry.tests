@@ -1,13 +1,6 @@
-import ./node { follows_rules, Node, node_after }
+import ./node { node_after }
 
 const day = 86_400_000
-
-fn tidy_at(edit node: Node, now: Time) {
-  before = copy node.state
-  node.now = now
-  forget_old(edit node.state, now)
-  expect follows_rules(before, node.state)
-}
 
 test "a batch is kept for a day after it arrives, and so are the contacts that it crossed" {
   var node = node_after([
@@ -16,11 +9,11 @@ test "a batch is kept for a day after it arrives, and so are the contacts that i
     "CONTACT fiber oslo home 100 110 1000",
     "ROUTE a sat home 10 bulk 0 999999999",
   ])
-  tidy_at(edit node, day + 109)
+  node.tidy_at(day + 109)
   expect node.send("BATCH a")[0] == "ROUTED me/a 110"
   expect node.state.contacts.all().keys() == ["me/fiber", "me/pass"]
 
-  tidy_at(edit node, day + 110)
+  node.tidy_at(day + 110)
   expect node.send("BATCH a") == ["ERR missing"]
   expect node.state.contacts.size() == 0
 }
@@ -31,13 +24,13 @@ test "a report is kept for a day after the deadline, and a canceled window for a
     "ROUTE a sat home 10 bulk 0 500",
     "CANCEL pass",
   ])
-  tidy_at(edit node, day - 1)
+  node.tidy_at(day - 1)
   expect node.send("CANCEL pass") == []
 
-  tidy_at(edit node, day + 499)
+  node.tidy_at(day + 499)
   expect node.send("CANCEL pass") == ["ERR missing"]
   expect node.send("BATCH a") == ["UNDELIVERABLE me/a sat"]
 
-  tidy_at(edit node, day + 500)
+  node.tidy_at(day + 500)
   expect node.send("BATCH a") == ["ERR missing"]
 }

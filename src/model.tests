@@ -2,7 +2,9 @@
 // model knows only what was asked and answered, and calls none of the planning code.
 import random
 import ./node { Node }
+import ./quotas { Quotas }
 
+const day = 86_400_000
 const stops = ["a", "b", "c", "d"]
 const callers = ["ann", "ann2", "bo"]  // One name begins with another, and mustn't see its news.
 const priorities = ["bulk", "normal", "urgent"]
@@ -18,6 +20,7 @@ data Job {
   ready: Int,
   deadline: Int,
   steps: List<Step> = [],
+  was_turned_away: Bool = false,  // It had a route, but that was over the quota of hops.
 }
 
 // A sparse world strands more batches, and a dense one gives them other ways to compete for. In a
@@ -52,7 +55,8 @@ fn Job.arrival(self) -> Int? {
 }
 
 fn Job.outcome(self, id: Str) -> Text {
-  arrival = @arrival() else return "UNDELIVERABLE {id} {@stop_after(@steps)}"
+  reason = if @was_turned_away { " full" } else { "" }
+  arrival = @arrival() else return "UNDELIVERABLE {id} {@stop_after(@steps)}{reason}"
   "ROUTED {id} {arrival}"
 }
 
@@ -93,7 +97,10 @@ fn World.check_capacity(self) {
   }
 }
 
+fn World.step_count(self) -> Int { @jobs.values().sum(job => job.steps.size) }
+
 fn World.check(edit self) {
+  expect @step_count() <= @node.quotas.hops_to_replan
   for id, job in copy @jobs {
     expect @send("BATCH", id) == job.report(id)
     @check_route(job)
@@ -159,18 +166,24 @@ fn World.displace(edit self, is_lost: fn(Step) -> Bool) {
 
 // Several routes may be equally good, so the model takes the one that the node chose, and judges it
 // by the room that there was when the job's turn came.
-fn World.plan(edit self, id: Text) {
+fn World.plan(edit self, id: Text, max_steps: Int) {
   @unheard.retain(other => other != id)
   @unheard.push(id)
 
-  job = copy @jobs[id]
+  job = Job { ..@jobs[id], was_turned_away: false }
   planned = Job { ..job, steps: @steps_by_node(id) }
   expect planned.steps.first_items(job.steps.size) == job.steps
-  expect planned.arrival() == @earliest_arrival(job, job.rank)
+  earliest = @earliest_arrival(job, job.rank)
   if planned.arrival() is none {
+    // The model can't know how long the node's route would have been, but none visits a stop twice.
+    expect earliest is none or @step_count() + stops.size - 1 > max_steps
     expect planned.steps == job.steps
+    @jobs[id].was_turned_away = earliest is not none
     return
   }
+
+  expect planned.arrival() == earliest
+  expect @step_count() + planned.steps.size - job.steps.size <= max_steps
 
   // It displaces nobody if a free route arrives as early, and only bulk if that's enough.
   var right = 0
@@ -213,7 +226,7 @@ fn World.replan(edit self) -> List<Text> {
     for id in @jobs.keys() {
       if @jobs[id].rank != rank or not @waiting.has(id) { continue }
       @waiting.swap_remove(id)
-      @plan(id)
+      @plan(id, @node.quotas.hops_to_replan)
       outcomes.push(@jobs[id].outcome(id))
     }
   }
@@ -234,6 +247,8 @@ fn World.advertise(edit self, id: Text, pass: Pass) {
     }
   } else if pass.end <= @node.now {
     expect reply == ["ERR past"]
+  } else if @passes.size >= @node.quotas.contacts {
+    expect reply == ["ERR full"]
   } else {
     expect reply == []
     @passes[id] = pass
@@ -260,15 +275,31 @@ fn World.route(edit self, id: Text, job: Job) {
   reply = @send("ROUTE", id, job.request())
   if @jobs.get(id) is some(known) {
     expect reply == if known.request() == job.request() { known.report(id) } else { ["ERR exists"] }
+    return
+  }
+
+  if @jobs.size >= @node.quotas.batches {
+    expect reply == ["ERR full"]
   } else if @earliest_arrival(job, job.rank) is none {
     expect reply == ["ERR undeliverable"]
-    expect @send("BATCH", id) == ["ERR missing"]
+  } else if reply == ["ERR full"] {
+    expect @step_count() + @steps_without_quotas(id, job) > @node.quotas.hops_to_admit
   } else {
     @jobs[id] = job
-    @plan(id)
+    @plan(id, @node.quotas.hops_to_admit)
     report = @jobs[id].report(id)
-    expect reply == report + @replan()
+    expect reply == report + @replan() and @jobs[id].arrival() is not none
+    return
   }
+
+  expect @send("BATCH", id) == ["ERR missing"]
+}
+
+// How long the job's route would be, on a copy of the node that has room for it.
+fn World.steps_without_quotas(self, id: Str, job: Job) -> Int {
+  var roomy = copy self
+  roomy.node.quotas = Quotas {}
+  roomy.send("ROUTE", id, job.request()).count(line => line.starts_with("HOP"))
 }
 
 fn World.drop(edit self, id: Text) {
@@ -280,6 +311,25 @@ fn World.forget_job(edit self, id: Text) {
   expect @send("BATCH", id) == ["ERR missing"]
   @jobs.retain((other, _) => other != id)
   @unheard.retain(other => other != id)
+}
+
+fn World.forget_old(edit self) {
+  now = @node.now
+  @node.tidy_at(now)
+  for id, job in copy @jobs {
+    if (job.arrival() else job.deadline) + day <= now { @forget_job(id) }
+  }
+
+  steps = @steps_in_the_way(0)
+  for id, pass in copy @passes {
+    is_old = pass.end + day <= now or (pass.canceled_at is some(time) and time + day <= now)
+    if is_old and not steps.any(step => step.pass == id) {
+      expect @send("CANCEL", id) == ["ERR missing"]
+      @passes.swap_remove(id)
+    } else {
+      @advertise(id, Pass { ..pass, canceled_at: none })  // The node still has to know it.
+    }
+  }
 }
 
 // An owner hears of each of its jobs that was planned since it last watched, and of no others.
@@ -321,7 +371,7 @@ fn World.any_pass(self, edit rng: random.Rng) -> Pass {
 fn World.any_job(self, edit rng: random.Rng) -> Job {
   (from, to) = two_stops(edit rng)
   (bytes, rank) = (1 + rng.below(8), rng.below(3))
-  (ready, deadline) = (rng.below(@node.now + 15), @node.now + rng.below(60))
+  (ready, deadline) = (max(@node.now + 14 - rng.below(30), 0), @node.now + rng.below(60))
   Job { from, to, bytes, rank, ready, deadline }
 }
 
@@ -335,27 +385,48 @@ fn World.repeat(edit self, edit rng: random.Rng) {
 }
 
 fn World.act(edit self, edit rng: random.Rng) {
-  match rng.below(25) {
+  match rng.below(26) {
     0..=3 => @advertise(any_id(edit rng), @any_pass(edit rng))
     4..=7 => @cancel(id_among(edit rng, @passes.keys()))
     8..=9 => @node.now += rng.below(6)
     10 => @drop(id_among(edit rng, @jobs.keys()))
     11 => @repeat(edit rng)
     12..=13 => @watch(callers[rng.below(callers.size)])
+    14 => @forget_old()
     else => @route(any_id(edit rng), @any_job(edit rng))
   }
 }
 
-test "every reply agrees with a model of the spec" (seed: u64, shape: Shape) {
+fn World.act_many_times(edit self, edit rng: random.Rng, count: Int) {
+  for _ in 0..(if @shape is :dense { 35 } else { 12 }) {
+    @advertise(any_id(edit rng), @any_pass(edit rng))
+  }
+
+  for _ in 0..count {
+    @act(edit rng)
+    @check()
+  }
+}
+
+fn small_quotas(edit rng: random.Rng) -> Quotas {
+  hops_to_admit = 5 + rng.below(15)
+  Quotas {
+    contacts: 20 + rng.below(30),
+    batches: 5 + rng.below(15),
+    hops_to_admit,
+    hops_to_replan: hops_to_admit + rng.below(3),
+  }
+}
+
+test "every reply agrees with a model of the spec" (seed: u64, shape: Shape, is_cramped: Bool) {
+  set_time_limit(120s)
   var rng = random.new(seed), world = World { shape }
-  for _ in 0..(if shape is :dense { 35 } else { 12 }) {
-    world.advertise(any_id(edit rng), world.any_pass(edit rng))
-  }
+  if is_cramped { world.node.quotas = small_quotas(edit rng) }
+  world.act_many_times(edit rng, 110)
 
-  for _ in 0..110 {
-    world.act(edit rng)
-    world.check()
-  }
-
+  // A day after some moment in all that, part of it is due to be forgotten.
+  world.node.now = day + rng.below(50)
+  world.forget_old()
+  world.act_many_times(edit rng, 30)
   for caller in callers { world.watch(caller) }
 }

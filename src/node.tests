@@ -1,6 +1,7 @@
 // A node with no network, disk or clock, for tests of the commands.
 import server/saved_state
 import ./commands
+import ./expiry
 import ./protocol
 import ./queries
 import ./quotas { Quotas }
@@ -29,6 +30,14 @@ pub fn Node.send(edit self, line: Str, caller: Name = "me") -> List<Text> {
   expect follows_rules(@state, draft)
   @state = draft
   lines
+}
+
+// Does what the server does once a minute.
+pub fn Node.tidy_at(edit self, now: Time) {
+  before = copy @state
+  @now = now
+  expiry.forget_old(edit @state, now)
+  expect follows_rules(before, @state)
 }
 
 fn respond(edit state: State, caller: Name, line: Str, now: Time, quotas: Quotas) -> List<Text> {
