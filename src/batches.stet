@@ -59,16 +59,42 @@ pub fn Batch.is_routed(self) -> Bool { @last_stop() == @request.to }
 pub fn Batch.add_hop(edit self, take hop: Hop) {
   proved require hop.slot.depart >= @arrival()
   require hop.from == @last_stop() and hop.slot.arrive <= @request.deadline
+  claim @hops == old @hops + [hop]
 
   @hops.push(hop)
 }
 
 // Returns the position of the first hop that departs at this time or later.
 fn Batch.first_hop_from(self, time: Time) -> Size {
+  claim result <= @hops.size
+  claim every i in 0..@hops.size { (i < result) == (@hops[i].slot.depart < time) }
+
+  proof hops_in_order(self)
   @hops.partition_point(hop => hop.slot.depart < time)
 }
 
-pub fn Batch.has(self, hop: Hop) -> Bool { @hops.get(@first_hop_from(hop.slot.depart)) == hop }
+pub fn Batch.has(self, hop: Hop) -> Bool {
+  claim result == @hops.has(hop)
+
+  proof hops_in_order(self)
+  @hops.get(@first_hop_from(hop.slot.depart)) == hop
+}
 
 // Removes and returns the hops that depart at this time or later.
-pub fn Batch.cut_from(edit self, time: Time) -> List<Hop> { @hops.split_off(@first_hop_from(time)) }
+pub fn Batch.cut_from(edit self, time: Time) -> List<Hop> {
+  claim every hop: Hop {
+    spec was_planned = (old @hops).has(hop)
+    @hops.has(hop) == (was_planned and hop.slot.depart < time)
+      and result.has(hop) == (was_planned and hop.slot.depart >= time)
+  }
+
+  @hops.split_off(@first_hop_from(time))
+}
+
+// A batch's claim compares only neighbors, so that it's quick to test when a row is read.
+pub proof fn hops_in_order(batch: Batch) {
+  spec hops = batch.hops
+  claim every j in 0..hops.size {
+    every i in 0..j { hops[i].slot.arrive <= hops[j].slot.depart }
+  }
+}

@@ -148,6 +148,20 @@ pub fn Contact.book(edit self, cargo: Cargo, ready: Time, right: RightOfWay) -> 
     }
   }
 
+  // Nothing else is added, and what's returned is gone.
+  claim if result is some(booked) {
+    every other: Booking {
+      booked.lost.has(other) == ((old @bookings).has(other) and overlap(other.slot, booked.slot))
+        and @bookings.has(other)
+          == (other == Booking { cargo, slot: booked.slot }
+            or ((old @bookings).has(other) and not booked.lost.has(other)))
+    }
+  } else {
+    self == old self
+  }
+
+  proof bookings_in_order(self)
+
   slot = try @earliest_slot(cargo, ready, right)
   first = @first_unfinished(slot.depart)
   end = @bookings.partition_point(booking => booking.slot.depart < slot.arrive)
@@ -158,18 +172,27 @@ pub fn Contact.book(edit self, cargo: Cargo, ready: Time, right: RightOfWay) -> 
 }
 
 pub fn Contact.is_free(self, slot: Slot) -> Bool {
+  claim result == every booking in @bookings { not overlap(booking.slot, slot) }
+
+  proof bookings_in_order(self)
   next = @bookings.get(@first_unfinished(slot.depart)) else return true
   next.slot.depart >= slot.arrive
 }
 
 pub fn Contact.has(self, booking: Booking) -> Bool {
+  claim result == @bookings.has(booking)
+
+  proof bookings_in_order(self)
   @bookings.get(@first_unfinished(booking.slot.depart)) == booking
 }
 
 // Does nothing if the booking has already been lost.
 pub fn Contact.release(edit self, booking: Booking) {
-  claim every other in old @bookings { other == booking or @bookings.has(other) }
+  claim every other: Booking {
+    @bookings.has(other) == ((old @bookings).has(other) and other != booking)
+  }
 
+  proof bookings_in_order(self)
   if @has(booking) { _ = @bookings.remove(@first_unfinished(booking.slot.depart)) }
 }
 
@@ -178,6 +201,11 @@ pub fn Contact.withdraw(edit self, now: Time) -> List<Booking> {
   claim @withdrawn_at == now
   claim @bookings + result == old @bookings
   claim every booking in result { booking.slot.arrive > now }
+  claim every booking: Booking {
+    spec was_booked = (old @bookings).has(booking)
+    @bookings.has(booking) == (was_booked and booking.slot.arrive <= now)
+      and result.has(booking) == (was_booked and booking.slot.arrive > now)
+  }
 
   lost = @bookings.split_off(@first_unfinished(now))
   @withdrawn_at = now
