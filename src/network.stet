@@ -1,7 +1,8 @@
 // A working copy of the contacts, arranged for searching. One request may plan thousands of
 // batches, so it reads the contacts from the store once, and saves the ones it edited at its end.
+import server/store
 import ./batches { Hop }
-import ./contacts { Booked, Booking, Cargo, Contact, RightOfWay }
+import ./contacts { Booked, Booking, Cargo, Contact, may_lose, RightOfWay }
 import ./units { Id, Stop, Time }
 
 // A contact is shared with the store until its first edit.
@@ -15,6 +16,7 @@ pub type Network {
   pub readonly departures: Map<Stop, List<LinkIndex>> = Map(),
   pub readonly edited: Set<LinkIndex> = Set(),
   indexes: Map<Id, LinkIndex> = Map(),
+  originals: ProofOnly<List<Frozen<Contact>>> = proof_only([]),  // Each link's, as it was added.
 }
   // A stop's departures are exactly the links that leave it.
   claim every link in 0..@links.size {
@@ -25,12 +27,94 @@ pub type Network {
       link < @links.size and @links[link].contact.window.from == stop
     }
   }
+  // Each link is found by its id.
+  claim every link in 0..@links.size { @indexes.get(@links[link].id) == link }
+  claim every id, link in @indexes { link < @links.size and @links[link].id == id }
+  // No edit is overlooked.
+  claim @originals.size == @links.size
+  claim every link in 0..@links.size {
+    @edited.has(link) or @links[link].contact == @originals[link]
+  }
+
+pub spec fn Network.contact(self, id: Id) -> Frozen<Contact>? {
+  link = try @indexes.get(id)
+  @links[link].contact
+}
+
+// The contact as it was before any edits.
+pub spec fn Network.original(self, id: Id) -> Frozen<Contact>? {
+  link = try @indexes.get(id)
+  @originals[link]
+}
+
+pub spec fn Network.holds(self, id: Id, booking: Booking) -> Bool {
+  @contact(id) is some(contact) and contact.bookings.has(booking)
+}
+
+pub spec fn Network.is_copy_of(self, contacts: store.Table<Id, Frozen<Contact>>) -> Bool {
+  every id: Id { @original(id) == contacts.row(id) }
+}
+
+// Whether the two differ only in their bookings.
+pub spec fn Network.has_windows_of(self, other: Network) -> Bool {
+  @links.size == other.links.size
+    and (every link in 0..@links.size { @links[link].id == other.links[link].id })
+    and every id: Id {
+      @original(id) == other.original(id)
+        and @contact(id)?.window == other.contact(id)?.window
+        and @contact(id)?.withdrawn_at == other.contact(id)?.withdrawn_at
+    }
+}
 
 pub fn Network.new() -> Network { Network {} }
 
+pub fn Network.load(contacts: store.Table<Id, Frozen<Contact>>) -> Network {
+  claim result.is_copy_of(contacts)
+  claim every id: Id { result.contact(id) == contacts.row(id) }
+
+  var network = Network()
+  for row in contacts.all() {
+    invariant every id: Id {
+      network.original(id) == network.contact(id)
+        and network.contact(id) == if _rest.rows_left().has(id) { none } else { contacts.row(id) }
+    }
+
+    network.add(row.key(), row.value())
+  }
+
+  network
+}
+
+// Writes only the contacts that were edited.
+pub fn Network.save(self, edit contacts: store.Table<Id, Frozen<Contact>>) {
+  claim if @is_copy_of(old contacts) {
+    every id: Id { contacts.row(id) == @contact(id) }
+  }
+
+  spec was_copy = @is_copy_of(contacts)
+  for index in @edited {
+    invariant if was_copy {
+      every id: Id {
+        contacts.row(id) == @contact(id) or (@indexes.get(id) is some(link) and _rest.has(link))
+      }
+    }
+
+    link = @links[index]
+    contacts.put(link.id, link.contact)
+  }
+}
+
 pub fn Network.add(edit self, id: Id, take contact: Frozen<Contact>) {
+  proved require @contact(id) is none
+  claim every other: Id {
+    @contact(other) == (if other == id { some(old contact) } else { (old self).contact(other) })
+      and @original(other)
+        == (if other == id { some(old contact) } else { (old self).original(other) })
+  }
+
   @departures.get_or_insert(contact.window.from, []).push(@links.size)
   @indexes[id] = @links.size
+  @originals = proof_only(@originals + [contact])
   @links.push(Link { id, contact })
 }
 
@@ -43,18 +127,82 @@ pub fn Network.book(
   ready: Time,
   right: RightOfWay,
 ) -> Booked? {
+  require link < @links.size
+  spec before = (old @links)[link]
+  claim @has_windows_of(old self)
+  claim result?.slot == before.contact.earliest_slot(cargo, ready, right)
+  claim if result is some(booked) {
+    every lost in booked.lost { (old self).holds(before.id, lost) and may_lose(lost, right) }
+  }
+
+  claim if result is some(booked) {
+    every id: Id {
+      every booking: Booking {
+        spec is_new = id == before.id and booking == Booking { cargo, slot: booked.slot }
+        spec is_lost = id == before.id and booked.lost.has(booking)
+        @holds(id, booking) == (is_new or ((old self).holds(id, booking) and not is_lost))
+      }
+    }
+  }
+
   @edited.add(link)
   @links[link].contact.edit_value(contact => contact.book(cargo, ready, right))
 }
 
 pub fn Network.release(edit self, cargo: Cargo, hops: [Hop]) {
-  for hop in hops {
-    link = @link_to_edit(hop.contact)
-    @links[link].contact.edit_value(contact => contact.release(Booking { cargo, slot: hop.slot }))
+  claim @has_windows_of(old self)
+  claim every id: Id {
+    every booking: Booking {
+      @holds(id, booking)
+        == ((old self).holds(id, booking) and not is_among(id, booking, cargo, hops))
+    }
+  }
+
+  for done, hop in hops {
+    invariant @has_windows_of(old self)
+    invariant every id: Id {
+      every booking: Booking {
+        @holds(id, booking)
+          == ((old self).holds(id, booking) and not is_among(id, booking, cargo, hops[..done]))
+      }
+    }
+
+    @release_booking(hop.contact, Booking { cargo, slot: hop.slot })
   }
 }
 
+// Whether this booking, on the contact with this id, is for one of the cargo's hops.
+pub spec fn is_among(id: Id, booking: Booking, cargo: Cargo, hops: [Hop]) -> Bool {
+  booking.cargo == cargo and any hop in hops { hop.contact == id and hop.slot == booking.slot }
+}
+
+fn Network.release_booking(edit self, id: Id, booking: Booking) {
+  claim @has_windows_of(old self)
+  claim every other_id: Id {
+    every other: Booking {
+      @holds(other_id, other)
+        == ((old self).holds(other_id, other) and not (other_id == id and other == booking))
+    }
+  }
+
+  link = @link_to_edit(id)
+  @links[link].contact.edit_value(contact => contact.release(booking))
+}
+
 pub fn Network.withdraw(edit self, id: Id, now: Time) -> List<Booking> {
+  claim @contact(id)?.withdrawn_at == now
+  claim every other: Id {
+    @original(other) == (old self).original(other)
+      and @contact(other)?.window == (old self).contact(other)?.window
+      and (other == id or @contact(other) == (old self).contact(other))
+  }
+
+  claim every booking: Booking {
+    spec was_held = (old self).holds(id, booking)
+    @holds(id, booking) == (was_held and booking.slot.arrive <= now)
+      and result.has(booking) == (was_held and booking.slot.arrive > now)
+  }
+
   link = @link_to_edit(id)
   @links[link].contact.edit_value(contact => contact.withdraw(now))
 }

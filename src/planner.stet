@@ -21,9 +21,7 @@ fn goes_first(a: Cargo, b: Cargo) -> Bool {
 }
 
 pub fn Planner.new(state: State, now: Time, quotas: Quotas = Quotas {}) -> Planner {
-  var network = Network()
-  for row in state.contacts.all() { network.add(row.key(), row.value()) }
-  Planner { network, now, quotas }
+  Planner { network: Network.load(state.contacts), now, quotas }
 }
 
 // Books the earliest route from the batch's last stop, if one arrives in time. Any batches that
@@ -151,10 +149,6 @@ pub fn Planner.finish(take self, edit state: State) -> List<Batch> {
     replanned.push(batch)
   }
 
-  for index in @network.edited {
-    link = @network.links[index]
-    state.contacts.put(link.id, link.contact)
-  }
-
+  @network.save(edit state.contacts)
   replanned
 }
