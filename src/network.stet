@@ -4,6 +4,7 @@ import server/store
 import ./batches { Hop }
 import ./contacts { Booked, Booking, Cargo, Contact, may_lose, RightOfWay }
 import ./units { Id, Stop, Time }
+import ./ways
 
 // A contact is shared with the store until its first edit.
 pub data Link { id: Id, contact: Frozen<Contact> }
@@ -15,7 +16,7 @@ pub type Network {
   pub readonly links: List<Link> = [],
   pub readonly departures: Map<Stop, List<LinkIndex>> = Map(),
   pub readonly edited: Set<LinkIndex> = Set(),
-  indexes: Map<Id, LinkIndex> = Map(),
+  pub readonly indexes: Map<Id, LinkIndex> = Map(),
   originals: ProofOnly<List<Frozen<Contact>>> = proof_only([]),  // Each link's, as it was added.
 }
   // A stop's departures are exactly the links that leave it.
@@ -51,6 +52,10 @@ pub spec fn Network.holds(self, id: Id, booking: Booking) -> Bool {
   @contact(id) is some(contact) and contact.bookings.has(booking)
 }
 
+pub spec fn Network.has_room(self, hops: [Hop], cargo: Cargo, right: RightOfWay) -> Bool {
+  every hop in hops { ways.has_room(@contact(hop.contact), hop, cargo, right) }
+}
+
 pub spec fn Network.is_copy_of(self, contacts: store.Table<Id, Frozen<Contact>>) -> Bool {
   every id: Id { @original(id) == contacts.row(id) }
 }
@@ -64,6 +69,39 @@ pub spec fn Network.has_windows_of(self, other: Network) -> Bool {
         and @contact(id)?.window == other.contact(id)?.window
         and @contact(id)?.withdrawn_at == other.contact(id)?.withdrawn_at
     }
+}
+
+// Whether this has all the bookings of an earlier network, but for some that the right may
+// displace.
+pub spec fn Network.spares(self, before: Network, right: RightOfWay) -> Bool {
+  @has_windows_of(before) and every id: Id {
+    every booking: Booking {
+      if before.holds(id, booking) { @holds(id, booking) or may_lose(booking, right) }
+    }
+  }
+}
+
+// Whether all the bookings that an earlier network didn't have are over by this time.
+pub spec fn Network.adds_nothing_after(self, before: Network, time: Int) -> Bool {
+  @has_windows_of(before) and every id: Id {
+    every booking: Booking {
+      if @holds(id, booking) { before.holds(id, booking) or booking.slot.arrive <= time }
+    }
+  }
+}
+
+// Whatever a right of way displaces, that makes no more room for it.
+pub proof fn room_never_grows(before: Network, after: Network, cargo: Cargo, right: RightOfWay) {
+  require after.spares(before, right)
+  claim every hop: Hop {
+    if ways.has_room(after.contact(hop.contact), hop, cargo, right) {
+      ways.has_room(before.contact(hop.contact), hop, cargo, right)
+    }
+  } by {
+    prove if before.contact(hop.contact) is some(contact) {
+      every booking in contact.bookings { before.holds(hop.contact, booking) }
+    }
+  }
 }
 
 pub fn Network.new() -> Network { Network {} }

@@ -2,10 +2,12 @@
 import ./batches { Batch, Hop }
 import ./contacts { Booking, Cargo, RightOfWay, Slot }
 import ./network { LinkIndex, Network }
+import ./paths
 import ./quotas { Quotas }
-import ./search { Path, Trip }
+import ./search { Leg, Path, Trip }
 import ./state { State }
-import ./units { BatchNumber, Id, Priority, Time }
+import ./units { BatchNumber, Id, Time }
+import ./ways { would_deliver }
 
 pub type Planner {
   network: Network,
@@ -33,92 +35,151 @@ pub fn Planner.route(
   edit batch: Batch,
   max_hops: Size,
 ) {
-  cargo = batch.cargo(number)
+  spec load = (old batch).cargo(number)
+  spec own = RightOfWay { priority: load.priority, now: old @now }
+  spec kept = (old batch).hops.size
+
+  // The batch keeps its hops, and gets either a whole route or nothing more.
+  claim (old batch).hops.is_prefix_of(batch.hops)
+  claim batch.is_routed() or batch.hops == old batch.hops
+  claim every i in kept..batch.hops.size {
+    spec hop = batch.hops[i]
+    hop.slot.depart >= @now and ways.has_room((old @network).contact(hop.contact), hop, load, own)
+  }
+
+  // **Earliest arrival.** No way that had room arrives before the route that's booked.
+  claim every hops: List<Hop> {
+    every arrival: Time {
+      if would_deliver(hops, old batch, @now, arrival)
+          and (old @network).has_room(hops, load, own) {
+        batch.is_over_quota or (batch.is_routed() and batch.arrival() <= arrival)
+      }
+    }
+  }
+
+  // **Displacing.** Whatever loses its place is of a lower priority, and hasn't begun.
+  claim @network.spares(old @network, own)
+
+  // If a weaker right of way would have arrived as early, it displaces only what that one may.
+  claim every right: RightOfWay {
+    every hops: List<Hop> {
+      if right.now == @now
+          and would_deliver(hops, old batch, @now, batch.arrival())
+          and (old @network).has_room(hops, load, right) {
+        @network.spares(old @network, right)
+      }
+    }
+  }
+
   trip = Trip {
-    cargo,
+    cargo: batch.cargo(number),
     from: batch.last_stop(),
     to: batch.request.to,
     ready: max(batch.arrival(), @now),
     deadline: batch.request.deadline,
   }
 
+  prove every right: RightOfWay {
+    every hops: List<Hop> {
+      every arrival: Time {
+        if would_deliver(hops, batch, @now, arrival) and @network.has_room(hops, load, right) {
+          paths.is_option(@network, trip, right, hops, arrival)
+        }
+      }
+    }
+  }
+
   batch.is_over_quota = false
-  path = @gentlest_path(trip) else return
+  path = paths.gentlest_path(@network, trip, @now) else return
   if @network.booking_count() + path.legs.size > max_hops {
     batch.is_over_quota = true
     return
   }
 
-  for position, leg in path.legs {
-    ready = max(batch.arrival(), @now)
-    needed_by = path.legs.get(position + 1)?.slot.depart else path.arrival
-    (right, _) = @gentlest_slot(leg.link, cargo, ready, needed_by)
-    booked = @network.book(leg.link, cargo, ready, right) else panic("that right finds a slot")
-
-    link = @network.links[leg.link]
-    batch.add_hop(Hop.over(link.id, link.contact.window, booked.slot))
-    for lost in booked.lost { @displace(state, lost) }
-  }
+  @book_path(state, trip, path, edit batch)
 }
 
-// The rights of way that this cargo may use, from the one that displaces nobody to its own.
-fn Planner.rights_of(self, cargo: Cargo) -> List<RightOfWay> {
-  allowed = Priority.all.filter(priority => priority.rank <= cargo.priority.rank)
-  allowed.map(priority => RightOfWay { priority, now: @now })
-}
-
-// Returns a path that arrives earliest, found with the weakest right of way that arrives then.
-fn Planner.gentlest_path(self, trip: Trip) -> Path? {
-  own_right = RightOfWay { priority: trip.cargo.priority, now: @now }
-  earliest = try search.earliest_path(@network, trip, own_right)
-  if earliest.legs.all(leg => @network.links[leg.link].contact.is_free(leg.slot)) {
-    return earliest
+fn Planner.book_path(edit self, state: State, trip: Trip, path: Path, edit batch: Batch) {
+  spec own = RightOfWay { priority: trip.cargo.priority, now: old @now }
+  spec kept = (old batch).hops.size
+  proved require trip.from == batch.last_stop() and trip.ready == max(batch.arrival(), @now)
+  proved require trip.to == batch.request.to and trip.deadline == batch.request.deadline
+  proved require paths.is_joined(@network, trip, path.legs) and paths.is_timely(trip, path)
+  proved require paths.is_clear(@network, trip, own, path.legs)
+  proved require path.arrival <= max(trip.ready, trip.deadline)
+  claim (old batch).hops.is_prefix_of(batch.hops)
+  claim batch.is_routed() and batch.arrival() <= path.arrival
+  claim every i in kept..batch.hops.size {
+    spec hop = batch.hops[i]
+    hop.slot.depart >= @now
+      and ways.has_room((old @network).contact(hop.contact), hop, trip.cargo, own)
   }
 
-  as_early = Trip { ..trip, deadline: earliest.arrival }
-  for right in @rights_of(trip.cargo) {
-    if right == own_right { break }
-    if search.earliest_path(@network, as_early, right) is some(path) {
-      return @unhurried(trip, path)
+  claim every right: RightOfWay {
+    if right.now == @now and paths.is_clear(old @network, trip, right, path.legs) {
+      @network.spares(old @network, right)
     }
   }
 
-  @unhurried(trip, earliest)
-}
+  proof paths.legs_in_order(trip, path)
+  for position, leg in path.legs {
+    invariant (old batch).hops.is_prefix_of(batch.hops)
+    invariant batch.last_stop() == paths.stop_before(old @network, trip, path.legs, position)
+    invariant max(batch.arrival(), @now) <= paths.needed_by(path, position)
+    invariant every i in kept..batch.hops.size {
+      spec hop = batch.hops[i]
+      hop.slot.depart >= @now
+        and ways.has_room((old @network).contact(hop.contact), hop, trip.cargo, own)
+    }
 
-// Moves each leg to the gentlest slot that's in time for the next. It begins with the last, since a
-// leg that can wait gives the one before it more time too.
-fn Planner.unhurried(self, trip: Trip, take path: Path) -> Path {
-  for i in reverse 0..path.legs.size {
-    ready = if i == 0 { trip.ready } else { path.legs[i - 1].slot.arrive }
-    needed_by = path.legs.get(i + 1)?.slot.depart else path.arrival
-    (_, slot) = @gentlest_slot(path.legs[i].link, trip.cargo, ready, needed_by)
-    path.legs[i].slot = slot
+    invariant @network.adds_nothing_after(old @network, batch.arrival())
+    invariant every right: RightOfWay {
+      if right.now == @now and paths.is_clear(old @network, trip, right, path.legs) {
+        @network.spares(old @network, right)
+      }
+    }
+
+    proof paths.stays_open(old @network, @network, trip, leg, batch.arrival())
+    proof network.room_never_grows(old @network, @network, trip.cargo, own)
+    ready = max(batch.arrival(), @now)
+    batch.add_hop(@book_hop(state, trip.cargo, leg, ready, paths.needed_by(path, position + 1)))
   }
-
-  path
 }
 
-// Returns the weakest right of way that gets the cargo across a link in time, and its slot. So a
-// batch that would only wait at the next stop waits for free room here, and displaces nobody.
-fn Planner.gentlest_slot(
-  self,
-  link: LinkIndex,
+// Books the gentlest slot on the leg's link that's between `ready` and `due`, as the leg's own is.
+fn Planner.book_hop(
+  edit self,
+  state: State,
   cargo: Cargo,
+  leg: Leg,
   ready: Time,
-  needed_by: Time,
-) -> (RightOfWay, Slot) {
-  contact = @network.links[link].contact
-  for right in @rights_of(cargo) {
-    slot = contact.earliest_slot(cargo, ready, right) else continue
-    if slot.arrive <= needed_by { return (right, slot) }
+  due: Time,
+) -> Hop {
+  spec own = RightOfWay { priority: cargo.priority, now: old @now }
+  proved require ready <= leg.slot.depart and leg.slot.arrive <= due
+  proved require leg.link < @network.links.size
+  proved require @network.links[leg.link].contact.can_carry(cargo, leg.slot, own)
+  claim result.contact == (old @network).links[leg.link].id
+  claim ready <= result.slot.depart and result.slot.arrive <= due
+  claim ways.has_room((old @network).contact(result.contact), result, cargo, own)
+  claim @network.adds_nothing_after(old @network, result.slot.arrive)
+  claim every right: RightOfWay {
+    if right.now == @now
+        and (old @network).links[leg.link].contact.can_carry(cargo, leg.slot, right) {
+      @network.spares(old @network, right)
+    }
   }
 
-  panic("the search found room on this link")
+  offer = paths.gentlest_offer(@network.links[leg.link].contact, cargo, ready, due, @now)
+  booked = @network.book(leg.link, cargo, ready, offer.right) else panic("that right finds a slot")
+  @displace_all(state, booked.lost)
+
+  link = @network.links[leg.link]
+  Hop.over(link.id, link.contact.window, booked.slot)
 }
 
 pub fn Planner.withdraw(edit self, state: State, contact: Id) {
-  for lost in @network.withdraw(contact, @now) { @displace(state, lost) }
+  @displace_all(state, @network.withdraw(contact, @now))
 }
 
 // Removes a batch, and frees its bookings.
@@ -128,9 +189,58 @@ pub fn Planner.forget(edit self, edit state: State, number: BatchNumber) {
   state.remove_batch(number)
 }
 
+fn Planner.displace_all(edit self, state: State, bookings: [Booking]) {
+  claim @network.has_windows_of(old @network)
+  claim every id: Id {
+    every booking: Booking {
+      if @network.holds(id, booking) {
+        (old @network).holds(id, booking)
+      } else if (old @network).holds(id, booking) {
+        any lost in bookings {
+          lost.cargo == booking.cargo and booking.slot.depart >= min(lost.slot.depart, @now)
+        }
+      } else {
+        true
+      }
+    }
+  }
+
+  for lost in bookings {
+    invariant @network.has_windows_of(old @network)
+    invariant every id: Id {
+      every booking: Booking {
+        if @network.holds(id, booking) {
+          (old @network).holds(id, booking)
+        } else if (old @network).holds(id, booking) {
+          any other in bookings {
+            other.cargo == booking.cargo and booking.slot.depart >= min(other.slot.depart, @now)
+          }
+        } else {
+          true
+        }
+      }
+    }
+
+    @displace(state, lost)
+  }
+}
+
 // Frees the rest of the route of a batch that has lost a booking. The batch keeps the earlier hops
 // that it has begun, since those can't be undone, and is replanned from where they end.
 fn Planner.displace(edit self, state: State, lost: Booking) {
+  claim @network.has_windows_of(old @network)
+  claim every id: Id {
+    every booking: Booking {
+      if @network.holds(id, booking) {
+        (old @network).holds(id, booking)
+      } else if (old @network).holds(id, booking) {
+        lost.cargo == booking.cargo and booking.slot.depart >= min(lost.slot.depart, @now)
+      } else {
+        true
+      }
+    }
+  }
+
   number = lost.cargo.batch
   if not @displaced.has(number) { @queue.push(lost.cargo, goes_first) }
 

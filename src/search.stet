@@ -55,6 +55,7 @@ pub spec fn leads_there(
 pub fn earliest_path(network: Network, trip: Trip, right: RightOfWay) -> Path? {
   claim if result is some(path) {
     leads_there(network, trip, right, path.legs, trip.from, trip.ready, path.arrival)
+      and path.arrival <= max(trip.ready, trip.deadline)
   }
 
   // **Earliest arrival.** If there's any way to arrive in time, it finds one that's no later.

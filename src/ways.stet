@@ -1,0 +1,28 @@
+// The terms in which claims speak of routes. None of this runs.
+import ./batches { Batch, Hop }
+import ./contacts { Cargo, Contact, RightOfWay }
+import ./units { Time }
+
+// Whether these hops take a batch that's at `stop` by `ready` to the stop `to` by `arrival`.
+pub spec fn is_way(hops: [Hop], stop: Str, ready: Int, to: Str, arrival: Int) -> Bool {
+  claim if result { ready <= arrival }
+
+  hop = hops.first() else return stop == to and ready <= arrival
+  hop.from == stop
+    and hop.slot.depart >= ready
+    and is_way(hops[1..], hop.to, hop.slot.arrive, to, arrival)
+}
+
+// Whether these hops would finish the batch's route by `arrival`, and that meets its deadline.
+pub spec fn would_deliver(hops: [Hop], batch: Batch, now: Time, arrival: Int) -> Bool {
+  arrival <= batch.request.deadline
+    and is_way(hops, batch.last_stop(), max(batch.arrival(), now), batch.request.to, arrival)
+}
+
+// Whether the cargo could be booked for this hop, once the right of way has displaced what it may.
+pub spec fn has_room(row: Frozen<Contact>?, hop: Hop, cargo: Cargo, right: RightOfWay) -> Bool {
+  row is some(contact)
+    and contact.window.from == hop.from
+    and contact.window.to == hop.to
+    and contact.can_carry(cargo, hop.slot, right)
+}
