@@ -43,6 +43,12 @@ pub fn Batch.cargo(self, number: BatchNumber) -> Cargo {
   Cargo { batch: number, bytes: @request.bytes, priority: @request.priority }
 }
 
+pub spec fn Batch.rank(self) -> Int { @request.priority.rank }
+
+pub spec fn Batch.is_same_job_as(self, other: Batch) -> Bool {
+  @id == other.id and @request == other.request
+}
+
 // Where the batch's hops leave it.
 pub fn Batch.last_stop(self) -> Stop {
   if @hops.last() is some(hop) { hop.to } else { @request.from }

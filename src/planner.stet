@@ -1,4 +1,5 @@
 // Gives batches their routes. A Planner lasts for one change to the State.
+import ./backlog { Backlog }
 import ./batches { Batch, Hop }
 import ./contacts { Booking, Cargo, RightOfWay, Slot }
 import ./network { LinkIndex, Network }
@@ -9,18 +10,7 @@ import ./state { State }
 import ./units { BatchNumber, Id, Time }
 import ./ways { would_deliver }
 
-pub type Planner {
-  network: Network,
-  now: Time,
-  quotas: Quotas,
-  displaced: Map<BatchNumber, Batch> = Map(),  // The batches that have lost a booking.
-  queue: Heap<Cargo> = Heap(),  // The same batches, in the order that they're replanned.
-}
-
-// A batch can only displace lower priorities, so in this order each is replanned just once.
-fn goes_first(a: Cargo, b: Cargo) -> Bool {
-  (-a.priority.rank, a.batch) < (-b.priority.rank, b.batch)
-}
+pub type Planner { network: Network, now: Time, quotas: Quotas, backlog: Backlog = Backlog() }
 
 pub fn Planner.new(state: State, now: Time, quotas: Quotas = Quotas {}) -> Planner {
   Planner { network: Network.load(state.contacts), now, quotas }
@@ -242,18 +232,16 @@ fn Planner.displace(edit self, state: State, lost: Booking) {
   }
 
   number = lost.cargo.batch
-  if not @displaced.has(number) { @queue.push(lost.cargo, goes_first) }
-
-  edit batch = @displaced.get_or_insert_by(number, () => state.batch(number))
-  @network.release(lost.cargo, batch.cut_from(min(lost.slot.depart, @now)))
+  if not @backlog.batches.has(number) { @backlog.add(number, state.batch(number)) }
+  @network.release(lost.cargo, @backlog.cut_from(number, min(lost.slot.depart, @now)))
 }
 
 // Replans the displaced batches and any that those displace, saves them and the contacts, and
 // returns them.
 pub fn Planner.finish(take self, edit state: State) -> List<Batch> {
   var replanned = List<Batch>()
-  while @queue.pop(goes_first) is some(Cargo { batch: number, .. }) {
-    var batch = @displaced.swap_remove(number) else panic("a queued batch is displaced")
+  while @backlog.pop() is some((number, waiting)) {
+    var batch = waiting
     @route(state, number, edit batch, @quotas.hops_to_replan)
     state.save_batch(number, batch)
     replanned.push(batch)
