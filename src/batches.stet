@@ -64,7 +64,7 @@ pub fn Batch.is_routed(self) -> Bool { @last_stop() == @request.to }
 
 pub fn Batch.add_hop(edit self, take hop: Hop) {
   proved require hop.slot.depart >= @arrival()
-  require hop.from == @last_stop() and hop.slot.arrive <= @request.deadline
+  proved require hop.from == @last_stop() and hop.slot.arrive <= @request.deadline
   claim @hops == old @hops + [hop]
 
   @hops.push(hop)

@@ -18,6 +18,8 @@ pub fn run(
   now: Time,
   quotas: Quotas,
 ) -> List<Text> {
+  claim if succeeds and (old state).is_valid() { state.is_valid() }
+
   match command {
     :advertise(name, window) => {
       advertise(edit state, id_of(caller, name), window, now, quotas)
@@ -33,6 +35,8 @@ pub fn run(
 }
 
 fn advertise(edit state: State, id: Id, window: Window, now: Time, quotas: Quotas) {
+  claim if succeeds and (old state).is_valid() { state.is_valid() }
+
   if state.contacts.get(id) is some(known) {
     if known.withdrawn_at is not none { fail Rejection.withdrawn }
     if known.window != window { fail Rejection.exists }
@@ -45,6 +49,8 @@ fn advertise(edit state: State, id: Id, window: Window, now: Time, quotas: Quota
 }
 
 fn cancel(edit state: State, id: Id, now: Time, quotas: Quotas) -> List<Text> {
+  claim if succeeds and (old state).is_valid() { state.is_valid() }
+
   contact = state.contacts.get(id) else fail Rejection.missing
   if contact.withdrawn_at is not none { return [] }
 
@@ -54,6 +60,8 @@ fn cancel(edit state: State, id: Id, now: Time, quotas: Quotas) -> List<Text> {
 }
 
 fn route(edit state: State, id: Id, request: Request, now: Time, quotas: Quotas) -> List<Text> {
+  claim if succeeds and (old state).is_valid() { state.is_valid() }
+
   if state.find_batch(id) is some((_, known)) {
     if known.request != request { fail Rejection.exists }
     return reports.in_full(known)  // A repeated request doesn't book a second route.
@@ -61,8 +69,8 @@ fn route(edit state: State, id: Id, request: Request, now: Time, quotas: Quotas)
 
   if state.batches.size() >= quotas.batches { fail Rejection.full }
 
-  number = state.new_batch_number()
   var planner = Planner(state, now, quotas), batch = Batch(id, request)
+  number = state.new_batch_number()
   planner.route(state, number, edit batch, quotas.hops_to_admit)
   if batch.is_over_quota { fail Rejection.full }
   if not batch.is_routed() { fail Rejection.undeliverable }
@@ -72,6 +80,8 @@ fn route(edit state: State, id: Id, request: Request, now: Time, quotas: Quotas)
 }
 
 fn drop(edit state: State, id: Id, now: Time) {
+  claim if succeeds and (old state).is_valid() { state.is_valid() }
+
   (number, _) = state.find_batch(id) else fail Rejection.missing
   var planner = Planner(state, now)
   planner.forget(edit state, number)

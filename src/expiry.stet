@@ -5,7 +5,7 @@ import ./batches { Batch }
 import ./contacts { Contact }
 import ./planner { Planner }
 import ./state { database, State }
-import ./units { Time, time_of }
+import ./units { Id, Time, time_of }
 
 const keep_for = 24h.ms()
 
@@ -23,12 +23,30 @@ fn is_contact_old(contact: Contact, now: Time) -> Bool {
 }
 
 pub fn forget_old(edit state: State, now: Time) {
+  claim if (old state).is_valid() { state.is_valid() }
+
   var planner = Planner(state, now)
   for number in state.batches.all().keys() {
+    invariant planner.backlog.batches.is_empty()
+    invariant if planner.began_valid {
+      planner.agrees_with(state, none) and state.has_fresh_numbers()
+    }
+
     if is_batch_old(state.batch(number), now) { planner.forget(edit state, number) }
   }
 
   _ = planner.finish(edit state)
+  forget_old_contacts(edit state, now)
+}
+
+fn forget_old_contacts(edit state: State, now: Time) {
+  claim every id: Id {
+    state.contacts.row(id) == (old state).contacts.row(id)
+      or (state.contacts.row(id) is none
+        and (old state).contacts.row(id) is some(was)
+        and was.bookings.is_empty())
+  }
+
   for (id, contact) in state.contacts.all().to_list() {
     if is_contact_old(contact, now) { state.contacts.remove(id) }
   }

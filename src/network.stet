@@ -1,9 +1,9 @@
 // A working copy of the contacts, arranged for searching. One request may plan thousands of
 // batches, so it reads the contacts from the store once, and saves the ones it edited at its end.
 import server/store
-import ./batches { Hop }
+import ./batches { Batch, Hop }
 import ./contacts { Booked, Booking, Cargo, Contact, may_lose, RightOfWay }
-import ./units { Id, Stop, Time }
+import ./units { BatchNumber, Id, Stop, Time }
 import ./ways
 
 // A contact is shared with the store until its first edit.
@@ -50,6 +50,19 @@ pub spec fn Network.original(self, id: Id) -> Frozen<Contact>? {
 
 pub spec fn Network.holds(self, id: Id, booking: Booking) -> Bool {
   @contact(id) is some(contact) and contact.bookings.has(booking)
+}
+
+pub spec fn Network.is_booked(self, hop: Hop, cargo: Cargo) -> Bool {
+  ways.is_booked(@contact(hop.contact), hop, cargo)
+}
+
+// Whether the bookings under this number are exactly this batch's hops.
+pub spec fn Network.agrees_with(self, number: BatchNumber, row: Batch?) -> Bool {
+  every hop: Hop {
+    every cargo: Cargo {
+      if cargo.batch == number { @is_booked(hop, cargo) == ways.is_planned(row, hop, cargo) }
+    }
+  }
 }
 
 pub spec fn Network.has_room(self, hops: [Hop], cargo: Cargo, right: RightOfWay) -> Bool {

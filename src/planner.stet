@@ -1,4 +1,6 @@
 // Gives batches their routes. A Planner lasts for one change to the State.
+part proofs/planner
+
 import ./backlog { Backlog }
 import ./batches { Batch, Hop }
 import ./contacts { Booking, Cargo, RightOfWay, Slot }
@@ -10,10 +12,52 @@ import ./state { State }
 import ./units { BatchNumber, Id, Time }
 import ./ways { would_deliver }
 
-pub type Planner { network: Network, now: Time, quotas: Quotas, backlog: Backlog = Backlog() }
+pub type Planner {
+  pub readonly network: Network,
+  pub readonly now: Time,
+  quotas: Quotas,
+  pub readonly backlog: Backlog = Backlog(),
+  pub readonly began_valid: ProofOnly<Bool>,  // Whether the State was valid when the change began.
+}
+
+// A batch as it is now. Only the backlog's copy has been cut short.
+pub spec fn Planner.latest(self, state: State, number: BatchNumber) -> Batch? {
+  @backlog.batches.get(number) else state.batches.row(number)
+}
+
+// Whether the bookings agree with the routes, leaving out any batch that's being routed.
+pub spec fn Planner.agrees_with(self, state: State, except: BatchNumber?) -> Bool {
+  @network.is_copy_of(state.contacts) and every number: BatchNumber {
+    (number == except or @network.agrees_with(number, @latest(state, number)))
+      and if @backlog.batches.get(number) is some(batch) {
+        number != except
+          and state.batches.row(number) is some(saved)
+          and saved.is_same_job_as(batch)
+      }
+  }
+}
+
+// Whether everything agrees, if this batch takes the place of the one with its number.
+pub spec fn Planner.agrees_given(self, state: State, number: BatchNumber, batch: Batch) -> Bool {
+  @agrees_with(state, number) and @network.agrees_with(number, batch)
+}
 
 pub fn Planner.new(state: State, now: Time, quotas: Quotas = Quotas {}) -> Planner {
-  Planner { network: Network.load(state.contacts), now, quotas }
+  claim result.now == now and result.began_valid == state.is_valid()
+  claim result.backlog.batches.is_empty()
+  claim every id: Id { result.network.contact(id) == state.contacts.row(id) }
+  claim if result.began_valid { result.agrees_with(state, none) }
+
+  network = Network.load(state.contacts)
+  prove if state.is_valid() {
+    every hop: Hop {
+      every cargo: Cargo {
+        network.is_booked(hop, cargo) == state.is_planned(hop, cargo)
+      }
+    }
+  }
+
+  Planner { network, now, quotas, began_valid: proof_only(state.is_valid()) }
 }
 
 // Books the earliest route from the batch's last stop, if one arrives in time. Any batches that
@@ -28,6 +72,8 @@ pub fn Planner.route(
   spec load = (old batch).cargo(number)
   spec own = RightOfWay { priority: load.priority, now: old @now }
   spec kept = (old batch).hops.size
+  proved require if @began_valid { @agrees_given(state, number, batch) }
+  claim if @began_valid { @agrees_given(state, number, batch) }
 
   // The batch keeps its hops, and gets either a whole route or nothing more.
   claim (old batch).hops.is_prefix_of(batch.hops)
@@ -97,6 +143,9 @@ fn Planner.book_path(edit self, state: State, trip: Trip, path: Path, edit batch
   proved require paths.is_joined(@network, trip, path.legs) and paths.is_timely(trip, path)
   proved require paths.is_clear(@network, trip, own, path.legs)
   proved require path.arrival <= max(trip.ready, trip.deadline)
+  proved require trip.cargo == batch.cargo(trip.cargo.batch)
+  proved require if @began_valid { @agrees_given(state, trip.cargo.batch, batch) }
+  claim if @began_valid { @agrees_given(state, trip.cargo.batch, batch) }
   claim (old batch).hops.is_prefix_of(batch.hops)
   claim batch.is_routed() and batch.arrival() <= path.arrival
   claim every i in kept..batch.hops.size {
@@ -113,6 +162,7 @@ fn Planner.book_path(edit self, state: State, trip: Trip, path: Path, edit batch
 
   proof paths.legs_in_order(trip, path)
   for position, leg in path.legs {
+    invariant if @began_valid { @agrees_given(state, trip.cargo.batch, batch) }
     invariant (old batch).hops.is_prefix_of(batch.hops)
     invariant batch.last_stop() == paths.stop_before(old @network, trip, path.legs, position)
     invariant max(batch.arrival(), @now) <= paths.needed_by(path, position)
@@ -149,6 +199,27 @@ fn Planner.book_hop(
   proved require ready <= leg.slot.depart and leg.slot.arrive <= due
   proved require leg.link < @network.links.size
   proved require @network.links[leg.link].contact.can_carry(cargo, leg.slot, own)
+  proved require if @began_valid { @agrees_with(state, cargo.batch) }
+  proved require if @began_valid {
+    every hop: Hop {
+      every other: Cargo {
+        if other.batch == cargo.batch and @network.is_booked(hop, other) { other == cargo }
+      }
+    }
+  }
+
+  claim if @began_valid { @agrees_with(state, cargo.batch) }
+  claim if @began_valid {
+    every hop: Hop {
+      every other: Cargo {
+        if other.batch == cargo.batch {
+          @network.is_booked(hop, other)
+            == ((old @network).is_booked(hop, other) or (hop == result and other == cargo))
+        }
+      }
+    }
+  }
+
   claim result.contact == (old @network).links[leg.link].id
   claim ready <= result.slot.depart and result.slot.arrive <= due
   claim ways.has_room((old @network).contact(result.contact), result, cargo, own)
@@ -161,54 +232,65 @@ fn Planner.book_hop(
   }
 
   offer = paths.gentlest_offer(@network.links[leg.link].contact, cargo, ready, due, @now)
-  booked = @network.book(leg.link, cargo, ready, offer.right) else panic("that right finds a slot")
+  attempt = @network.book(leg.link, cargo, ready, offer.right)
+  prove attempt is not none  // So the panic can't happen.
+  booked = attempt else panic("that right finds a slot")
+  spec target = (old @network).links[leg.link]
+  prove if @began_valid {
+    every lost in booked.lost {
+      (old @network).is_booked(Hop.over(target.id, target.contact.window, lost.slot), lost.cargo)
+    }
+  }
+
   @displace_all(state, booked.lost)
 
   link = @network.links[leg.link]
   Hop.over(link.id, link.contact.window, booked.slot)
 }
 
-pub fn Planner.withdraw(edit self, state: State, contact: Id) {
-  @displace_all(state, @network.withdraw(contact, @now))
+pub fn Planner.withdraw(edit self, state: State, id: Id) {
+  proved require @network.contact(id) is not none
+  proved require if @began_valid { @agrees_with(state, none) }
+  claim if @began_valid { @agrees_with(state, none) }
+
+  bookings = @network.withdraw(id, @now)
+  prove if @began_valid and (old @network).contact(id) is some(contact) {
+    every lost in bookings {
+      (old @network).is_booked(Hop.over(id, contact.window, lost.slot), lost.cargo)
+    }
+  }
+
+  @displace_all(state, bookings)
 }
 
 // Removes a batch, and frees its bookings.
 pub fn Planner.forget(edit self, edit state: State, number: BatchNumber) {
+  proved require not @backlog.batches.has(number)
+  proved require if @began_valid { @agrees_with(state, none) }
+  claim if @began_valid { @agrees_with(state, none) }
+  claim every n: BatchNumber {
+    state.batches.row(n) == if n == number { none } else { (old state).batches.row(n) }
+  }
+
   batch = state.batch(number)
   @network.release(batch.cargo(number), batch.hops)
   state.remove_batch(number)
 }
 
 fn Planner.displace_all(edit self, state: State, bookings: [Booking]) {
-  claim @network.has_windows_of(old @network)
-  claim every id: Id {
-    every booking: Booking {
-      if @network.holds(id, booking) {
-        (old @network).holds(id, booking)
-      } else if (old @network).holds(id, booking) {
-        any lost in bookings {
-          lost.cargo == booking.cargo and booking.slot.depart >= min(lost.slot.depart, @now)
-        }
-      } else {
-        true
-      }
-    }
+  proved require if @began_valid {
+    every lost in bookings { @knows(state, lost.cargo) }
   }
 
-  for lost in bookings {
-    invariant @network.has_windows_of(old @network)
-    invariant every id: Id {
-      every booking: Booking {
-        if @network.holds(id, booking) {
-          (old @network).holds(id, booking)
-        } else if (old @network).holds(id, booking) {
-          any other in bookings {
-            other.cargo == booking.cargo and booking.slot.depart >= min(other.slot.depart, @now)
-          }
-        } else {
-          true
-        }
-      }
+  claim @has_freed_only(old self, bookings) and @has_queued(old self, state, bookings)
+  claim if @began_valid { @has_cut(old self, state, bookings) }
+
+  for done, lost in bookings {
+    invariant @has_freed_only(old self, bookings[..done])
+    invariant @has_queued(old self, state, bookings[..done])
+    invariant if @began_valid { @has_cut(old self, state, bookings[..done]) }
+    invariant if @began_valid {
+      every other in bookings { @knows(state, other.cargo) }
     }
 
     @displace(state, lost)
@@ -218,29 +300,35 @@ fn Planner.displace_all(edit self, state: State, bookings: [Booking]) {
 // Frees the rest of the route of a batch that has lost a booking. The batch keeps the earlier hops
 // that it has begun, since those can't be undone, and is replanned from where they end.
 fn Planner.displace(edit self, state: State, lost: Booking) {
-  claim @network.has_windows_of(old @network)
-  claim every id: Id {
-    every booking: Booking {
-      if @network.holds(id, booking) {
-        (old @network).holds(id, booking)
-      } else if (old @network).holds(id, booking) {
-        lost.cargo == booking.cargo and booking.slot.depart >= min(lost.slot.depart, @now)
-      } else {
-        true
-      }
-    }
-  }
+  proved require if @began_valid { @knows(state, lost.cargo) }
+  claim @has_freed_only(old self, [lost]) and @has_queued(old self, state, [lost])
+  claim if @began_valid { @has_cut(old self, state, [lost]) }
 
   number = lost.cargo.batch
+  prove if @began_valid { @latest(state, number) is not none }  // So `state.batch` can't panic.
   if not @backlog.batches.has(number) { @backlog.add(number, state.batch(number)) }
-  @network.release(lost.cargo, @backlog.cut_from(number, min(lost.slot.depart, @now)))
+
+  hops = @backlog.cut_from(number, min(lost.slot.depart, @now))
+
+  // Nor can `release`.
+  prove if @began_valid {
+    every hop in hops { @network.contact(hop.contact) is not none }
+  }
+
+  @network.release(lost.cargo, hops)
 }
 
 // Replans the displaced batches and any that those displace, saves them and the contacts, and
 // returns them.
 pub fn Planner.finish(take self, edit state: State) -> List<Batch> {
+  proved require if @began_valid { @agrees_with(state, none) and state.has_fresh_numbers() }
+  claim if old @began_valid { state.is_valid() }
+
   var replanned = List<Batch>()
-  while @backlog.pop() is some((number, waiting)) {
+  loop {
+    invariant if @began_valid { @agrees_with(state, none) and state.has_fresh_numbers() }
+
+    (number, waiting) = @backlog.pop() else break
     var batch = waiting
     @route(state, number, edit batch, @quotas.hops_to_replan)
     state.save_batch(number, batch)

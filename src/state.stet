@@ -2,8 +2,9 @@
 import server/saved_state
 import server/store
 import ./batches { Batch, Hop }
-import ./contacts { Booking, Contact }
+import ./contacts { Booking, Cargo, Contact }
 import ./units { BatchNumber, Id, Name, owner_of }
+import ./ways
 
 data BatchIndexes { id: store.Index<Id>, news: store.Index<(Text, Int)> }
 
@@ -18,7 +19,7 @@ pub type State {
   pub contacts: store.Table<Id, Frozen<Contact>> = store.Table(),
   pub readonly batches: store.Table<BatchNumber, Batch, store.InMemory, BatchIndexes> =
     store.Table(),
-  batches_numbered: Int = 0,
+  pub readonly batches_numbered: Int = 0,
   pub readonly last_revision: Int = 0,
 }
 
@@ -29,8 +30,8 @@ pub const database = saved_state.Database<State>.new()
 pub fn State.new() -> State { State {} }
 
 pub State is saved_state.Stored {
-  // A route is stored twice, as its batch's hops and as its contacts' bookings. This checks after
-  // every change that the two still agree, and nothing is saved if they don't.
+  // No change can make a valid state invalid. The guards are for data that's invalid already, such
+  // as a folder that was edited by hand, and are proved never to refuse a change to any other.
   fn rules(before: State, after: State, edit tx: saved_state.Tx) {
     batches_agree = after.batches.all_changes(before.batches, (number, was, now) => {
       after.agrees_on_hops(number, was) and after.agrees_on_hops(number, now)
@@ -47,11 +48,46 @@ pub State is saved_state.Stored {
       "a contact's bookings are in routes, and the ones that it lost aren't",
       contacts_agree,
     )
+
+    if not tx.skips_proof {
+      proved require if before.is_valid() { after.is_valid() }
+      proved require if before.is_valid() { batches_agree and contacts_agree }
+    }
   }
 }
 
+pub spec fn State.is_booked(self, hop: Hop, cargo: Cargo) -> Bool {
+  ways.is_booked(@contacts.row(hop.contact), hop, cargo)
+}
+
+pub spec fn State.is_planned(self, hop: Hop, cargo: Cargo) -> Bool {
+  ways.is_planned(@batches.row(cargo.batch), hop, cargo)
+}
+
+// A route is stored twice, as its batch's hops and as its contacts' bookings, and the two agree.
+pub spec fn State.is_valid(self) -> Bool {
+  @has_fresh_numbers() and every hop: Hop {
+    every cargo: Cargo { @is_booked(hop, cargo) == @is_planned(hop, cargo) }
+  }
+}
+
+// The numbers that haven't been given out aren't in use.
+pub spec fn State.has_fresh_numbers(self) -> Bool {
+  every number: BatchNumber {
+    @batches.row(number) is none or Int(number) <= @batches_numbered
+  }
+}
+
+pub proof fn new_state_is_valid() { claim State.new().is_valid() }
+
 // Whether a hop is both in its batch's route and booked on its contact, or else is neither.
 fn State.agrees_on(self, hop: Hop, booking: Booking) -> Bool {
+  claim if @is_valid() and hop.slot == booking.slot { result }
+
+  prove if @is_valid() {
+    @is_booked(hop, booking.cargo) == @is_planned(hop, booking.cargo)
+  }
+
   number = booking.cargo.batch
   is_planned =
     @batches.read(number, batch => batch.cargo(number) == booking.cargo and batch.has(hop))
@@ -63,12 +99,16 @@ fn State.agrees_on(self, hop: Hop, booking: Booking) -> Bool {
 }
 
 fn State.agrees_on_hops(self, number: BatchNumber, row: Batch?) -> Bool {
+  claim if @is_valid() { result }
+
   batch = row else return true
   batch.hops.all(hop => @agrees_on(hop, Booking { cargo: batch.cargo(number), slot: hop.slot }))
 }
 
 // Leaves out the bookings that `except` has too, since a change touches few of a contact's.
 fn State.agrees_on_bookings(self, id: Id, row: Frozen<Contact>?, except: Frozen<Contact>?) -> Bool {
+  claim if @is_valid() { result }
+
   contact = row else return true
   contact.bookings.all(booking => {
     is_unchanged = except is some(other) and other.has(booking)
@@ -79,6 +119,8 @@ fn State.agrees_on_bookings(self, id: Id, row: Frozen<Contact>?, except: Frozen<
 pub fn State.find_batch(self, id: Id) -> (BatchNumber, Batch)? { @batches.find(it => it.id, id) }
 
 pub fn State.batch(self, number: BatchNumber) -> Batch {
+  claim @batches.row(number) == result
+
   @batches.get(number) else panic("a booking's batch is stored")
 }
 

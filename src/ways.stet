@@ -1,6 +1,6 @@
 // The terms in which claims speak of routes. None of this runs.
 import ./batches { Batch, Hop }
-import ./contacts { Cargo, Contact, RightOfWay }
+import ./contacts { Booking, Cargo, Contact, RightOfWay }
 import ./units { Time }
 
 // Whether these hops take a batch that's at `stop` by `ready` to the stop `to` by `arrival`.
@@ -25,4 +25,20 @@ pub spec fn has_room(row: Frozen<Contact>?, hop: Hop, cargo: Cargo, right: Right
     and contact.window.from == hop.from
     and contact.window.to == hop.to
     and contact.can_carry(cargo, hop.slot, right)
+}
+
+// Whether the hop's contact joins its two stops, and is booked for this cargo at its times.
+pub spec fn is_booked(row: Frozen<Contact>?, hop: Hop, cargo: Cargo) -> Bool {
+  row is some(contact)
+    and contact.window.from == hop.from
+    and contact.window.to == hop.to
+    and contact.bookings.has(Booking { cargo, slot: hop.slot })
+}
+
+// Whether the hop is in the route of the cargo's batch, which really has that size and priority.
+pub spec fn is_planned(row: Batch?, hop: Hop, cargo: Cargo) -> Bool {
+  row is some(batch)
+    and batch.request.bytes == cargo.bytes
+    and batch.request.priority == cargo.priority
+    and batch.hops.has(hop)
 }
