@@ -56,11 +56,19 @@ pub fn Batch.last_stop(self) -> Stop {
 
 // When all of the batch is at its last stop.
 pub fn Batch.arrival(self) -> Time {
+  claim result >= @request.ready and every hop in @hops { hop.slot.arrive <= result }
+  claim result == @request.ready or any hop in @hops { hop.slot.arrive == result }
+
+  proof hops_in_order(self)
   if @hops.last() is some(hop) { hop.slot.arrive } else { @request.ready }
 }
 
 // A saved batch that isn't routed is undeliverable, and stays at its last stop.
-pub fn Batch.is_routed(self) -> Bool { @last_stop() == @request.to }
+pub fn Batch.is_routed(self) -> Bool {
+  claim result == (@hops.size > 0 and @hops[@hops.size - 1].to == @request.to)
+
+  @last_stop() == @request.to
+}
 
 pub fn Batch.add_hop(edit self, take hop: Hop) {
   proved require hop.slot.depart >= @arrival()

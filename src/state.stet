@@ -2,7 +2,7 @@
 import server/saved_state
 import server/store
 import ./batches { Batch, Hop }
-import ./contacts { Booking, Cargo, Contact }
+import ./contacts { Booking, bookings_in_order, Cargo, Contact, overlap }
 import ./units { BatchNumber, Id, Name, owner_of }
 import ./ways
 
@@ -79,6 +79,44 @@ pub spec fn State.has_fresh_numbers(self) -> Bool {
 }
 
 pub proof fn new_state_is_valid() { claim State.new().is_valid() }
+
+// **Valid routes.** Each hop is inside a window between its two stops, is over before any
+// cancellation of that window, and is long enough for all of the batch.
+pub proof fn hop_is_real(state: State, number: BatchNumber, batch: Batch, hop: Hop) {
+  require state.is_valid() and state.batches.row(number) == batch and batch.hops.has(hop)
+  claim state.contacts.row(hop.contact) is some(contact)
+    and contact.window.from == hop.from
+    and contact.window.to == hop.to
+    and contact.window.start <= hop.slot.depart
+    and hop.slot.arrive <= min(contact.window.end, contact.withdrawn_at else contact.window.end)
+    and batch.request.bytes * 1_000 <= (hop.slot.arrive - hop.slot.depart) * contact.window.rate
+
+  prove state.is_booked(hop, batch.cargo(number))
+}
+
+// **Fully arrived.** By the time that a batch leaves a stop, the hop that brought it there has had
+// time to carry its last byte.
+pub proof fn leaves_only_when_whole(state: State, number: BatchNumber, batch: Batch, i: Int) {
+  require state.is_valid() and state.batches.row(number) == batch and 1 <= i < batch.hops.size
+
+  spec (inward, onward) = (batch.hops[i - 1], batch.hops[i])
+  claim state.contacts.row(inward.contact) is some(contact)
+    and contact.window.to == onward.from
+    and batch.request.bytes * 1_000
+      <= (onward.slot.depart - inward.slot.depart) * contact.window.rate
+
+  hop_is_real(state, number, batch, inward)
+}
+
+// **No room is given twice.** Two hops that overlap on a contact are the same hop of one batch.
+pub proof fn hops_never_collide(state: State, a: Hop, a_cargo: Cargo, b: Hop, b_cargo: Cargo) {
+  require state.is_valid() and state.is_planned(a, a_cargo) and state.is_planned(b, b_cargo)
+  claim if a.contact == b.contact and overlap(a.slot, b.slot) { a == b and a_cargo == b_cargo }
+
+  prove state.is_booked(a, a_cargo) and state.is_booked(b, b_cargo)
+
+  if state.contacts.row(a.contact) is some(contact) { bookings_in_order(contact) }
+}
 
 // Whether a hop is both in its batch's route and booked on its contact, or else is neither.
 fn State.agrees_on(self, hop: Hop, booking: Booking) -> Bool {

@@ -2,7 +2,7 @@
 part of contacts
 
 // A contact's claim compares only neighbors, so that it's quick to test when a row is read.
-proof fn bookings_in_order(contact: Contact) {
+pub proof fn bookings_in_order(contact: Contact) {
   spec bookings = contact.bookings
   claim every j in 0..bookings.size {
     every i in 0..j { bookings[i].slot.arrive <= bookings[j].slot.depart }
