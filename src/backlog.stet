@@ -1,7 +1,7 @@
 // The batches that have lost a booking, and are waiting to be replanned.
 import ./batches { Batch, Hop }
 import ./contacts { Cargo }
-import ./units { BatchNumber, Time }
+import ./units { BatchNumber, Priority, Time }
 
 pub type Backlog {
   pub readonly batches: Map<BatchNumber, Batch> = Map(),
@@ -23,6 +23,12 @@ pub fn Backlog.new() -> Backlog { Backlog {} }
 
 pub spec fn Backlog.differs_only_at(self, other: Backlog, number: BatchNumber) -> Bool {
   every n: BatchNumber { n == number or @batches.get(n) == other.batches.get(n) }
+}
+
+pub spec fn Backlog.is_at_most(self, priority: Priority) -> Bool {
+  every n: BatchNumber {
+    if @batches.get(n) is some(batch) { batch.rank() <= priority.rank }
+  }
 }
 
 pub fn Backlog.add(edit self, number: BatchNumber, take batch: Batch) {
@@ -52,9 +58,7 @@ pub fn Backlog.pop(edit self) -> (BatchNumber, Batch)? {
     (old @batches).get(number) == batch
       and not @batches.has(number)
       and @differs_only_at(old self, number)
-      and every n: BatchNumber {
-        if @batches.get(n) is some(other) { other.rank() <= batch.rank() }
-      }
+      and @is_at_most(batch.request.priority)
   } else {
     every n: BatchNumber { not @batches.has(n) and not (old @batches).has(n) }
   }

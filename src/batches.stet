@@ -1,6 +1,6 @@
 // A batch of observations, and the hops that are planned for it.
 import server/store
-import ./contacts { Cargo, Slot, Window }
+import ./contacts { Cargo, RightOfWay, Slot, Window }
 import ./units { BatchNumber, ByteCount, Id, Priority, Stop, Time }
 
 // What a peer asked for. All of the batch is at `from` by `ready`.
@@ -44,6 +44,15 @@ pub fn Batch.cargo(self, number: BatchNumber) -> Cargo {
 }
 
 pub spec fn Batch.rank(self) -> Int { @request.priority.rank }
+
+pub spec fn Batch.right_of_way(self, now: Time) -> RightOfWay {
+  RightOfWay { priority: @request.priority, now }
+}
+
+// Whether it has yet to finish a hop on this contact.
+pub spec fn Batch.relies_on(self, contact: Id, now: Time) -> Bool {
+  any hop in @hops { hop.contact == contact and hop.slot.arrive > now }
+}
 
 pub spec fn Batch.is_same_job_as(self, other: Batch) -> Bool {
   @id == other.id and @request == other.request
@@ -106,9 +115,21 @@ pub fn Batch.cut_from(edit self, time: Time) -> List<Hop> {
 }
 
 // A batch's claim compares only neighbors, so that it's quick to test when a row is read.
-pub proof fn hops_in_order(batch: Batch) {
+proof fn hops_in_order(batch: Batch) {
   spec hops = batch.hops
   claim every j in 0..hops.size {
     every i in 0..j { hops[i].slot.arrive <= hops[j].slot.depart }
   }
+}
+
+pub proof fn hops_are_apart(batch: Batch) {
+  claim every a: Hop {
+    every b: Hop {
+      if batch.hops.has(a) and batch.hops.has(b) {
+        a == b or a.slot.arrive <= b.slot.depart or b.slot.arrive <= a.slot.depart
+      }
+    }
+  }
+
+  hops_in_order(batch)
 }

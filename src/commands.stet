@@ -1,14 +1,14 @@
 // The commands that write. Each one edits a draft of the State, which is discarded if the command
 // is rejected, so a command doesn't have to undo its earlier edits.
-import ./batches { Batch, Request }
-import ./contacts { Contact, Window }
+import ./batches { Batch, Hop, Request }
+import ./contacts { Cargo, Contact, Window }
 import ./planner { Planner }
 import ./protocol { Command }
 import ./quotas { Quotas }
 import ./rejection { Rejection }
 import ./reports
-import ./state { State }
-import ./units { Id, id_of, Name, Time }
+import ./state { State, withdrawn_is_unused }
+import ./units { BatchNumber, Id, id_of, Name, Time }
 
 // Returns the lines that follow the reply's "OK".
 pub fn run(
@@ -49,14 +49,65 @@ fn advertise(edit state: State, id: Id, window: Window, now: Time, quotas: Quota
 }
 
 fn cancel(edit state: State, id: Id, now: Time, quotas: Quotas) -> List<Text> {
+  spec is_withdrawal = (old state).is_valid()
+    and (old state).contacts.row(id) is some(open)
+    and open.withdrawn_at is none
   claim if succeeds and (old state).is_valid() { state.is_valid() }
+
+  // **Cancellation.** It's refused only if there's no such window, and leaves no route on it.
+  claim fails == ((old state).contacts.row(id) is none)
+  claim if succeeds and is_withdrawal {
+    state.contacts.row(id)?.withdrawn_at == now and every number: BatchNumber {
+      if state.batches.row(number) is some(batch) { not batch.relies_on(id, now) }
+    }
+  }
+
+  // No batch is dropped. Each that relied on the window, or changes in any way, is listed, and is
+  // undeliverable only if it has no way left or is over the quota.
+  claim if succeeds and is_withdrawal {
+    every number: BatchNumber {
+      if (old state).batches.row(number) is some(was) {
+        state.batches.row(number) is some(batch)
+          and batch.is_same_job_as(was)
+          and if was.relies_on(id, now) or batch != was {
+            result.has(reports.outcome(batch)) and state.has_done_its_best(number, batch, now)
+          }
+      }
+    }
+  }
+
+  // Any other batch changes only to make room for an affected one of a higher priority.
+  claim if succeeds and is_withdrawal {
+    every number: BatchNumber {
+      if (old state).batches.row(number) is some(was) and state.batches.row(number) != was {
+        was.relies_on(id, now) or any n: BatchNumber {
+          (old state).batches.row(n) is some(other)
+            and other.relies_on(id, now)
+            and other.rank() > was.rank()
+        }
+      }
+    }
+  }
+
+  // A hop that has begun is lost only if it was cut off.
+  claim if succeeds and is_withdrawal {
+    every hop: Hop {
+      every cargo: Cargo {
+        if (old state).is_planned(hop, cargo) and hop.slot.depart < now {
+          state.is_planned(hop, cargo) or (hop.contact == id and hop.slot.arrive > now)
+        }
+      }
+    }
+  }
 
   contact = state.contacts.get(id) else fail Rejection.missing
   if contact.withdrawn_at is not none { return [] }
 
   var planner = Planner(state, now, quotas)
   planner.withdraw(state, id)
-  planner.finish(edit state).map(reports.outcome)
+  replanned = planner.finish(edit state)
+  proof if is_withdrawal { withdrawn_is_unused(state, id, now) }
+  outcomes(state, replanned)
 }
 
 fn route(edit state: State, id: Id, request: Request, now: Time, quotas: Quotas) -> List<Text> {
@@ -76,7 +127,18 @@ fn route(edit state: State, id: Id, request: Request, now: Time, quotas: Quotas)
   if not batch.is_routed() { fail Rejection.undeliverable }
 
   state.save_batch(number, batch)
-  reports.in_full(batch) + planner.finish(edit state).map(reports.outcome)
+  replanned = planner.finish(edit state)
+  reports.in_full(batch) + outcomes(state, replanned)
+}
+
+// The outcomes are read from the saved batches, so they can't be out of date.
+fn outcomes(state: State, numbers: [BatchNumber]) -> List<Text> {
+  claim result.size == numbers.size
+  claim every i, number in numbers {
+    state.batches.row(number) is some(batch) and result[i] == reports.outcome(batch)
+  }
+
+  numbers.map(number => reports.outcome(state.batch(number)))
 }
 
 fn drop(edit state: State, id: Id, now: Time) {

@@ -9,7 +9,7 @@ import ./paths
 import ./quotas { Quotas }
 import ./search { Leg, Path, Trip }
 import ./state { State }
-import ./units { BatchNumber, Id, Time }
+import ./units { BatchNumber, Id, Priority, Time }
 import ./ways { would_deliver }
 
 pub type Planner {
@@ -40,6 +40,17 @@ pub spec fn Planner.agrees_with(self, state: State, except: BatchNumber?) -> Boo
 // Whether everything agrees, if this batch takes the place of the one with its number.
 pub spec fn Planner.agrees_given(self, state: State, number: BatchNumber, batch: Batch) -> Bool {
   @agrees_with(state, number) and @network.agrees_with(number, batch)
+}
+
+// Whether all that has been displaced since `before` is what this right of way may displace.
+pub spec fn Planner.spares(self, before: Planner, right: RightOfWay) -> Bool {
+  @network.spares(before.network, right)
+    and if @began_valid {
+      every number: BatchNumber {
+        @backlog.batches.get(number) == before.backlog.batches.get(number)
+          or (@backlog.batches.get(number) is some(batch) and batch.rank() < right.priority.rank)
+      }
+    }
 }
 
 pub fn Planner.new(state: State, now: Time, quotas: Quotas = Quotas {}) -> Planner {
@@ -94,7 +105,7 @@ pub fn Planner.route(
   }
 
   // **Displacing.** Whatever loses its place is of a lower priority, and hasn't begun.
-  claim @network.spares(old @network, own)
+  claim @spares(old self, own)
 
   // If a weaker right of way would have arrived as early, it displaces only what that one may.
   claim every right: RightOfWay {
@@ -102,7 +113,7 @@ pub fn Planner.route(
       if right.now == @now
           and would_deliver(hops, old batch, @now, batch.arrival())
           and (old @network).has_room(hops, load, right) {
-        @network.spares(old @network, right)
+        @spares(old self, right)
       }
     }
   }
@@ -156,7 +167,7 @@ fn Planner.book_path(edit self, state: State, trip: Trip, path: Path, edit batch
 
   claim every right: RightOfWay {
     if right.now == @now and paths.is_clear(old @network, trip, right, path.legs) {
-      @network.spares(old @network, right)
+      @spares(old self, right)
     }
   }
 
@@ -175,7 +186,7 @@ fn Planner.book_path(edit self, state: State, trip: Trip, path: Path, edit batch
     invariant @network.adds_nothing_after(old @network, batch.arrival())
     invariant every right: RightOfWay {
       if right.now == @now and paths.is_clear(old @network, trip, right, path.legs) {
-        @network.spares(old @network, right)
+        @spares(old self, right)
       }
     }
 
@@ -227,7 +238,7 @@ fn Planner.book_hop(
   claim every right: RightOfWay {
     if right.now == @now
         and (old @network).links[leg.link].contact.can_carry(cargo, leg.slot, right) {
-      @network.spares(old @network, right)
+      @spares(old self, right)
     }
   }
 
@@ -249,17 +260,32 @@ fn Planner.book_hop(
 }
 
 pub fn Planner.withdraw(edit self, state: State, id: Id) {
-  proved require @network.contact(id) is not none
+  proved require @network.contact(id) is not none and @backlog.batches.is_empty()
   proved require if @began_valid { @agrees_with(state, none) }
   claim if @began_valid { @agrees_with(state, none) }
+  claim @network.contact(id)?.withdrawn_at == @now
 
-  bookings = @network.withdraw(id, @now)
-  prove if @began_valid and (old @network).contact(id) is some(contact) {
-    every lost in bookings {
-      (old @network).is_booked(Hop.over(id, contact.window, lost.slot), lost.cargo)
+  // The batches that were still to cross it join the backlog, and only they lose anything.
+  claim if @began_valid {
+    every number: BatchNumber {
+      @backlog.batches.has(number)
+        == (state.batches.row(number) is some(batch) and batch.relies_on(id, @now))
     }
   }
 
+  claim if @began_valid {
+    every hop: Hop {
+      every cargo: Cargo {
+        if state.is_planned(hop, cargo) and not @network.is_booked(hop, cargo) {
+          @backlog.batches.has(cargo.batch)
+            and (hop.slot.depart >= @now or (hop.contact == id and hop.slot.arrive > @now))
+        }
+      }
+    }
+  }
+
+  bookings = @network.withdraw(id, @now)
+  proof if @began_valid { lost_bookings_are_hops(old self, state, id, bookings) }
   @displace_all(state, bookings)
 }
 
@@ -319,22 +345,96 @@ fn Planner.displace(edit self, state: State, lost: Booking) {
 }
 
 // Replans the displaced batches and any that those displace, saves them and the contacts, and
-// returns them.
-pub fn Planner.finish(take self, edit state: State) -> List<Batch> {
+// returns their numbers.
+pub fn Planner.finish(take self, edit state: State) -> List<BatchNumber> {
+  spec planner = old self
   proved require if @began_valid { @agrees_with(state, none) and state.has_fresh_numbers() }
-  claim if old @began_valid { state.is_valid() }
-
-  var replanned = List<Batch>()
-  loop {
-    invariant if @began_valid { @agrees_with(state, none) and state.has_fresh_numbers() }
-
-    (number, waiting) = @backlog.pop() else break
-    var batch = waiting
-    @route(state, number, edit batch, @quotas.hops_to_replan)
-    state.save_batch(number, batch)
-    replanned.push(batch)
+  claim state.last_revision >= old state.last_revision
+  claim if planner.began_valid { state.is_valid() }
+  claim if planner.began_valid {
+    every id: Id {
+      state.contacts.row(id)?.withdrawn_at == planner.network.contact(id)?.withdrawn_at
+    }
   }
 
+  // Each batch that's returned has been given its best, and no other has changed or is waiting.
+  claim if planner.began_valid {
+    every number: BatchNumber {
+      if result.has(number) {
+        state.batches.row(number) is some(batch)
+          and (old state).batches.row(number) is some(was)
+          and batch.is_same_job_as(was)
+          and old state.last_revision < batch.revision <= state.last_revision
+          and state.has_done_its_best(number, batch, planner.now)
+      } else {
+        state.batches.row(number) == (old state).batches.row(number)
+          and not planner.backlog.batches.has(number)
+      }
+    }
+  }
+
+  // It displaces only what the highest priority in the backlog may, and nothing that has begun.
+  claim every number in result {
+    if planner.began_valid and not planner.backlog.batches.has(number) {
+      state.batches.row(number) is some(batch)
+        and not planner.backlog.is_at_most(batch.request.priority)
+    }
+  }
+
+  claim every hop: Hop {
+    every cargo: Cargo {
+      if planner.began_valid
+          and planner.network.is_booked(hop, cargo)
+          and not state.is_planned(hop, cargo) {
+        hop.slot.depart >= planner.now and not planner.backlog.is_at_most(cargo.priority)
+      }
+    }
+  }
+
+  replanned = @replan_all(edit state)
+  prove every priority: Priority {
+    if @began_valid and planner.backlog.is_at_most(priority) {
+      @network.spares(planner.network, RightOfWay { priority, now: @now })
+        and every number in replanned {
+          planner.backlog.batches.has(number)
+            or (state.batches.row(number) is some(batch) and batch.rank() < priority.rank)
+        }
+    }
+  }
+
+  prove planner.backlog.is_at_most(:urgent)
   @network.save(edit state.contacts)
   replanned
+}
+
+fn Planner.replan_all(edit self, edit state: State) -> List<BatchNumber> {
+  proved require if @began_valid { @agrees_with(state, none) }
+  claim state.last_revision >= old state.last_revision
+  claim every number: BatchNumber { not @backlog.batches.has(number) }
+  claim @has_replanned(old self, state, old state, result)
+
+  var replanned = List<BatchNumber>()
+  loop {
+    invariant state.last_revision >= old state.last_revision
+    invariant @has_replanned(old self, state, old state, replanned)
+
+    spec before = @network
+    (number, waiting) = @backlog.pop() else return replanned
+    var batch = waiting
+    @route(state, number, edit batch, @quotas.hops_to_replan)
+    proof network.room_never_grows(before, @network, batch.cargo(number), batch.right_of_way(@now))
+    prove has_done_its_best(@network, number, batch, @now)
+    prove every n in replanned {
+      if @began_valid and state.batches.row(n) is some(done) {
+        has_done_its_best(@network, n, done, @now)
+      }
+    } by {
+      if @began_valid and state.batches.row(n) is some(done) {
+        stays_best(before, @network, n, done, @now)
+      }
+    }
+
+    state.save_batch(number, batch)
+    replanned.push(number)
+  }
 }

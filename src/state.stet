@@ -2,8 +2,8 @@
 import server/saved_state
 import server/store
 import ./batches { Batch, Hop }
-import ./contacts { Booking, bookings_in_order, Cargo, Contact, overlap }
-import ./units { BatchNumber, Id, Name, owner_of }
+import ./contacts { Booking, bookings_in_order, Cargo, Contact, overlap, RightOfWay }
+import ./units { BatchNumber, Id, Name, owner_of, Time }
 import ./ways
 
 data BatchIndexes { id: store.Index<Id>, news: store.Index<(Text, Int)> }
@@ -71,6 +71,20 @@ pub spec fn State.is_valid(self) -> Bool {
   }
 }
 
+pub spec fn State.has_room(self, hops: [Hop], cargo: Cargo, right: RightOfWay) -> Bool {
+  every hop in hops { ways.has_room(@contacts.row(hop.contact), hop, cargo, right) }
+}
+
+// Whether the batch is routed, or is over the quota, or else has no way to meet its deadline, even
+// by displacing all that it may.
+pub spec fn State.has_done_its_best(self, number: BatchNumber, batch: Batch, now: Time) -> Bool {
+  batch.is_routed() or batch.is_over_quota or every hops: List<Hop> {
+    if ways.would_deliver(hops, batch, now, batch.request.deadline) {
+      not @has_room(hops, batch.cargo(number), batch.right_of_way(now))
+    }
+  }
+}
+
 // The numbers that haven't been given out aren't in use.
 pub spec fn State.has_fresh_numbers(self) -> Bool {
   every number: BatchNumber {
@@ -92,6 +106,19 @@ pub proof fn hop_is_real(state: State, number: BatchNumber, batch: Batch, hop: H
     and batch.request.bytes * 1_000 <= (hop.slot.arrive - hop.slot.depart) * contact.window.rate
 
   prove state.is_booked(hop, batch.cargo(number))
+}
+
+pub proof fn withdrawn_is_unused(state: State, id: Id, time: Time) {
+  require state.is_valid() and state.contacts.row(id)?.withdrawn_at == time
+  claim every number: BatchNumber {
+    if state.batches.row(number) is some(batch) { not batch.relies_on(id, time) }
+  } by {
+    if state.batches.row(number) is some(batch) {
+      prove every hop in batch.hops { hop.contact != id or hop.slot.arrive <= time } by {
+        hop_is_real(state, number, batch, hop)
+      }
+    }
+  }
 }
 
 // **Fully arrived.** By the time that a batch leaves a stop, the hop that brought it there has had

@@ -57,3 +57,123 @@ spec fn Planner.has_queued(self, before: Planner, state: State, lost: [Booking])
     }
   }
 }
+
+// This is `State.has_done_its_best`, for contacts that haven't been saved yet.
+spec fn has_done_its_best(network: Network, number: BatchNumber, batch: Batch, now: Time) -> Bool {
+  batch.is_routed() or batch.is_over_quota or every hops: List<Hop> {
+    if would_deliver(hops, batch, now, batch.request.deadline) {
+      not network.has_room(hops, batch.cargo(number), batch.right_of_way(now))
+    }
+  }
+}
+
+// Replanning a batch of the same or a lower priority never opens a way for this one.
+proof fn stays_best(before: Network, after: Network, number: BatchNumber, batch: Batch, now: Time) {
+  require after.spares(before, batch.right_of_way(now))
+  require has_done_its_best(before, number, batch, now)
+  claim has_done_its_best(after, number, batch, now)
+
+  network.room_never_grows(before, after, batch.cargo(number), batch.right_of_way(now))
+}
+
+// Whether this batch has been replanned and saved since `before`, and can't be displaced again.
+spec fn Planner.is_done_with(self, state: State, before: State, number: BatchNumber) -> Bool {
+  state.batches.row(number) is some(batch)
+    and before.batches.row(number) is some(was)
+    and batch.is_same_job_as(was)
+    and before.last_revision < batch.revision <= state.last_revision
+    and not @backlog.batches.has(number)
+    and @backlog.is_at_most(batch.request.priority)
+    and has_done_its_best(@network, number, batch, @now)
+}
+
+// What holds after each batch's turn, where `start` and `before` are from before the first.
+spec fn Planner.has_replanned(
+  self,
+  start: Planner,
+  state: State,
+  before: State,
+  done: [BatchNumber],
+) -> Bool {
+  if not @began_valid { return true }
+
+  accounts_for_all = every number: BatchNumber {
+    if done.has(number) {
+      @is_done_with(state, before, number)
+    } else {
+      state.batches.row(number) == before.batches.row(number)
+        and (@backlog.batches.has(number) or not start.backlog.batches.has(number))
+    }
+  }
+
+  displaces_only_lower = every right: RightOfWay {
+    if right.now == @now and start.backlog.is_at_most(right.priority) {
+      @network.spares(start.network, right)
+        and @backlog.is_at_most(right.priority)
+        and every number: BatchNumber {
+          if done.has(number) or @backlog.batches.has(number) {
+            start.backlog.batches.has(number)
+              or (before.batches.row(number) is some(was) and was.rank() < right.priority.rank)
+          }
+        }
+    }
+  }
+
+  @agrees_with(state, none)
+    and @network.has_windows_of(start.network)
+    and accounts_for_all
+    and displaces_only_lower
+}
+
+// The bookings that a withdrawal takes are just the unfinished hops on that contact.
+proof fn lost_bookings_are_hops(planner: Planner, state: State, id: Id, lost: [Booking]) {
+  require planner.agrees_with(state, none) and planner.backlog.batches.is_empty()
+  require every booking: Booking {
+    lost.has(booking) == (planner.network.holds(id, booking) and booking.slot.arrive > planner.now)
+  }
+
+  claim every booking in lost {
+    planner.knows(state, booking.cargo)
+      and state.batches.row(booking.cargo.batch) is some(batch)
+      and batch.relies_on(id, planner.now)
+  }
+
+  claim every number: BatchNumber {
+    if state.batches.row(number) is some(batch) and batch.relies_on(id, planner.now) {
+      any booking in lost { booking.cargo.batch == number }
+    }
+  }
+
+  claim every hop: Hop {
+    every cargo: Cargo {
+      if state.is_planned(hop, cargo) and goes_with(lost, cargo, hop.slot, planner.now) {
+        hop.slot.depart >= planner.now or (hop.contact == id and hop.slot.arrive > planner.now)
+      }
+    }
+  } by {
+    if state.batches.row(cargo.batch) is some(batch) { batches.hops_are_apart(batch) }
+  }
+
+  prove every hop: Hop {
+    every cargo: Cargo {
+      planner.network.is_booked(hop, cargo) == state.is_planned(hop, cargo)
+    }
+  }
+
+  if planner.network.contact(id) is some(contact) {
+    prove every booking in lost {
+      state.is_planned(Hop.over(id, contact.window, booking.slot), booking.cargo)
+    }
+  }
+
+  prove every number: BatchNumber {
+    if state.batches.row(number) is some(batch) {
+      every hop in batch.hops {
+        planner.network.is_booked(hop, batch.cargo(number))
+          and if hop.contact == id and hop.slot.arrive > planner.now {
+            lost.has(Booking { cargo: batch.cargo(number), slot: hop.slot })
+          }
+      }
+    }
+  }
+}
