@@ -1,7 +1,7 @@
 // The commands that write. Each one edits a draft of the State, which is discarded if the command
 // is rejected, so a command doesn't have to undo its earlier edits.
 import ./batches { Batch, Hop, Request }
-import ./contacts { Cargo, Contact, Window }
+import ./contacts { Cargo, Contact, RightOfWay, Window }
 import ./planner { Planner }
 import ./protocol { Command }
 import ./quotas { Quotas }
@@ -9,6 +9,7 @@ import ./rejection { Rejection }
 import ./reports
 import ./state { State, withdrawn_is_unused }
 import ./units { BatchNumber, Id, id_of, Name, Time }
+import ./ways { would_deliver }
 
 // Returns the lines that follow the reply's "OK".
 pub fn run(
@@ -111,7 +112,82 @@ fn cancel(edit state: State, id: Id, now: Time, quotas: Quotas) -> List<Text> {
 }
 
 fn route(edit state: State, id: Id, request: Request, now: Time, quotas: Quotas) -> List<Text> {
+  spec is_new = (old state).is_valid() and (old state).find_batch(id) is none
+  spec asked = Batch(id, request)
   claim if succeeds and (old state).is_valid() { state.is_valid() }
+
+  // The reply begins with the route that's saved, and that one had room.
+  claim if succeeds and is_new {
+    state.newest() is some(batch)
+      and batch.is_same_job_as(asked)
+      and batch.is_routed()
+      and reports.in_full(batch).is_prefix_of(result)
+      and (old state).has_room(
+        batch.hops,
+        asked.cargo(state.newest_number()),
+        asked.right_of_way(now),
+      )
+      and every hop in batch.hops { hop.slot.depart >= now }
+  }
+
+  // **Earliest arrival.** If any way has room, only a quota can refuse it, and it arrives no later.
+  claim every hops: List<Hop> {
+    every arrival: Time {
+      if is_new
+          and would_deliver(hops, asked, now, arrival)
+          and (old state).has_room(
+            hops,
+            asked.cargo(state.newest_number()),
+            asked.right_of_way(now),
+          ) {
+        fails :full or (succeeds and state.newest() is some(batch) and batch.arrival() <= arrival)
+      }
+    }
+  }
+
+  // **Priority.** No batch is dropped, and one that changes is of a lower priority, and is listed.
+  claim if succeeds and is_new {
+    every number: BatchNumber {
+      if (old state).batches.row(number) is some(was) {
+        state.batches.row(number) is some(batch)
+          and batch.is_same_job_as(was)
+          and if batch != was {
+            batch.rank() < request.priority.rank
+              and result.has(reports.outcome(batch))
+              and state.has_done_its_best(number, batch, now)
+          }
+      }
+    }
+  }
+
+  // A hop that has begun is never lost.
+  claim if succeeds and is_new {
+    every hop: Hop {
+      every cargo: Cargo {
+        if (old state).is_planned(hop, cargo) and hop.slot.depart < now {
+          state.is_planned(hop, cargo)
+        }
+      }
+    }
+  }
+
+  // It displaces nobody if a free route arrives as early, and only bulk if that's enough.
+  claim every right: RightOfWay {
+    every hops: List<Hop> {
+      if succeeds
+          and is_new
+          and right.now == now
+          and state.newest() is some(batch)
+          and would_deliver(hops, asked, now, batch.arrival())
+          and (old state).has_room(hops, asked.cargo(state.newest_number()), right) {
+        every number: BatchNumber {
+          if (old state).batches.row(number) is some(was) and was.rank() >= right.priority.rank {
+            state.batches.row(number) == was
+          }
+        }
+      }
+    }
+  }
 
   if state.find_batch(id) is some((_, known)) {
     if known.request != request { fail Rejection.exists }
@@ -122,13 +198,21 @@ fn route(edit state: State, id: Id, request: Request, now: Time, quotas: Quotas)
 
   var planner = Planner(state, now, quotas), batch = Batch(id, request)
   number = state.new_batch_number()
+  prove every right: RightOfWay {
+    every hops: List<Hop> {
+      planner.network.has_room(hops, batch.cargo(number), right)
+        == (old state).has_room(hops, batch.cargo(number), right)
+    }
+  }
+
   planner.route(state, number, edit batch, quotas.hops_to_admit)
   if batch.is_over_quota { fail Rejection.full }
   if not batch.is_routed() { fail Rejection.undeliverable }
 
   state.save_batch(number, batch)
   replanned = planner.finish(edit state)
-  reports.in_full(batch) + outcomes(state, replanned)
+  prove if is_new { not replanned.has(number) }
+  reports.in_full(state.batch(number)) + outcomes(state, replanned)
 }
 
 // The outcomes are read from the saved batches, so they can't be out of date.

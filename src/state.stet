@@ -85,6 +85,9 @@ pub spec fn State.has_done_its_best(self, number: BatchNumber, batch: Batch, now
   }
 }
 
+pub spec fn State.newest_number(self) -> BatchNumber { BatchNumber(@batches_numbered) }
+pub spec fn State.newest(self) -> Batch? { @batches.row(@newest_number()) }
+
 // The numbers that haven't been given out aren't in use.
 pub spec fn State.has_fresh_numbers(self) -> Bool {
   every number: BatchNumber {
