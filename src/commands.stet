@@ -19,7 +19,7 @@ pub fn run(
   now: Time,
   quotas: Quotas,
 ) -> List<Text> {
-  claim if succeeds and (old state).is_valid() { state.is_valid() }
+  claim if succeeds { state.may_follow(old state) }
 
   match command {
     :advertise(name, window) => {
@@ -36,7 +36,7 @@ pub fn run(
 }
 
 fn advertise(edit state: State, id: Id, window: Window, now: Time, quotas: Quotas) {
-  claim if succeeds and (old state).is_valid() { state.is_valid() }
+  claim if succeeds { state.may_follow(old state) }
 
   if state.contacts.get(id) is some(known) {
     if known.withdrawn_at is not none { fail Rejection.withdrawn }
@@ -53,7 +53,7 @@ fn cancel(edit state: State, id: Id, now: Time, quotas: Quotas) -> List<Text> {
   spec is_withdrawal = (old state).is_valid()
     and (old state).contacts.row(id) is some(open)
     and open.withdrawn_at is none
-  claim if succeeds and (old state).is_valid() { state.is_valid() }
+  claim if succeeds { state.may_follow(old state) }
 
   // **Cancellation.** It's refused only if there's no such window, and leaves no route on it.
   claim fails == ((old state).contacts.row(id) is none)
@@ -114,7 +114,7 @@ fn cancel(edit state: State, id: Id, now: Time, quotas: Quotas) -> List<Text> {
 fn route(edit state: State, id: Id, request: Request, now: Time, quotas: Quotas) -> List<Text> {
   spec is_new = (old state).is_valid() and (old state).find_batch(id) is none
   spec asked = Batch(id, request)
-  claim if succeeds and (old state).is_valid() { state.is_valid() }
+  claim if succeeds { state.may_follow(old state) }
 
   // The reply begins with the route that's saved, and that one had room.
   claim if succeeds and is_new {
@@ -226,7 +226,12 @@ fn outcomes(state: State, numbers: [BatchNumber]) -> List<Text> {
 }
 
 fn drop(edit state: State, id: Id, now: Time) {
-  claim if succeeds and (old state).is_valid() { state.is_valid() }
+  claim if succeeds { state.may_follow(old state) }
+  claim if (old state).is_valid() {
+    every n: BatchNumber {
+      state.batches.row(n) == (old state).batches.row(n) or (old state).batches.row(n)?.id == id
+    }
+  }
 
   (number, _) = state.find_batch(id) else fail Rejection.missing
   var planner = Planner(state, now)

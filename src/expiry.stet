@@ -5,7 +5,7 @@ import ./batches { Batch }
 import ./contacts { Contact }
 import ./planner { Planner }
 import ./state { database, State }
-import ./units { Id, Time, time_of }
+import ./units { BatchNumber, Id, Time, time_of }
 
 const keep_for = 24h.ms()
 
@@ -22,11 +22,25 @@ fn is_contact_old(contact: Contact, now: Time) -> Bool {
   now - over_at >= keep_for and contact.bookings.is_empty()
 }
 
+spec fn is_kept_or_old(before: State, after: State, number: BatchNumber, now: Time) -> Bool {
+  after.batches.row(number) == before.batches.row(number)
+    or (after.batches.row(number) is none
+      and before.batches.row(number) is some(batch)
+      and (every hop in batch.hops { hop.slot.arrive + 86_400_000 <= now })
+      and (batch.is_routed() or batch.request.deadline + 86_400_000 <= now))
+}
+
 pub fn forget_old(edit state: State, now: Time) {
-  claim if (old state).is_valid() { state.is_valid() }
+  claim state.may_follow(old state)
+
+  // A batch is forgotten no sooner than a day after it's due, and the others stay as they are.
+  claim if (old state).is_valid() {
+    every number: BatchNumber { is_kept_or_old(old state, state, number, now) }
+  }
 
   var planner = Planner(state, now)
   for number in state.batches.all().keys() {
+    invariant every n: BatchNumber { is_kept_or_old(old state, state, n, now) }
     invariant planner.backlog.batches.is_empty()
     invariant if planner.began_valid {
       planner.agrees_with(state, none) and state.has_fresh_numbers()

@@ -5,6 +5,8 @@ import ./batches { Batch, Hop }
 pub fn in_full(batch: Batch) -> List<Text> { [outcome(batch)] + batch.hops.map(hop_line) }
 
 pub fn outcome(batch: Batch) -> Text {
+  claim result.starts_with(if batch.is_routed() { "ROUTED " } else { "UNDELIVERABLE " })
+
   if batch.is_routed() {
     "ROUTED {batch.id} {batch.arrival()}"
   } else if batch.is_over_quota {

@@ -50,7 +50,7 @@ pub State is saved_state.Stored {
     )
 
     if not tx.skips_proof {
-      proved require if before.is_valid() { after.is_valid() }
+      proved require after.may_follow(before)
       proved require if before.is_valid() { batches_agree and contacts_agree }
     }
   }
@@ -87,6 +87,18 @@ pub spec fn State.has_done_its_best(self, number: BatchNumber, batch: Batch, now
 
 pub spec fn State.newest_number(self) -> BatchNumber { BatchNumber(@batches_numbered) }
 pub spec fn State.newest(self) -> Batch? { @batches.row(@newest_number()) }
+
+// What every change has to do. Each batch that it adds or edits gets a revision that's later than
+// any cursor so far, so `State.batches_after` shows it to its owner.
+pub spec fn State.may_follow(self, before: State) -> Bool {
+  if not before.is_valid() { return true }
+
+  @is_valid() and @last_revision >= before.last_revision and every number: BatchNumber {
+    if @batches.row(number) is some(batch) and before.batches.row(number) != batch {
+      before.last_revision < batch.revision <= @last_revision
+    }
+  }
+}
 
 // The numbers that haven't been given out aren't in use.
 pub spec fn State.has_fresh_numbers(self) -> Bool {
@@ -184,7 +196,15 @@ fn State.agrees_on_bookings(self, id: Id, row: Frozen<Contact>?, except: Frozen<
   })
 }
 
-pub fn State.find_batch(self, id: Id) -> (BatchNumber, Batch)? { @batches.find(it => it.id, id) }
+pub fn State.find_batch(self, id: Id) -> (BatchNumber, Batch)? {
+  claim if result is some((number, batch)) {
+    @batches.row(number) == batch and batch.id == id
+  } else {
+    every number: BatchNumber { @batches.row(number)?.id != id }
+  }
+
+  @batches.find(it => it.id, id)
+}
 
 pub fn State.batch(self, number: BatchNumber) -> Batch {
   claim @batches.row(number) == result
@@ -199,6 +219,8 @@ pub fn State.new_batch_number(edit self) -> BatchNumber {
 
 // Returns an owner's batches that were saved after this revision, in that order.
 pub fn State.batches_after(self, owner: Name, revision: Int, limit: Size) -> List<Batch> {
+  claim every batch in result { owner_of(batch.id) == owner and batch.revision > revision }
+
   @batches.all_by(it => it.news).under(owner).after((owner, revision)).limit(limit).values()
 }
 
