@@ -68,7 +68,6 @@ pub fn Batch.arrival(self) -> Time {
   claim result >= @request.ready and every hop in @hops { hop.slot.arrive <= result }
   claim result == @request.ready or any hop in @hops { hop.slot.arrive == result }
 
-  proof hops_in_order(self)
   if @hops.last() is some(hop) { hop.slot.arrive } else { @request.ready }
 }
 
@@ -99,7 +98,6 @@ fn Batch.first_hop_from(self, time: Time) -> Size {
 pub fn Batch.has(self, hop: Hop) -> Bool {
   claim result == @hops.has(hop)
 
-  proof hops_in_order(self)
   @hops.get(@first_hop_from(hop.slot.depart)) == hop
 }
 

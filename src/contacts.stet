@@ -174,7 +174,6 @@ pub fn Contact.book(edit self, cargo: Cargo, ready: Time, right: RightOfWay) -> 
 pub fn Contact.is_free(self, slot: Slot) -> Bool {
   claim result == every booking in @bookings { not overlap(booking.slot, slot) }
 
-  proof bookings_in_order(self)
   next = @bookings.get(@first_unfinished(slot.depart)) else return true
   next.slot.depart >= slot.arrive
 }
@@ -182,7 +181,6 @@ pub fn Contact.is_free(self, slot: Slot) -> Bool {
 pub fn Contact.has(self, booking: Booking) -> Bool {
   claim result == @bookings.has(booking)
 
-  proof bookings_in_order(self)
   @bookings.get(@first_unfinished(booking.slot.depart)) == booking
 }
 
@@ -192,7 +190,6 @@ pub fn Contact.release(edit self, booking: Booking) {
     @bookings.has(other) == ((old @bookings).has(other) and other != booking)
   }
 
-  proof bookings_in_order(self)
   if @has(booking) { _ = @bookings.remove(@first_unfinished(booking.slot.depart)) }
 }
 

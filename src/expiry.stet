@@ -41,10 +41,6 @@ pub fn forget_old(edit state: State, now: Time) {
   var planner = Planner(state, now)
   for number in state.batches.all().keys() {
     invariant every n: BatchNumber { is_kept_or_old(old state, state, n, now) }
-    invariant planner.backlog.batches.is_empty()
-    invariant if planner.began_valid {
-      planner.agrees_with(state, none) and state.has_fresh_numbers()
-    }
 
     if is_batch_old(state.batch(number), now) { planner.forget(edit state, number) }
   }

@@ -110,10 +110,6 @@ pub proof fn room_never_grows(before: Network, after: Network, cargo: Cargo, rig
     if ways.has_room(after.contact(hop.contact), hop, cargo, right) {
       ways.has_room(before.contact(hop.contact), hop, cargo, right)
     }
-  } by {
-    prove if before.contact(hop.contact) is some(contact) {
-      every booking in contact.bookings { before.holds(hop.contact, booking) }
-    }
   }
 }
 
@@ -209,15 +205,7 @@ pub fn Network.release(edit self, cargo: Cargo, hops: [Hop]) {
     }
   }
 
-  for done, hop in hops {
-    invariant @has_windows_of(old self)
-    invariant every id: Id {
-      every booking: Booking {
-        @holds(id, booking)
-          == ((old self).holds(id, booking) and not is_among(id, booking, cargo, hops[..done]))
-      }
-    }
-
+  for hop in hops {
     @release_booking(hop.contact, Booking { cargo, slot: hop.slot })
   }
 }

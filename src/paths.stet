@@ -157,8 +157,6 @@ fn unhurried(network: Network, trip: Trip, path: Path, now: Time) -> Path {
 
   var moved = copy path
   for i in reverse 0..path.legs.size {
-    invariant moved.arrival == path.arrival and moved.legs.size == path.legs.size
-    invariant every j, leg in moved.legs { leg.link == path.legs[j].link }
     invariant is_timely(trip, moved) and is_clear(network, trip, own, moved.legs)
     invariant every right: RightOfWay {
       if right.now == now and is_clear(network, trip, right, path.legs) {
@@ -166,11 +164,8 @@ fn unhurried(network: Network, trip: Trip, path: Path, now: Time) -> Path {
       }
     }
 
-    invariant every j in 0..=path.legs.size { needed_by(moved, j) <= trip.deadline }
-
     contact = network.links[moved.legs[i].link].contact
     (ready, due) = (ready_for(trip, moved.legs, i), needed_by(moved, i + 1))
-    prove contact.can_carry(trip.cargo, moved.legs[i].slot, own)
     moved.legs[i].slot = gentlest_offer(contact, trip.cargo, ready, due, now).slot
   }
 

@@ -60,13 +60,6 @@ pub fn Planner.new(state: State, now: Time, quotas: Quotas = Quotas {}) -> Plann
   claim if result.began_valid { result.agrees_with(state, none) }
 
   network = Network.load(state.contacts)
-  prove if state.is_valid() {
-    every hop: Hop {
-      every cargo: Cargo {
-        network.is_booked(hop, cargo) == state.is_planned(hop, cargo)
-      }
-    }
-  }
 
   Planner { network, now, quotas, began_valid: proof_only(state.is_valid()) }
 }
@@ -174,16 +167,9 @@ fn Planner.book_path(edit self, state: State, trip: Trip, path: Path, edit batch
   proof paths.legs_in_order(trip, path)
   for position, leg in path.legs {
     invariant if @began_valid { @agrees_given(state, trip.cargo.batch, batch) }
-    invariant (old batch).hops.is_prefix_of(batch.hops)
     invariant batch.last_stop() == paths.stop_before(old @network, trip, path.legs, position)
     invariant max(batch.arrival(), @now) <= paths.needed_by(path, position)
-    invariant every i in kept..batch.hops.size {
-      spec hop = batch.hops[i]
-      hop.slot.depart >= @now
-        and ways.has_room((old @network).contact(hop.contact), hop, trip.cargo, own)
-    }
 
-    invariant @network.adds_nothing_after(old @network, batch.arrival())
     invariant every right: RightOfWay {
       if right.now == @now and paths.is_clear(old @network, trip, right, path.legs) {
         @spares(old self, right)

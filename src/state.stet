@@ -155,18 +155,12 @@ pub proof fn hops_never_collide(state: State, a: Hop, a_cargo: Cargo, b: Hop, b_
   require state.is_valid() and state.is_planned(a, a_cargo) and state.is_planned(b, b_cargo)
   claim if a.contact == b.contact and overlap(a.slot, b.slot) { a == b and a_cargo == b_cargo }
 
-  prove state.is_booked(a, a_cargo) and state.is_booked(b, b_cargo)
-
   if state.contacts.row(a.contact) is some(contact) { bookings_in_order(contact) }
 }
 
 // Whether a hop is both in its batch's route and booked on its contact, or else is neither.
 fn State.agrees_on(self, hop: Hop, booking: Booking) -> Bool {
   claim if @is_valid() and hop.slot == booking.slot { result }
-
-  prove if @is_valid() {
-    @is_booked(hop, booking.cargo) == @is_planned(hop, booking.cargo)
-  }
 
   number = booking.cargo.batch
   is_planned =

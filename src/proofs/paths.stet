@@ -18,29 +18,6 @@ proof fn leg_by_leg(network: Network, trip: Trip, right: RightOfWay, path: Path)
       ready_for(trip, path.legs, i),
       path.arrival,
     )
-  } by {
-    rest_leads_there(network, trip, right, path, i)
-  }
-}
-
-proof fn rest_leads_there(network: Network, trip: Trip, right: RightOfWay, path: Path, i: Int) {
-  require leads_there(network, trip, right, path.legs, trip.from, trip.ready, path.arrival)
-  require 0 <= i <= path.legs.size
-
-  spec stop = stop_before(network, trip, path.legs, i)
-  claim leads_there(
-    network,
-    trip,
-    right,
-    path.legs[i..],
-    stop,
-    ready_for(trip, path.legs, i),
-    path.arrival,
-  )
-
-  if i > 0 {
-    rest_leads_there(network, trip, right, path, i - 1)
-    prove path.legs[i - 1..][1..] == path.legs[i..]
   }
 }
 
@@ -66,7 +43,6 @@ proof fn way_is_searched(
 
   if hops.first() is some(hop) {
     way_is_searched(network, trip, right, hops[1..], hop.to, hop.slot.arrive, arrival)
-    prove legs_of(network, hops)[1..] == legs_of(network, hops[1..])
   }
 }
 
@@ -87,9 +63,6 @@ proof fn options_are_searched(network: Network, trip: Trip, right: RightOfWay) {
 pub proof fn legs_in_order(trip: Trip, path: Path) {
   require is_timely(trip, path)
   claim every i in 0..=path.legs.size { trip.ready <= needed_by(path, i) <= path.arrival }
-
-  prove every i in 0..=path.legs.size { trip.ready <= needed_by(path, i) }
-  prove every i in 0..=path.legs.size { needed_by(path, path.legs.size - i) <= path.arrival }
 }
 
 // Booking the earlier legs of a path doesn't close a later one.

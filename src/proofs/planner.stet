@@ -154,12 +154,6 @@ proof fn lost_bookings_are_hops(planner: Planner, state: State, id: Id, lost: [B
     if state.batches.row(cargo.batch) is some(batch) { batches.hops_are_apart(batch) }
   }
 
-  prove every hop: Hop {
-    every cargo: Cargo {
-      planner.network.is_booked(hop, cargo) == state.is_planned(hop, cargo)
-    }
-  }
-
   if planner.network.contact(id) is some(contact) {
     prove every booking in lost {
       state.is_planned(Hop.over(id, contact.window, booking.slot), booking.cargo)
