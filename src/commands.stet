@@ -37,6 +37,15 @@ pub fn run(
 
 fn advertise(edit state: State, id: Id, window: Window, now: Time, quotas: Quotas) {
   claim if succeeds { state.may_follow(old state) }
+  claim if (old state).contacts.row(id) is none and window.end > now {
+    succeeds == ((old state).contacts.size() < quotas.contacts)
+  }
+
+  claim if succeeds {
+    state.contacts.row(id) is some(contact)
+      and contact.window == window
+      and contact.withdrawn_at is none
+  }
 
   if state.contacts.get(id) is some(known) {
     if known.withdrawn_at is not none { fail Rejection.withdrawn }
@@ -231,6 +240,10 @@ fn drop(edit state: State, id: Id, now: Time) {
     every n: BatchNumber {
       state.batches.row(n) == (old state).batches.row(n) or (old state).batches.row(n)?.id == id
     }
+  }
+
+  claim if (old state).find_batch(id) is some((number, _)) {
+    succeeds and (not (old state).is_valid() or state.batches.row(number) is none)
   }
 
   (number, _) = state.find_batch(id) else fail Rejection.missing

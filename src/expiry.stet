@@ -39,7 +39,9 @@ pub fn forget_old(edit state: State, now: Time) {
   }
 
   var planner = Planner(state, now)
+  spec loaded = planner.network
   for number in state.batches.all().keys() {
+    invariant planner.network.has_windows_of(loaded)
     invariant every n: BatchNumber { is_kept_or_old(old state, state, n, now) }
 
     if is_batch_old(state.batch(number), now) { planner.forget(edit state, number) }

@@ -1,10 +1,12 @@
 // Gives batches their routes. A Planner lasts for one change to the State.
+//
+// Most of this file is claims. `stet doc src/planner.stet --code` prints just the code.
 part proofs/planner
 
 import ./backlog { Backlog }
 import ./batches { Batch, Hop }
 import ./contacts { Booking, Cargo, RightOfWay, Slot }
-import ./network { LinkIndex, Network }
+import ./network { Network }
 import ./paths
 import ./quotas { Quotas }
 import ./search { Leg, Path, Trip }
@@ -60,7 +62,6 @@ pub fn Planner.new(state: State, now: Time, quotas: Quotas = Quotas {}) -> Plann
   claim if result.began_valid { result.agrees_with(state, none) }
 
   network = Network.load(state.contacts)
-
   Planner { network, now, quotas, began_valid: proof_only(state.is_valid()) }
 }
 
@@ -139,6 +140,7 @@ pub fn Planner.route(
   @book_path(state, trip, path, edit batch)
 }
 
+// Books each leg in turn, and adds it to the batch. It arrives by the time that the search said.
 fn Planner.book_path(edit self, state: State, trip: Trip, path: Path, edit batch: Batch) {
   spec own = RightOfWay { priority: trip.cargo.priority, now: old @now }
   spec kept = (old batch).hops.size
@@ -249,7 +251,11 @@ pub fn Planner.withdraw(edit self, state: State, id: Id) {
   proved require @network.contact(id) is not none and @backlog.batches.is_empty()
   proved require if @began_valid { @agrees_with(state, none) }
   claim if @began_valid { @agrees_with(state, none) }
-  claim @network.contact(id)?.withdrawn_at == @now
+  claim every other: Id {
+    spec (was, contact) = ((old @network).contact(other), @network.contact(other))
+    contact?.window == was?.window
+      and contact?.withdrawn_at == if other == id { some(@now) } else { was?.withdrawn_at }
+  }
 
   // The batches that were still to cross it join the backlog, and only they lose anything.
   claim if @began_valid {
@@ -280,6 +286,7 @@ pub fn Planner.forget(edit self, edit state: State, number: BatchNumber) {
   proved require not @backlog.batches.has(number)
   proved require if @began_valid { @agrees_with(state, none) }
   claim if @began_valid { @agrees_with(state, none) }
+  claim @network.has_windows_of(old @network)
   claim every n: BatchNumber {
     state.batches.row(n) == if n == number { none } else { (old state).batches.row(n) }
   }
@@ -339,7 +346,8 @@ pub fn Planner.finish(take self, edit state: State) -> List<BatchNumber> {
   claim if planner.began_valid { state.is_valid() }
   claim if planner.began_valid {
     every id: Id {
-      state.contacts.row(id)?.withdrawn_at == planner.network.contact(id)?.withdrawn_at
+      state.contacts.row(id)?.window == planner.network.contact(id)?.window
+        and state.contacts.row(id)?.withdrawn_at == planner.network.contact(id)?.withdrawn_at
     }
   }
 

@@ -88,14 +88,28 @@ pub spec fn State.has_done_its_best(self, number: BatchNumber, batch: Batch, now
 pub spec fn State.newest_number(self) -> BatchNumber { BatchNumber(@batches_numbered) }
 pub spec fn State.newest(self) -> Batch? { @batches.row(@newest_number()) }
 
-// What every change has to do. Each batch that it adds or edits gets a revision that's later than
-// any cursor so far, so `State.batches_after` shows it to its owner.
+// What every change has to do.
 pub spec fn State.may_follow(self, before: State) -> Bool {
   if not before.is_valid() { return true }
+  @is_valid() and @announces_changes(before) and @keeps_windows(before)
+}
 
-  @is_valid() and @last_revision >= before.last_revision and every number: BatchNumber {
+// Each batch that's added or edited gets a revision that's later than any cursor so far, which is
+// what `State.batches_after` looks for.
+pub spec fn State.announces_changes(self, before: State) -> Bool {
+  @last_revision >= before.last_revision and every number: BatchNumber {
     if @batches.row(number) is some(batch) and before.batches.row(number) != batch {
       before.last_revision < batch.revision <= @last_revision
+    }
+  }
+}
+
+// Until it's forgotten, a window stays as it was advertised, and a canceled one stays canceled.
+pub spec fn State.keeps_windows(self, before: State) -> Bool {
+  every id: Id {
+    if before.contacts.row(id) is some(was) and @contacts.row(id) is some(contact) {
+      contact.window == was.window
+        and (was.withdrawn_at is none or contact.withdrawn_at == was.withdrawn_at)
     }
   }
 }
@@ -123,6 +137,7 @@ pub proof fn hop_is_real(state: State, number: BatchNumber, batch: Batch, hop: H
   prove state.is_booked(hop, batch.cargo(number))
 }
 
+// **Cancellation.** No route has a hop on a window that would finish after it was canceled.
 pub proof fn withdrawn_is_unused(state: State, id: Id, time: Time) {
   require state.is_valid() and state.contacts.row(id)?.withdrawn_at == time
   claim every number: BatchNumber {
