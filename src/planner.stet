@@ -82,7 +82,7 @@ pub fn Planner.route(
 
   // The batch keeps its hops, and gets either a whole route or nothing more.
   claim (old batch).hops.is_prefix_of(batch.hops)
-  claim batch.is_routed() or batch.hops == old batch.hops
+  claim (batch.is_routed() and not batch.is_over_quota) or batch.hops == old batch.hops
   claim every i in kept..batch.hops.size {
     spec hop = batch.hops[i]
     hop.slot.depart >= @now and ways.has_room((old @network).contact(hop.contact), hop, load, own)

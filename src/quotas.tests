@@ -29,3 +29,17 @@ test "replanning may use more hops than new batches can, and says so if it runs 
     == ["ROUTED me/1 102", "ROUTED me/2 103", "UNDELIVERABLE me/3 sat full"]
   expect node.send("BATCH 3") == ["UNDELIVERABLE me/3 sat full"]
 }
+
+test "a batch that was over the quota isn't reported so once it has no route at all" {
+  var node = node_after([
+    "CONTACT pass sat oslo 0 900 1000",
+    "CONTACT fiber oslo home 0 900 1000",
+    "ROUTE a sat home 10 bulk 0 900",
+    "CONTACT relay oslo nome 0 900 1000",
+    "CONTACT cable nome home 0 900 1000",
+  ])
+  node.quotas = Quotas { hops_to_admit: 2, hops_to_replan: 2 }
+  node.now = 5
+  expect node.send("CANCEL fiber") == ["UNDELIVERABLE me/a oslo full"]
+  expect node.send("CANCEL pass") == ["UNDELIVERABLE me/a sat"]
+}
