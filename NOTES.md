@@ -5,6 +5,7 @@
 - **Are two overlapping windows between the same stops the same radio?** Here they're separate channels, as an S-band and an X-band link would be. So one pass that's advertised under two names is booked as two.
 - **Who may use which stops and priorities?** Here every caller with a token may name any stop and any priority, and can cancel or drop only what it made.
 - **How much notice does a sender need?** Here it gets none: a replanned hop may depart at the moment of the cancellation, and a hop can be displaced up to its departure.
+- **May a full node give up on a batch that has a route?** Here it does, and reports it as undeliverable with `full`, so that a cancellation is never too large to carry out. That takes 200,000 booked hops.
 - **Should a new window rescue an undeliverable batch?** Here the report is final, since its owner may have acted on it. The owner can ask again under a new name, from the stop that the report gives.
 
 ## Rules that must always hold

@@ -62,20 +62,45 @@ A request is one line of words. The reply is `OK n` followed by n lines, or `ERR
 The node holds 10,000 windows and 10,000 batches, for all callers together. It admits new batches up to 100,000 hops in all, and replans up to 200,000. With two weeks of passes filling it, a route takes about 2 ms plus the write to disk, and a cancellation that moves 700 batches takes under 0.1 s. The worst case that we could build (slow/long_chain.stet) holds up other writes for about 20 seconds.
 
 ## What's proved
-- **No contact is booked for more bytes than it can carry.** Its slots are inside its window, never overlap, and are each long enough for their bytes. A canceled window keeps only the slots that had finished.
-- **A batch never leaves a stop before it has fully arrived there,** going by the times of its hops.
-- **The search finds the earliest arrival** through the windows and bookings that it's given. The path that it returns is a real one, no path arrives earlier, and it returns none only if no path meets the deadline. Giving it the right question, and then booking that path, are only tested.
-- **A new booking displaces only bookings that overlap it, haven't begun, and are below the priority that it's booked with.** Each one that it displaces, or that a cancellation cuts off, is handed back for replanning. That the planner passes the batch's own priority or a lower one is only tested.
+A route is saved twice, as its batch's hops and as its contacts' bookings. **The two always agree,** for the batch's real size and priority: they do on a new node, and every change keeps it so, including any that's added later (`State.rules`). The rest builds on that.
+
+Of the saved plan (src/contacts.stet, src/batches.stet and src/state.stet):
+- **No contact is booked for more bytes than it can carry.** Each hop is inside a window between its two stops, is long enough for all of its batch, and overlaps no other hop there. A window stays as it was advertised.
+- **A batch never leaves a stop before it has fully arrived there.** The hop that brought it has had time to carry its last byte. A route starts at the batch's stop once it's ready, its hops join up, and they end by the deadline.
+- **No route relies on a canceled window.** Only the hops that had finished stay on it.
+
+Of a cancellation (`cancel` in src/commands.stet):
+- **Every affected batch is listed,** with the outcome that's saved, and so is every other batch that changes. None is dropped.
+- **Each has a valid route, or is undeliverable.** If it's undeliverable without `full`, no way that's left meets its deadline, even by displacing all that it may.
+- **The command rejects it only if there's no such window,** and the checks that run before saving never refuse it.
+- A batch that wasn't on the window changes only if one of a higher priority was. A hop that has begun is lost only if it's cut off.
+
+Of a new route (`route` in src/commands.stet):
+- **It arrives earliest.** The route that's saved and sent back had room, and no way that had room arrives before it. If there's any such way, the only possible rejection of a new name is `full`.
+- **It displaces only lower priorities, and no hop that has begun.** Each batch that changes is listed, and is routed or undeliverable as after a cancellation.
+- It displaces nobody if a free route arrives as early, and only bulk if that's enough.
+
+A replanned batch gets the earliest route and displaces as little in the same way, going by the room that there is when its turn comes (`Planner.route`).
+
+Also, every batch that changes gets a new revision, which is what `WATCH` looks for. `DROP` changes no other batch. Unless it's dropped, a batch is forgotten no sooner than a day after its last hop, or if it's undeliverable, a day after its deadline.
+
+### Where the proofs stop
+- They start from a parsed command and the time that it's given, and end at the lines of its reply. Of a line's wording, they cover only whether it begins with `ROUTED` or `UNDELIVERABLE`.
+- They let any batch be turned away as `full`. That this happens only at a quota is tested.
+- They're about commands that finish. The planner's own `panic` calls are proved not to be reached in a cancellation, but running out of time, memory or disk isn't ruled out.
+- They take the store's word that a row reads back as it was saved, and don't cover a data folder that was edited by hand.
 
 ## What's checked as it runs
-Nothing is saved if one of these checks fails.
-- Each hop starts at the stop where the last one ended, and arrives by the deadline.
-- Every hop of every batch is booked on its contact for the batch's size, and every booking is a hop. So after a cancellation, no route still relies on the withdrawn window.
+Each change is checked again for agreement between the hops and the bookings that it touches, and nothing is saved if they differ. That can only happen if the data was wrong already.
 
 ## What's only tested
-- Replanning: that every affected batch is listed, keeps the hops that it has begun, and gets the earliest route that's left or is truly undeliverable. Random requests are judged by a slow model of the spec (src/model.tests).
-- The protocol, sign-in, watching, quotas and forgetting.
-- Callers that race, and that a confirmed write survives a crash, a power failure or a failing disk.
+A slow model of the spec (src/model.tests) judges random requests from three callers, with repeats, drops, watches, small quotas and a day's passing. It expects each reply line for line, and looks up every batch after each request. Beyond what's proved, it covers:
+- That batches are replanned once each, the oldest first within a priority, and only if they lost a hop.
+- That each hop takes free room if that doesn't delay the next.
+- That `WATCH` tells an owner of each of its batches that changed, and of nobody else's.
+- Repeated requests, each caller's own names, the quotas, and that what's old is forgotten.
+
+Other tests cover parsing, sign-in, waiting in `WATCH` and its pages, callers that race, and that a confirmed write survives a crash, a power failure or a failing disk.
 
 ## The code
-**talk** handles a connection, **protocol** parses its lines, and **commands**, **queries** and **reports** answer them. **planner** books and replans routes, which **search** finds in a working copy of the contacts (**network**). **contacts** and **batches** have the rules for one of each, and **state** has the stored tables.
+**talk** handles a connection, **protocol** parses its lines, and **commands**, **queries** and **reports** answer them. **planner** books routes, and replans the batches in its **backlog**. **search** finds the earliest path in a working copy of the contacts (**network**), and **paths** picks one as early that displaces least. **contacts** and **batches** have the rules for one of each, and **state** has the stored tables. **ways** defines the terms that the claims use, and src/proofs has lemmas.
