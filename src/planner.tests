@@ -84,6 +84,58 @@ test "a batch takes free room on every hop that can wait, and not just on the la
   ]
 }
 
+test "a batch that has to displace on one hop takes a later pass that's free on another" {
+  var node = node_after([
+    "CONTACT pass sat oslo 0 10 1000",
+    "CONTACT second sat oslo 50 60 1000",
+    "CONTACT fiber oslo home 100 900 1000",
+    "ROUTE a sat oslo 10 bulk 0 10",
+    "ROUTE b oslo home 10 bulk 0 900",
+  ])
+  expect node.send("ROUTE storm sat home 10 urgent 0 900") == [
+    "ROUTED me/storm 110",
+    "HOP me/second sat oslo 50 60",
+    "HOP me/fiber oslo home 100 110",
+    "ROUTED me/b 120",
+  ]
+}
+
+test "nobody is displaced to catch a free hop that could just as well be later" {
+  var node = node_after([
+    "CONTACT pass sat oslo 0 100 1000",
+    "CONTACT relay oslo nome 0 100 1000",
+    "CONTACT fiber nome home 100 900 1000",
+    "ROUTE a sat oslo 10 bulk 0 10",
+    "ROUTE b nome home 10 bulk 0 900",
+  ])
+  expect node.send("ROUTE storm sat home 10 urgent 0 900") == [
+    "ROUTED me/storm 110",
+    "HOP me/pass sat oslo 10 20",
+    "HOP me/relay oslo nome 20 30",
+    "HOP me/fiber nome home 100 110",
+    "ROUTED me/b 120",
+  ]
+}
+
+test "a batch that has to displace on one hop goes through a station that's free on another" {
+  var node = node_after([
+    "CONTACT pass sat oslo 0 10 1000",
+    "CONTACT second sat nome 20 30 1000",
+    "CONTACT relay oslo hub 0 100 1000",
+    "CONTACT cable nome hub 0 100 1000",
+    "CONTACT fiber hub home 100 900 1000",
+    "ROUTE a sat oslo 10 {each("bulk", "normal")} 0 10",
+    "ROUTE b hub home 10 normal 0 900",
+  ])
+  expect node.send("ROUTE storm sat home 10 urgent 0 900") == [
+    "ROUTED me/storm 110",
+    "HOP me/second sat nome 20 30",
+    "HOP me/cable nome hub 30 40",
+    "HOP me/fiber hub home 100 110",
+    "ROUTED me/b 120",
+  ]
+}
+
 test "after a cancellation, the higher priority gets the room that's left" {
   var node = node_after([
     "CONTACT first sat home 100 200 1000",
