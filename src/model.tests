@@ -125,9 +125,10 @@ fn World.try_step(self, job: Job, id: Str, depart: Int, taken: [Step]) -> Step? 
   if taken.any(other => step.collides_with(other)) { none } else { step }
 }
 
-// The job goes on from the end of its steps, and may displace the ranks that are below `right`.
-fn World.earliest_arrival(self, job: Job, right: Int) -> Int? {
-  taken = @steps_in_the_way(right)
+// The job goes on from the end of its steps, and may displace the ranks that are below `right`, and
+// also the jobs with these ids.
+fn World.earliest_arrival(self, job: Job, right: Int, also: [Text] = []) -> Int? {
+  taken = @steps_in_the_way(right, also)
   var reached = Map.of_pairs([(job.stop_after(job.steps), job.time_after(job.steps))])
   for depart in @node.now..job.deadline {
     for id, pass in @passes {
@@ -140,9 +141,10 @@ fn World.earliest_arrival(self, job: Job, right: Int) -> Int? {
   reached.get(job.to)
 }
 
-fn World.steps_in_the_way(self, right: Int) -> List<Step> {
-  @jobs.values().flat_map(job => {
-    job.steps.filter(step => job.rank >= right or step.depart < @node.now)
+fn World.steps_in_the_way(self, right: Int, also: [Text] = []) -> List<Step> {
+  @jobs.keys().flat_map(id => {
+    job = @jobs[id]
+    job.steps.filter(step => (job.rank >= right and not also.has(id)) or step.depart < @node.now)
   })
 }
 
@@ -174,9 +176,11 @@ fn World.plan(edit self, id: Text, max_steps: Int) {
   planned = Job { ..job, steps: @steps_by_node(id) }
   expect planned.steps.first_items(job.steps.size) == job.steps
   earliest = @earliest_arrival(job, job.rank)
+
+  // The model can't know how long the node's other routes were, but none visits a stop twice.
+  is_near_quota = @step_count() + stops.size - 1 > max_steps
   if planned.arrival() is none {
-    // The model can't know how long the node's route would have been, but none visits a stop twice.
-    expect earliest is none or @step_count() + stops.size - 1 > max_steps
+    expect earliest is none or is_near_quota
     expect planned.steps == job.steps
     @jobs[id].was_turned_away = earliest is not none
     return
@@ -189,32 +193,47 @@ fn World.plan(edit self, id: Text, max_steps: Int) {
   var right = 0
   while @earliest_arrival(job, right) != planned.arrival() { right += 1 }
 
+  if not is_near_quota { @check_none_could_be_spared(job, planned) }
+
   taken = @steps_in_the_way(0)
   for i in job.steps.size..planned.steps.size {
     step = planned.steps[i]
     expect step.depart >= @node.now
     expect not @steps_in_the_way(right).any(other => step.collides_with(other))
-    if not @steps_in_the_way(0).any(other => step.collides_with(other)) { continue }
+    if not taken.any(other => step.collides_with(other)) { continue }
 
-    @displace(other => step.collides_with(other))
     @check_had_to_displace(planned, i, taken)
+    @displace(other => step.collides_with(other))
   }
 
   @jobs[id] = planned
 }
 
-// A step displaces somebody only if free room on its window would delay the job's next step.
-// `taken` is what was booked when the job's turn came.
-fn World.check_had_to_displace(self, job: Job, i: Int, taken: [Step]) {
-  still_taken = @steps_in_the_way(0)
-  freed = taken.filter(step => not still_taken.has(step))
-  next = job.steps.get(i + 1)
-  if next is some(step) and freed.any(other => step.collides_with(other)) { return }
+// Sparing any job that's displaced would have made the route later, even with the room of the
+// others that are displaced, and of every job that's less important.
+fn World.check_none_could_be_spared(self, job: Job, planned: Job) {
+  added = planned.steps[job.steps.size..]
+  displaced = @jobs.keys().filter(id => {
+    @jobs[id].steps.any(step => added.any(other => step.collides_with(other)))
+  })
 
-  needed_by = next?.depart else job.steps[i].arrive
-  for depart in max(job.time_after(job.steps[..i]), @node.now)..needed_by {
-    free = @try_step(job, job.steps[i].pass, depart, taken) else continue
-    expect free.arrive > needed_by
+  for id in displaced {
+    others = displaced.filter(other => other != id)
+    expect @earliest_arrival(job, @jobs[id].rank, also: others) != planned.arrival()
+  }
+}
+
+// A step takes somebody's room only if all the free room between its two stops would delay the
+// job's next step. `taken` is what was booked when the job's turn came.
+fn World.check_had_to_displace(self, job: Job, i: Int, taken: [Step]) {
+  step = job.steps[i]
+  needed_by = job.steps.get(i + 1)?.depart else step.arrive
+  for id, pass in @passes {
+    if pass.from != step.from or pass.to != step.to { continue }
+    for depart in max(job.time_after(job.steps[..i]), @node.now)..needed_by {
+      free = @try_step(job, id, depart, taken) else continue
+      expect free.arrive > needed_by
+    }
   }
 }
 
@@ -429,4 +448,31 @@ test "every reply agrees with a model of the spec" (seed: u64, shape: Shape, is_
   world.forget_old()
   world.act_many_times(edit rng, 30)
   for caller in callers { world.watch(caller) }
+}
+
+// Every way from "a" to "d" ends with a window that opens late and is soon crowded. So a route has
+// to displace somebody there, and has time to choose whom it displaces on the way.
+test "a route with time to spare displaces only whom it must" (seed: u64) {
+  set_time_limit(120s)
+  var rng = random.new(seed), world = World { shape: :dense }
+  world.advertise("bo/last", Pass { from: "c", to: "d", start: 25, end: 60, rate: 1_000 })
+  for i in 0..6 {
+    (from, to) = [("a", "b"), ("b", "c"), ("a", "c")][rng.below(3)]
+    start = rng.below(15)
+    world.advertise("bo/{i}", Pass { from, to, start, end: start + 4 + rng.below(15), rate: 1_000 })
+  }
+
+  for i in 0..20 {
+    first = rng.below(3)
+    (from, to) = (stops[first], stops[first + 1 + rng.below(3 - first)])
+    (bytes, rank) = (1 + rng.below(5), rng.below(2))
+    world.route("ann/{i}", Job { from, to, bytes, rank, ready: 0, deadline: 15 + rng.below(45) })
+  }
+
+  for i in 0..3 {
+    bytes = 1 + rng.below(8)
+    world.route("ann2/{i}", Job { from: "a", to: "d", bytes, rank: 2, ready: 0, deadline: 60 })
+    world.cancel("bo/{rng.below(6)}")
+    world.check()
+  }
 }
