@@ -22,7 +22,9 @@
 - A hop that has begun is never displaced. If its window is canceled before it finishes, the whole batch is sent again from the stop that it was leaving.
 - A replanned batch keeps the hops that it has begun, and goes on from where they end.
 - Batches are replanned from the highest priority down, and the oldest first within a priority. A replanned batch may displace lower ones in turn, and those are listed too.
-- A higher priority takes its earliest arrival even if that makes a lower one undeliverable. It displaces nobody if a free route arrives as early, and only bulk if that's enough. On each hop it takes free room if that doesn't delay its next one, going by the room that there was before it displaced anyone.
+- A higher priority takes its earliest arrival even if that makes a lower one undeliverable. It displaces nobody if a free route arrives as early, and only bulk if that's enough.
+- No batch is displaced that the route could do without, given the room of the others that it displaces. Normal batches are spared before bulk. A way that would spare one is passed over only if it's over the quota of hops.
+- On each hop, a route takes free room on any window between those two stops if that doesn't delay its next hop, going by the room that there was before it displaced anyone.
 - Room that's freed doesn't move the batches that already have routes.
 - An undeliverable batch is replanned only if the hop that it's still crossing is canceled.
 - A new batch that can't be delivered isn't kept, and displaces nobody.

@@ -96,11 +96,11 @@ Each change is checked again for agreement between the hops and the bookings tha
 ## What's only tested
 A slow model of the spec (src/model.tests) judges random requests from three callers, with repeats, drops, watches, small quotas and a day's passing. It expects each reply line for line, and looks up every batch after each request. Beyond what's proved, it covers:
 - That batches are replanned once each, the oldest first within a priority, and only if they lost a hop.
-- That each hop takes free room if that doesn't delay the next.
+- That no displaced batch could have been spared, and that each hop takes free room if that doesn't delay the next.
 - That `WATCH` tells an owner of each of its batches that changed, and of nobody else's.
 - Repeated requests, each caller's own names, the quotas, and that what's old is forgotten.
 
 Other tests cover parsing, sign-in, waiting in `WATCH` and its pages, callers that race, and that a confirmed write survives a crash, a power failure or a failing disk.
 
 ## The code
-**talk** handles a connection, **protocol** parses its lines, and **commands**, **queries** and **reports** answer them. **planner** books routes, and replans the batches in its **backlog**. **search** finds the earliest path in a working copy of the contacts (**network**), and **paths** picks one as early that displaces least. **contacts** and **batches** have the rules for one of each, and **state** has the stored tables. **ways** defines the terms that the claims use, and src/proofs has lemmas.
+**talk** handles a connection, **protocol** parses its lines, and **commands**, **queries** and **reports** answer them. **planner** books routes, and replans the batches in its **backlog**. **search** finds the earliest path in a working copy of the contacts (**network**), **paths** picks one as early that displaces no higher a priority than it has to, and **sparing** steers it around the batches that it can do without. **contacts** and **batches** have the rules for one of each, and **state** has the stored tables. **ways** defines the terms that the claims use, and src/proofs has lemmas.

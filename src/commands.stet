@@ -185,7 +185,7 @@ fn route(edit state: State, id: Id, request: Request, now: Time, quotas: Quotas)
     every hops: List<Hop> {
       if succeeds
           and is_new
-          and right.now == now
+          and right.is_plain(now)
           and state.newest() is some(batch)
           and would_deliver(hops, asked, now, batch.arrival())
           and (old state).has_room(hops, asked.cargo(state.newest_number()), right) {

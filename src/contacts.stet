@@ -17,12 +17,19 @@ pub data Cargo { batch: BatchNumber, bytes: ByteCount, priority: Priority }
 
 pub data Booking { cargo: Cargo, slot: Slot }
 
-// The right to displace bookings of a lower priority than this one. At `:bulk` it displaces none.
-pub data RightOfWay { priority: Priority, now: Time }
+// The right to displace bookings of a lower priority than this one, and those of the batches in
+// `also`. At `:bulk` it displaces only those.
+pub data RightOfWay { priority: Priority, now: Time, also: Set<Cargo> = Set() }
+
+// Whether it's a priority's right at this time, and no more.
+pub spec fn RightOfWay.is_plain(self, now: Time) -> Bool {
+  @now == now and every cargo: Cargo { not @also.has(cargo) }
+}
 
 // A transmission that has begun is never interrupted.
 fn RightOfWay.displaces(self, booking: Booking) -> Bool {
-  booking.cargo.priority.rank < @priority.rank and booking.slot.depart >= @now
+  booking.slot.depart >= @now
+    and (booking.cargo.priority.rank < @priority.rank or @also.has(booking.cargo))
 }
 
 // A slot that has just been booked, and the bookings that were in its way.
@@ -90,11 +97,13 @@ pub spec fn Contact.can_carry(self, cargo: Cargo, slot: Slot, right: RightOfWay)
 pub spec fn overlap(a: Slot, b: Slot) -> Bool { a.depart < b.arrive and b.depart < a.arrive }
 
 pub spec fn may_lose(booking: Booking, right: RightOfWay) -> Bool {
-  booking.slot.depart >= right.now and match booking.cargo.priority {
+  is_outranked = match booking.cargo.priority {
     :bulk => right.priority is :normal | :urgent
     :normal => right.priority is :urgent
     :urgent => false
   }
+
+  booking.slot.depart >= right.now and (is_outranked or right.also.has(booking.cargo))
 }
 
 // Returns the first slot that can carry the cargo, and doesn't begin before `ready`.
@@ -176,6 +185,13 @@ pub fn Contact.is_free(self, slot: Slot) -> Bool {
 
   next = @bookings.get(@first_unfinished(slot.depart)) else return true
   next.slot.depart >= slot.arrive
+}
+
+pub fn Contact.in_the_way(self, slot: Slot) -> [Booking] {
+  claim every booking in result { @bookings.has(booking) and overlap(booking.slot, slot) }
+
+  rest = @bookings[@first_unfinished(slot.depart)..]
+  rest[..rest.partition_point(booking => booking.slot.depart < slot.arrive)]
 }
 
 pub fn Contact.has(self, booking: Booking) -> Bool {

@@ -2,7 +2,7 @@
 // batches, so it reads the contacts from the store once, and saves the ones it edited at its end.
 import server/store
 import ./batches { Batch, Hop }
-import ./contacts { Booked, Booking, Cargo, Contact, may_lose, RightOfWay }
+import ./contacts { Booked, Booking, Cargo, Contact, may_lose, overlap, RightOfWay }
 import ./units { BatchNumber, Id, Stop, Time }
 import ./ways
 
@@ -179,7 +179,11 @@ pub fn Network.book(
   claim @has_windows_of(old self)
   claim result?.slot == before.contact.earliest_slot(cargo, ready, right)
   claim if result is some(booked) {
-    every lost in booked.lost { (old self).holds(before.id, lost) and may_lose(lost, right) }
+    every lost in booked.lost {
+      (old self).holds(before.id, lost)
+        and may_lose(lost, right)
+        and overlap(lost.slot, booked.slot)
+    }
   }
 
   claim if result is some(booked) {

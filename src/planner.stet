@@ -10,6 +10,7 @@ import ./network { Network }
 import ./paths
 import ./quotas { Quotas }
 import ./search { Leg, Path, Trip }
+import ./sparing
 import ./state { State }
 import ./units { BatchNumber, Id, Priority, Time }
 import ./ways { would_deliver }
@@ -104,7 +105,7 @@ pub fn Planner.route(
   // If a weaker right of way would have arrived as early, it displaces only what that one may.
   claim every right: RightOfWay {
     every hops: List<Hop> {
-      if right.now == @now
+      if right.is_plain(@now)
           and would_deliver(hops, old batch, @now, batch.arrival())
           and (old @network).has_room(hops, load, right) {
         @spares(old self, right)
@@ -132,12 +133,18 @@ pub fn Planner.route(
 
   batch.is_over_quota = false
   path = paths.gentlest_path(@network, trip, @now) else return
-  if @network.booking_count() + path.legs.size > max_hops {
+  max_legs = max_hops - @network.booking_count()
+  if path.legs.size > max_legs {
     batch.is_over_quota = true
     return
   }
 
-  @book_path(state, trip, path, edit batch)
+  @book_path(
+    state,
+    trip,
+    sparing.least_displacing(@network, trip, @now, path, max_legs),
+    edit batch,
+  )
 }
 
 // Books each leg in turn, and adds it to the batch. It arrives by the time that the search said.
@@ -146,9 +153,7 @@ fn Planner.book_path(edit self, state: State, trip: Trip, path: Path, edit batch
   spec kept = (old batch).hops.size
   proved require trip.from == batch.last_stop() and trip.ready == max(batch.arrival(), @now)
   proved require trip.to == batch.request.to and trip.deadline == batch.request.deadline
-  proved require paths.is_joined(@network, trip, path.legs) and paths.is_timely(trip, path)
-  proved require paths.is_clear(@network, trip, own, path.legs)
-  proved require path.arrival <= max(trip.ready, trip.deadline)
+  proved require paths.can_take(@network, trip, own, path)
   proved require trip.cargo == batch.cargo(trip.cargo.batch)
   proved require if @began_valid { @agrees_given(state, trip.cargo.batch, batch) }
   claim if @began_valid { @agrees_given(state, trip.cargo.batch, batch) }
@@ -161,7 +166,7 @@ fn Planner.book_path(edit self, state: State, trip: Trip, path: Path, edit batch
   }
 
   claim every right: RightOfWay {
-    if right.now == @now and paths.is_clear(old @network, trip, right, path.legs) {
+    if right.is_plain(@now) and paths.is_clear(old @network, trip, right, path.legs) {
       @spares(old self, right)
     }
   }
@@ -173,29 +178,20 @@ fn Planner.book_path(edit self, state: State, trip: Trip, path: Path, edit batch
     invariant max(batch.arrival(), @now) <= paths.needed_by(path, position)
 
     invariant every right: RightOfWay {
-      if right.now == @now and paths.is_clear(old @network, trip, right, path.legs) {
+      if right.is_plain(@now) and paths.is_clear(old @network, trip, right, path.legs) {
         @spares(old self, right)
       }
     }
 
     proof paths.stays_open(old @network, @network, trip, leg, batch.arrival())
     proof network.room_never_grows(old @network, @network, trip.cargo, own)
-    ready = max(batch.arrival(), @now)
-    batch.add_hop(@book_hop(state, trip.cargo, leg, ready, paths.needed_by(path, position + 1)))
+    batch.add_hop(@book_hop(state, trip.cargo, leg))
   }
 }
 
-// Books the gentlest slot on the leg's link that's between `ready` and `due`, as the leg's own is.
-fn Planner.book_hop(
-  edit self,
-  state: State,
-  cargo: Cargo,
-  leg: Leg,
-  ready: Time,
-  due: Time,
-) -> Hop {
+// Books the leg's slot, and displaces whatever is in it.
+fn Planner.book_hop(edit self, state: State, cargo: Cargo, leg: Leg) -> Hop {
   spec own = RightOfWay { priority: cargo.priority, now: old @now }
-  proved require ready <= leg.slot.depart and leg.slot.arrive <= due
   proved require leg.link < @network.links.size
   proved require @network.links[leg.link].contact.can_carry(cargo, leg.slot, own)
   proved require if @began_valid { @agrees_with(state, cargo.batch) }
@@ -220,20 +216,20 @@ fn Planner.book_hop(
   }
 
   claim result.contact == (old @network).links[leg.link].id
-  claim ready <= result.slot.depart and result.slot.arrive <= due
+  claim leg.slot.depart <= result.slot.depart and result.slot.arrive <= leg.slot.arrive
   claim ways.has_room((old @network).contact(result.contact), result, cargo, own)
   claim @network.adds_nothing_after(old @network, result.slot.arrive)
   claim every right: RightOfWay {
-    if right.now == @now
+    if right.is_plain(@now)
         and (old @network).links[leg.link].contact.can_carry(cargo, leg.slot, right) {
       @spares(old self, right)
     }
   }
 
-  offer = paths.gentlest_offer(@network.links[leg.link].contact, cargo, ready, due, @now)
-  attempt = @network.book(leg.link, cargo, ready, offer.right)
+  own_right = RightOfWay { priority: cargo.priority, now: @now }
+  attempt = @network.book(leg.link, cargo, leg.slot.depart, own_right)
   prove attempt is not none  // So the panic can't happen.
-  booked = attempt else panic("that right finds a slot")
+  booked = attempt else panic("the search found room on this link")
   spec target = (old @network).links[leg.link]
   prove if @began_valid {
     every lost in booked.lost {

@@ -136,6 +136,32 @@ test "a batch that has to displace on one hop goes through a station that's free
   ]
 }
 
+test "a batch that's displaced from one hop keeps its place on another, if there's room for both" {
+  var node = node_after([
+    "CONTACT pass sat oslo 0 10 1000",
+    "CONTACT second sat oslo 50 60 1000",
+    "CONTACT fiber oslo home 100 900 1000",
+    "ROUTE a sat home 10 bulk 0 900",
+  ])
+  expect node.send("ROUTE storm sat home 10 urgent 0 900")[1] == "HOP me/second sat oslo 50 60"
+  expect node.send("BATCH a")[1..]
+    == ["HOP me/pass sat oslo 0 10", "HOP me/fiber oslo home 110 120"]
+}
+
+test "a batch isn't spared by a way that's over the quota of hops" {
+  var node = node_after([
+    "CONTACT direct sat hub 0 10 1000",
+    "CONTACT pass sat nome 0 100 1000",
+    "CONTACT cable nome hub 0 100 1000",
+    "CONTACT fiber hub home 100 900 1000",
+    "ROUTE a sat hub 10 bulk 0 900",
+    "ROUTE b hub home 10 bulk 0 900",
+  ])
+  (hops_to_admit, first_contact) = each((4, "me/direct"), (5, "me/pass"))
+  node.quotas = Quotas { hops_to_admit }
+  expect node.send("ROUTE storm sat home 10 urgent 0 900")[1].starts_with("HOP {first_contact} ")
+}
+
 test "after a cancellation, the higher priority gets the room that's left" {
   var node = node_after([
     "CONTACT first sat home 100 200 1000",

@@ -107,7 +107,7 @@ spec fn Planner.has_replanned(
   }
 
   displaces_only_lower = every right: RightOfWay {
-    if right.now == @now and start.backlog.is_at_most(right.priority) {
+    if right.is_plain(@now) and start.backlog.is_at_most(right.priority) {
       @network.spares(start.network, right)
         and @backlog.is_at_most(right.priority)
         and every number: BatchNumber {
