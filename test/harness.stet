@@ -10,11 +10,11 @@ pub type Client { socket: net.Conn, connection: listener.Connection }
 fn port_number() -> net.Port { settings.port("PORT") else panic("PORT isn't set") }
 
 // Each call starts the server on the same data, and has to end with a clean shutdown.
-pub fn with_server(scenario: fn()) {
+pub fn with_server(settings: [exec.EnvVar] = [], scenario: fn()) {
   program = Env.get("PROGRAM") else panic("PROGRAM isn't set")
   command = exec.any_program(program, ["--listen", "127.0.0.1:{port_number()}"])
   tokens = exec.EnvVar { name: "TOKENS", value: "oslo:token-for-oslo-0000,ops:token-for-ops-0000" }
-  how = exec.Start { output: :pipe, error: :inherit, settings: [tokens] }
+  how = exec.Start { output: :pipe, error: :inherit, settings: [tokens] + settings }
   :started(server) = exec.start(command, how) else panic("the server didn't start")
   if Exec.stream(server, :output)?.next() is none { panic("the server didn't start") }
 
@@ -38,6 +38,11 @@ pub fn Client.ask(edit self, request: Str) -> List<Text> {
   var lines = List<Text>()
   for _ in 0..count { lines.push(@read_line()) }
   lines
+}
+
+// Sends requests without waiting for their replies. The server may have closed the connection.
+pub fn Client.send_unread(edit self, requests: Str) {
+  @connection.send(requests) catch _ {}
 }
 
 fn Client.read_line(edit self) -> Text {
