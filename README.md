@@ -57,7 +57,7 @@ A request is one line of words. The reply is `OK n` followed by n lines, or `ERR
 - Times are milliseconds since 1970 in UTC, up to the year 9999. A rate is 1 to 10^12 bytes a second, and a batch is 1 to 10^15 bytes. A priority is `bulk`, `normal` or `urgent`.
 - A first hop may depart at once, so set `ready` late enough for the reply to reach whoever sends the batch.
 - After `ERR down` or no reply, a write may or may not have happened, and it's safe to send again. A repeat doesn't list the replanned batches again, but their owners still hear through `WATCH`.
-- The server closes the connection after a failed sign-in, `ERR down`, a line that isn't a command or is over 1,024 bytes, or a minute of silence.
+- The server closes the connection after a failed sign-in, `ERR down`, a line that isn't a command or is over 1,024 bytes, or a minute of silence. While memory is short, a request that would list many hops waits for it, and the connection is closed if that takes too long or the caller stops reading.
 
 The node holds 10,000 windows and 10,000 batches, for all callers together. It admits new batches up to 100,000 hops in all, and replans up to 200,000. With two weeks of passes filling it, a route takes about 2 ms plus the write to disk, and a cancellation that moves 700 batches takes under 0.1 s. The worst case that we could build (slow/long_chain.stet) holds up other writes for about 20 seconds.
 
@@ -100,7 +100,7 @@ A slow model of the spec (src/model.tests) judges random requests from three cal
 - That `WATCH` tells an owner of each of its batches that changed, and of nobody else's.
 - Repeated requests, each caller's own names, the quotas, and that what's old is forgotten.
 
-Other tests cover parsing, sign-in, waiting in `WATCH` and its pages, callers that race, and that a confirmed write survives a crash, a power failure or a failing disk.
+Other tests cover parsing, sign-in, waiting in `WATCH` and its pages, callers that race or don't read their replies, and that a confirmed write survives a crash, a power failure or a failing disk.
 
 ## The code
 **talk** handles a connection, **protocol** parses its lines, and **commands**, **queries** and **reports** answer them. **planner** books routes, and replans the batches in its **backlog**. **search** finds the earliest path in a working copy of the contacts (**network**), **paths** picks one as early that displaces no higher a priority than it has to, and **sparing** steers it around the batches that it can do without. **contacts** and **batches** have the rules for one of each, and **state** has the stored tables. **ways** defines the terms that the claims use, and src/proofs has lemmas.

@@ -16,6 +16,7 @@ import ./units { Name, time_of }
 
 const max_line_size = 1_024
 const max_watch = 30s
+const memory_per_hop = 400  // The longest HOP line takes about half of that, and is held twice.
 
 pub const options: listener.Options = listener.Options {
   request_read_timeout: 30s,
@@ -64,13 +65,17 @@ fn sign_in(connection: listener.Connection, line: [u8], tokens: config.Tokens) -
 }
 
 fn respond(edit connection: listener.Connection, caller: Name, line: [u8]) -> List<Text> {
-  match protocol.parse(line) {
+  message = protocol.parse(line)
+  if message is :watch(cursor) { wait_for_news(edit connection, caller, cursor) }
+
+  // A reply is held until it's read, and a few bytes can ask for megabytes of saved hops.
+  connection.reserve_memory(
+    memory_per_hop * queries.hops_to_list(database.state(), caller, message)
+  )
+  match message {
     :command(command) => run_command(caller, command)
     :look_up(name) => queries.look_up(database.state(), caller, name)
-    :watch(cursor) => {
-      wait_for_news(edit connection, caller, cursor)
-      queries.news(database.state(), caller, cursor)
-    }
+    :watch(cursor) => queries.news(database.state(), caller, cursor)
   }
 }
 
@@ -94,9 +99,11 @@ fn wait_for_news(edit connection: listener.Connection, caller: Name, cursor: Int
   }
 }
 
-fn send_ok(edit connection: listener.Connection, lines: [Text]) {
-  connection.send("OK {lines.size}\n")
-  for line in lines { connection.send("{line}\n") }
+// It's sent in one piece, since the first `send` ends a reservation of memory.
+fn send_ok(edit connection: listener.Connection, take lines: List<Text>) {
+  var reply = "OK {lines.size}\n"
+  for line in take lines { reply.add("{line}\n") }
+  connection.send(reply)
 }
 
 // The protocol has no message for the end of a connection.
