@@ -126,12 +126,9 @@ fn on_free_room(network: Network, trip: Trip, now: Time, path: Path) -> Path {
   proved require is_joined(network, trip, path.legs) and is_timely(trip, path)
   claim is_as_good(network, trip, now, path, result)
 
-  proof paths.legs_in_order(trip, path)
   var moved = copy path
   for i in reverse 0..path.legs.size {
-    invariant moved.arrival == path.arrival and moved.legs.size == path.legs.size
     invariant is_timely(trip, moved)
-    invariant every j, leg in moved.legs { joins_same_stops(network, leg, path.legs[j]) }
     invariant every right: RightOfWay {
       if can_take(network, trip, right, path) { is_clear(network, trip, right, moved.legs) }
     }
