@@ -7,6 +7,10 @@
 - **How much notice does a sender need?** Here it gets none: a replanned hop may depart at the moment of the cancellation, and a hop can be displaced up to its departure.
 - **May a full node give up on a batch that has a route?** Here it does, and reports it as undeliverable with `full`, so that a cancellation is never too large to carry out. That takes 200,000 booked hops.
 - **Should a new window rescue an undeliverable batch?** Here the report is final, since its owner may have acted on it. The owner can ask again under a new name, from the stop that the report gives.
+- **Should each caller have a share of the node?** Here the quotas are for all together. One station that advertises 10,000 windows shuts out the rest, and still does for a day after it cancels them. Bulk can fill the node so that an urgent batch gets `full`, and one caller's costly requests hold up everyone's writes. The alternative is a quota for each caller, with some room kept for urgent batches.
+- **Who clears up after a caller that's gone?** Here nobody can. Without its token, its windows are still routed over until they end, and its undeliverable batches count toward the quota until their deadlines, which may be centuries away. The alternative is an operator's token that may cancel or drop anything.
+- **Does DROP stop a hop that's under way?** Here it's taken to, so the rest of that slot can be booked at once, and a sender that carries on would collide with the next. The alternative is to hold the slot until it ends.
+- **What if the node's clock is wrong?** Here it's believed. If it's set back, a batch that has arrived can be replanned or reported as undeliverable, and if it jumps ahead, routes that are still to come are forgotten for good. The alternative is to save the latest time, and refuse writes after a large jump.
 
 ## Rules that must always hold
 1. No contact is booked for more bytes than it can carry.

@@ -59,7 +59,7 @@ A request is one line of words. The reply is `OK n` followed by n lines, or `ERR
 - After `ERR down` or no reply, a write may or may not have happened, and it's safe to send again. A repeat doesn't list the replanned batches again, but their owners still hear through `WATCH`.
 - The server closes the connection after a failed sign-in, `ERR down`, a line that isn't a command or is over 1,024 bytes, or a minute of silence. While memory is short, a request that would list many hops waits for it, and the connection is closed if that takes too long or the caller stops reading.
 
-The node holds 10,000 windows and 10,000 batches, for all callers together. It admits new batches up to 100,000 hops in all, and replans up to 200,000. With two weeks of passes filling it, a route takes about 2 ms plus the write to disk, and a cancellation that moves 700 batches takes under 0.1 s. The worst case that we could build (slow/long_chain.stet) holds up other writes for about 20 seconds.
+The node holds 10,000 windows and 10,000 batches, for all callers together. It admits new batches up to 100,000 hops in all, and replans up to 200,000. With two weeks of passes filling it, a route takes a few milliseconds plus the write to disk, a cancellation that moves 550 batches takes about 0.2 s, and one that strands all 10,000 takes about 4 s. Other writes wait meanwhile. On a chain of 10,000 stops, one cancellation (slow/long_chain.stet) or one route that displaces every batch has held them up for 20 seconds to 2 minutes, depending on the machine and its load. Nothing limits that time.
 
 ## What's proved
 A route is saved twice, as its batch's hops and as its contacts' bookings. **The two always agree,** for the batch's real size and priority: they do on a new node, and every change keeps it so, including any that's added later (`State.rules`). The rest builds on that.
@@ -85,7 +85,8 @@ A replanned batch gets the earliest route and displaces as little in the same wa
 Also, every batch that changes gets a new revision, which is what `WATCH` looks for. `DROP` changes no other batch. Unless it's dropped, a batch is forgotten no sooner than a day after its last hop, or if it's undeliverable, a day after its deadline.
 
 ### Where the proofs stop
-- They start from a parsed command and the time that it's given, and end at the lines of its reply. Of a line's wording, they cover only whether it begins with `ROUTED` or `UNDELIVERABLE`.
+- They start from each command's own function, with the name and the time that it's given, and end at the lines that it returns. Passing it the caller's request and sending those lines is tested. Of a line's wording, they cover only whether it begins with `ROUTED` or `UNDELIVERABLE`.
+- They let a window that has no bookings be forgotten or canceled by any change. That it stays open until its owner cancels it, and is kept for a day after it ends, is tested.
 - They let any batch be turned away as `full`. That this happens only at a quota is tested.
 - They're about commands that finish. The planner's own `panic` calls are proved not to be reached in a cancellation, but running out of time, memory or disk isn't ruled out.
 - They take the store's word that a row reads back as it was saved, and don't cover a data folder that was edited by hand.
