@@ -142,11 +142,28 @@ test "whatever fails, a cancellation and its replanning happen together, and a c
     reply = simulate(() => send("oslo", "CANCEL pass"))
 
     for caller in ["ops", "oslo"] { sign_in("{caller}-again", caller) }
-    route = send("ops-again", "BATCH b")
+
+    // The write goes first, since it waits for a cancellation that's still being saved.
     window = send("oslo-again", "CONTACT pass sat home {at(0)} {at(60)} 100")
+    route = send("ops-again", "BATCH b")
     was_saved = route == route_by("nome", 100) and window == "ERR withdrawn"
     was_dropped = route == route_by("oslo", 0) and window == "OK 0"
     expect was_saved or (was_dropped and not reply.starts_with("OK"))
+  })
+}
+
+test "a cancellation that outlives its connection is seen only once it's saved, and then whole" {
+  with_server(() => {
+    advertise_two_passes()
+    expect send("ops", "ROUTE b sat home 1000 normal 0 {at(900)}") == route_by("oslo", 0)
+    sign_in("again", "oslo")
+
+    scenarios.set_disk_fault(:slow(2s))
+    expect write_bytes("oslo", "CANCEL pass\n", 100ms).bytes() == ""
+    scenarios.close("oslo")
+    expect send("ops", "BATCH b") == route_by("oslo", 0)
+    expect send("again", "CONTACT pass sat home {at(0)} {at(60)} 100") == "ERR withdrawn"
+    expect send("ops", "BATCH b") == route_by("nome", 100)
   })
 }
 
