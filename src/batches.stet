@@ -45,8 +45,8 @@ pub fn Batch.cargo(self, number: BatchNumber) -> Cargo {
 
 pub spec fn Batch.rank(self) -> Int { @request.priority.rank }
 
-pub spec fn Batch.right_of_way(self, now: Time) -> RightOfWay {
-  RightOfWay { priority: @request.priority, now }
+pub spec fn Batch.right_of_way(self, horizon: Time) -> RightOfWay {
+  RightOfWay { priority: @request.priority, horizon }
 }
 
 // Whether it has yet to finish a hop on this contact.

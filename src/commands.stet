@@ -114,13 +114,13 @@ fn cancel(edit state: State, id: Id, now: Time, quotas: Quotas) -> List<Text> {
   if contact.withdrawn_at is not none { return [] }
 
   var planner = Planner(state, now, quotas)
-  planner.withdraw(state, id)
+  planner.withdraw(state, id, now)
   replanned = planner.finish(edit state)
   proof if is_withdrawal { withdrawn_is_unused(state, id, now) }
   outcomes(state, replanned)
 }
 
-fn route(edit state: State, id: Id, request: Request, now: Time, quotas: Quotas) -> List<Text> {
+fn route(edit state: State, id: Id, request: Request, horizon: Time, quotas: Quotas) -> List<Text> {
   spec is_new = (old state).is_valid() and (old state).find_batch(id) is none
   spec asked = Batch(id, request)
   claim if succeeds { state.may_follow(old state) }
@@ -134,20 +134,20 @@ fn route(edit state: State, id: Id, request: Request, now: Time, quotas: Quotas)
       and (old state).has_room(
         batch.hops,
         asked.cargo(state.newest_number()),
-        asked.right_of_way(now),
+        asked.right_of_way(horizon),
       )
-      and every hop in batch.hops { hop.slot.depart >= now }
+      and every hop in batch.hops { hop.slot.depart >= horizon }
   }
 
   // **Earliest arrival.** If any way has room, only a quota can refuse it, and it arrives no later.
   claim every hops: List<Hop> {
     every arrival: Time {
       if is_new
-          and would_deliver(hops, asked, now, arrival)
+          and would_deliver(hops, asked, horizon, arrival)
           and (old state).has_room(
             hops,
             asked.cargo(state.newest_number()),
-            asked.right_of_way(now),
+            asked.right_of_way(horizon),
           ) {
         fails :full or (succeeds and state.newest() is some(batch) and batch.arrival() <= arrival)
       }
@@ -163,7 +163,7 @@ fn route(edit state: State, id: Id, request: Request, now: Time, quotas: Quotas)
           and if batch != was {
             batch.rank() < request.priority.rank
               and result.has(reports.outcome(batch))
-              and state.has_done_its_best(number, batch, now)
+              and state.has_done_its_best(number, batch, horizon)
           }
       }
     }
@@ -173,7 +173,7 @@ fn route(edit state: State, id: Id, request: Request, now: Time, quotas: Quotas)
   claim if succeeds and is_new {
     every hop: Hop {
       every cargo: Cargo {
-        if (old state).is_planned(hop, cargo) and hop.slot.depart < now {
+        if (old state).is_planned(hop, cargo) and hop.slot.depart < horizon {
           state.is_planned(hop, cargo)
         }
       }
@@ -185,9 +185,9 @@ fn route(edit state: State, id: Id, request: Request, now: Time, quotas: Quotas)
     every hops: List<Hop> {
       if succeeds
           and is_new
-          and right.is_plain(now)
+          and right.is_plain(horizon)
           and state.newest() is some(batch)
-          and would_deliver(hops, asked, now, batch.arrival())
+          and would_deliver(hops, asked, horizon, batch.arrival())
           and (old state).has_room(hops, asked.cargo(state.newest_number()), right) {
         every number: BatchNumber {
           if (old state).batches.row(number) is some(was) and was.rank() >= right.priority.rank {
@@ -205,7 +205,7 @@ fn route(edit state: State, id: Id, request: Request, now: Time, quotas: Quotas)
 
   if state.batches.size() >= quotas.batches { fail Rejection.full }
 
-  var planner = Planner(state, now, quotas), batch = Batch(id, request)
+  var planner = Planner(state, horizon, quotas), batch = Batch(id, request)
   number = state.new_batch_number()
   prove every right: RightOfWay {
     every hops: List<Hop> {

@@ -19,16 +19,16 @@ pub data Booking { cargo: Cargo, slot: Slot }
 
 // The right to displace bookings of a lower priority than this one, and those of the batches in
 // `also`. At `:bulk` it displaces only those.
-pub data RightOfWay { priority: Priority, now: Time, also: Set<Cargo> = Set() }
+pub data RightOfWay { priority: Priority, horizon: Time, also: Set<Cargo> = Set() }
 
-// Whether it's a priority's right at this time, and no more.
-pub spec fn RightOfWay.is_plain(self, now: Time) -> Bool {
-  @now == now and every cargo: Cargo { not @also.has(cargo) }
+// Whether it's a priority's right from this horizon on, and no more.
+pub spec fn RightOfWay.is_plain(self, horizon: Time) -> Bool {
+  @horizon == horizon and every cargo: Cargo { not @also.has(cargo) }
 }
 
-// A transmission that has begun is never interrupted.
+// A booking that departs before the horizon counts as begun, and is never interrupted.
 fn RightOfWay.displaces(self, booking: Booking) -> Bool {
-  booking.slot.depart >= @now
+  booking.slot.depart >= @horizon
     and (booking.cargo.priority.rank < @priority.rank or @also.has(booking.cargo))
 }
 
@@ -103,7 +103,7 @@ pub spec fn may_lose(booking: Booking, right: RightOfWay) -> Bool {
     :urgent => false
   }
 
-  booking.slot.depart >= right.now and (is_outranked or right.also.has(booking.cargo))
+  booking.slot.depart >= right.horizon and (is_outranked or right.also.has(booking.cargo))
 }
 
 // Returns the first slot that can carry the cargo, and doesn't begin before `ready`.

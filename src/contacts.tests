@@ -7,7 +7,7 @@ fn cargo(bytes: ByteCount, priority: Priority = :bulk) -> Cargo {
   Cargo { batch: BatchNumber(1), bytes, priority }
 }
 
-const yields = RightOfWay { priority: :bulk, now: 0 }
+const yields = RightOfWay { priority: :bulk, horizon: 0 }
 
 test "a batch waits for the window to open, and for its own data" {
   expect one_pass().earliest_slot(cargo(100), 0, yields) == Slot { depart: 1_000, arrive: 1_100 }
@@ -51,7 +51,7 @@ test "a right of way displaces only lower priorities that haven't begun" {
     _ = contact.book(cargo(100, priority), 0, yields)
   }
 
-  right = RightOfWay { priority: :normal, now: 1_001 }
+  right = RightOfWay { priority: :normal, horizon: 1_001 }
   booked = contact.book(cargo(101, :normal), 1_001, right) else panic("there's room")
   expect booked.slot == Slot { depart: 1_200, arrive: 1_301 }
   expect booked.lost.map(booking => booking.slot.depart) == [1_200, 1_300]

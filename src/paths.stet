@@ -65,8 +65,8 @@ pub spec fn is_option(
 }
 
 // Returns a path that arrives earliest, found with the weakest right of way that arrives then.
-pub fn gentlest_path(network: Network, trip: Trip, now: Time) -> Path? {
-  spec own = RightOfWay { priority: trip.cargo.priority, now }
+pub fn gentlest_path(network: Network, trip: Trip, horizon: Time) -> Path? {
+  spec own = RightOfWay { priority: trip.cargo.priority, horizon }
   claim if result is some(path) { can_take(network, trip, own, path) }
 
   claim every hops: List<Hop> {
@@ -80,23 +80,23 @@ pub fn gentlest_path(network: Network, trip: Trip, now: Time) -> Path? {
   claim every right: RightOfWay {
     every hops: List<Hop> {
       if result is some(path)
-          and right.is_plain(now)
+          and right.is_plain(horizon)
           and is_option(network, trip, right, hops, path.arrival) {
         is_clear(network, trip, right, path.legs)
       }
     }
   }
 
-  own_right = RightOfWay { priority: trip.cargo.priority, now }
+  own_right = RightOfWay { priority: trip.cargo.priority, horizon }
   earliest = try earliest_path(network, trip, own_right)
   if earliest.legs.all(leg => network.links[leg.link].contact.is_free(leg.slot)) { return earliest }
 
   as_early = Trip { ..trip, deadline: earliest.arrival }
-  for rank, right in rights_of(trip.cargo, now) {
+  for rank, right in rights_of(trip.cargo, horizon) {
     invariant every weaker: RightOfWay {
       every hops: List<Hop> {
         every arrival: Time {
-          if weaker.is_plain(now) and weaker.priority.rank < rank {
+          if weaker.is_plain(horizon) and weaker.priority.rank < rank {
             not is_option(network, as_early, weaker, hops, arrival)
           }
         }
@@ -129,10 +129,10 @@ pub fn earliest_path(network: Network, trip: Trip, right: RightOfWay) -> Path? {
 }
 
 // The rights of way that this cargo may use, from the one that displaces nobody to its own.
-fn rights_of(cargo: Cargo, now: Time) -> List<RightOfWay> {
+fn rights_of(cargo: Cargo, horizon: Time) -> List<RightOfWay> {
   claim result.size == cargo.priority.rank + 1
-  claim every i, right in result { right.priority.rank == i and right.is_plain(now) }
+  claim every i, right in result { right.priority.rank == i and right.is_plain(horizon) }
 
   allowed = Priority.all.filter(priority => priority.rank <= cargo.priority.rank)
-  allowed.map(priority => RightOfWay { priority, now })
+  allowed.map(priority => RightOfWay { priority, horizon })
 }

@@ -17,7 +17,7 @@ import ./ways { would_deliver }
 
 pub type Planner {
   pub readonly network: Network,
-  pub readonly now: Time,
+  pub readonly horizon: Time,  // No hop that departs before this is booked or displaced.
   quotas: Quotas,
   pub readonly backlog: Backlog = Backlog(),
   pub readonly began_valid: ProofOnly<Bool>,  // Whether the State was valid when the change began.
@@ -56,14 +56,14 @@ pub spec fn Planner.spares(self, before: Planner, right: RightOfWay) -> Bool {
     }
 }
 
-pub fn Planner.new(state: State, now: Time, quotas: Quotas = Quotas {}) -> Planner {
-  claim result.now == now and result.began_valid == state.is_valid()
+pub fn Planner.new(state: State, horizon: Time, quotas: Quotas = Quotas {}) -> Planner {
+  claim result.horizon == horizon and result.began_valid == state.is_valid()
   claim result.backlog.batches.is_empty()
   claim every id: Id { result.network.contact(id) == state.contacts.row(id) }
   claim if result.began_valid { result.agrees_with(state, none) }
 
   network = Network.load(state.contacts)
-  Planner { network, now, quotas, began_valid: proof_only(state.is_valid()) }
+  Planner { network, horizon, quotas, began_valid: proof_only(state.is_valid()) }
 }
 
 // Books the earliest route from the batch's last stop, if one arrives in time. Any batches that
@@ -76,7 +76,7 @@ pub fn Planner.route(
   max_hops: Size,
 ) {
   spec load = (old batch).cargo(number)
-  spec own = RightOfWay { priority: load.priority, now: old @now }
+  spec own = RightOfWay { priority: load.priority, horizon: old @horizon }
   spec kept = (old batch).hops.size
   proved require if @began_valid { @agrees_given(state, number, batch) }
   claim if @began_valid { @agrees_given(state, number, batch) }
@@ -86,13 +86,14 @@ pub fn Planner.route(
   claim (batch.is_routed() and not batch.is_over_quota) or batch.hops == old batch.hops
   claim every i in kept..batch.hops.size {
     spec hop = batch.hops[i]
-    hop.slot.depart >= @now and ways.has_room((old @network).contact(hop.contact), hop, load, own)
+    hop.slot.depart >= @horizon
+      and ways.has_room((old @network).contact(hop.contact), hop, load, own)
   }
 
   // **Earliest arrival.** No way that had room arrives before the route that's booked.
   claim every hops: List<Hop> {
     every arrival: Time {
-      if would_deliver(hops, old batch, @now, arrival)
+      if would_deliver(hops, old batch, @horizon, arrival)
           and (old @network).has_room(hops, load, own) {
         batch.is_over_quota or (batch.is_routed() and batch.arrival() <= arrival)
       }
@@ -105,8 +106,8 @@ pub fn Planner.route(
   // If a weaker right of way would have arrived as early, it displaces only what that one may.
   claim every right: RightOfWay {
     every hops: List<Hop> {
-      if right.is_plain(@now)
-          and would_deliver(hops, old batch, @now, batch.arrival())
+      if right.is_plain(@horizon)
+          and would_deliver(hops, old batch, @horizon, batch.arrival())
           and (old @network).has_room(hops, load, right) {
         @spares(old self, right)
       }
@@ -117,14 +118,14 @@ pub fn Planner.route(
     cargo: batch.cargo(number),
     from: batch.last_stop(),
     to: batch.request.to,
-    ready: max(batch.arrival(), @now),
+    ready: max(batch.arrival(), @horizon),
     deadline: batch.request.deadline,
   }
 
   prove every right: RightOfWay {
     every hops: List<Hop> {
       every arrival: Time {
-        if would_deliver(hops, batch, @now, arrival) and @network.has_room(hops, load, right) {
+        if would_deliver(hops, batch, @horizon, arrival) and @network.has_room(hops, load, right) {
           paths.is_option(@network, trip, right, hops, arrival)
         }
       }
@@ -132,7 +133,7 @@ pub fn Planner.route(
   }
 
   batch.is_over_quota = false
-  path = paths.gentlest_path(@network, trip, @now) else return
+  path = paths.gentlest_path(@network, trip, @horizon) else return
   max_legs = max_hops - @network.booking_count()
   if path.legs.size > max_legs {
     batch.is_over_quota = true
@@ -142,16 +143,16 @@ pub fn Planner.route(
   @book_path(
     state,
     trip,
-    sparing.least_displacing(@network, trip, @now, path, max_legs),
+    sparing.least_displacing(@network, trip, @horizon, path, max_legs),
     edit batch,
   )
 }
 
 // Books each leg in turn, and adds it to the batch. It arrives by the time that the search said.
 fn Planner.book_path(edit self, state: State, trip: Trip, path: Path, edit batch: Batch) {
-  spec own = RightOfWay { priority: trip.cargo.priority, now: old @now }
+  spec own = RightOfWay { priority: trip.cargo.priority, horizon: old @horizon }
   spec kept = (old batch).hops.size
-  proved require trip.from == batch.last_stop() and trip.ready == max(batch.arrival(), @now)
+  proved require trip.from == batch.last_stop() and trip.ready == max(batch.arrival(), @horizon)
   proved require trip.to == batch.request.to and trip.deadline == batch.request.deadline
   proved require paths.can_take(@network, trip, own, path)
   proved require trip.cargo == batch.cargo(trip.cargo.batch)
@@ -161,12 +162,12 @@ fn Planner.book_path(edit self, state: State, trip: Trip, path: Path, edit batch
   claim batch.is_routed() and batch.arrival() <= path.arrival
   claim every i in kept..batch.hops.size {
     spec hop = batch.hops[i]
-    hop.slot.depart >= @now
+    hop.slot.depart >= @horizon
       and ways.has_room((old @network).contact(hop.contact), hop, trip.cargo, own)
   }
 
   claim every right: RightOfWay {
-    if right.is_plain(@now) and paths.is_clear(old @network, trip, right, path.legs) {
+    if right.is_plain(@horizon) and paths.is_clear(old @network, trip, right, path.legs) {
       @spares(old self, right)
     }
   }
@@ -175,10 +176,10 @@ fn Planner.book_path(edit self, state: State, trip: Trip, path: Path, edit batch
   for position, leg in path.legs {
     invariant if @began_valid { @agrees_given(state, trip.cargo.batch, batch) }
     invariant batch.last_stop() == paths.stop_before(old @network, trip, path.legs, position)
-    invariant max(batch.arrival(), @now) <= paths.needed_by(path, position)
+    invariant max(batch.arrival(), @horizon) <= paths.needed_by(path, position)
 
     invariant every right: RightOfWay {
-      if right.is_plain(@now) and paths.is_clear(old @network, trip, right, path.legs) {
+      if right.is_plain(@horizon) and paths.is_clear(old @network, trip, right, path.legs) {
         @spares(old self, right)
       }
     }
@@ -191,7 +192,7 @@ fn Planner.book_path(edit self, state: State, trip: Trip, path: Path, edit batch
 
 // Books the leg's slot, and displaces whatever is in it.
 fn Planner.book_hop(edit self, state: State, cargo: Cargo, leg: Leg) -> Hop {
-  spec own = RightOfWay { priority: cargo.priority, now: old @now }
+  spec own = RightOfWay { priority: cargo.priority, horizon: old @horizon }
   proved require leg.link < @network.links.size
   proved require @network.links[leg.link].contact.can_carry(cargo, leg.slot, own)
   proved require if @began_valid { @agrees_with(state, cargo.batch) }
@@ -220,13 +221,13 @@ fn Planner.book_hop(edit self, state: State, cargo: Cargo, leg: Leg) -> Hop {
   claim ways.has_room((old @network).contact(result.contact), result, cargo, own)
   claim @network.adds_nothing_after(old @network, result.slot.arrive)
   claim every right: RightOfWay {
-    if right.is_plain(@now)
+    if right.is_plain(@horizon)
         and (old @network).links[leg.link].contact.can_carry(cargo, leg.slot, right) {
       @spares(old self, right)
     }
   }
 
-  own_right = RightOfWay { priority: cargo.priority, now: @now }
+  own_right = RightOfWay { priority: cargo.priority, horizon: @horizon }
   attempt = @network.book(leg.link, cargo, leg.slot.depart, own_right)
   prove attempt is not none  // So the panic can't happen.
   booked = attempt else panic("the search found room on this link")
@@ -243,21 +244,22 @@ fn Planner.book_hop(edit self, state: State, cargo: Cargo, leg: Leg) -> Hop {
   Hop.over(link.id, link.contact.window, booked.slot)
 }
 
-pub fn Planner.withdraw(edit self, state: State, id: Id) {
+pub fn Planner.withdraw(edit self, state: State, id: Id, now: Time) {
+  proved require now == @horizon
   proved require @network.contact(id) is not none and @backlog.batches.is_empty()
   proved require if @began_valid { @agrees_with(state, none) }
   claim if @began_valid { @agrees_with(state, none) }
   claim every other: Id {
     spec (was, contact) = ((old @network).contact(other), @network.contact(other))
     contact?.window == was?.window
-      and contact?.withdrawn_at == if other == id { some(@now) } else { was?.withdrawn_at }
+      and contact?.withdrawn_at == if other == id { some(now) } else { was?.withdrawn_at }
   }
 
   // The batches that were still to cross it join the backlog, and only they lose anything.
   claim if @began_valid {
     every number: BatchNumber {
       @backlog.batches.has(number)
-        == (state.batches.row(number) is some(batch) and batch.relies_on(id, @now))
+        == (state.batches.row(number) is some(batch) and batch.relies_on(id, now))
     }
   }
 
@@ -266,14 +268,14 @@ pub fn Planner.withdraw(edit self, state: State, id: Id) {
       every cargo: Cargo {
         if state.is_planned(hop, cargo) and not @network.is_booked(hop, cargo) {
           @backlog.batches.has(cargo.batch)
-            and (hop.slot.depart >= @now or (hop.contact == id and hop.slot.arrive > @now))
+            and (hop.slot.depart >= now or (hop.contact == id and hop.slot.arrive > now))
         }
       }
     }
   }
 
-  bookings = @network.withdraw(id, @now)
-  proof if @began_valid { lost_bookings_are_hops(old self, state, id, bookings) }
+  bookings = @network.withdraw(id, now)
+  proof if @began_valid { lost_bookings_are_hops(old self, state, id, now, bookings) }
   @displace_all(state, bookings)
 }
 
@@ -323,7 +325,7 @@ fn Planner.displace(edit self, state: State, lost: Booking) {
   prove if @began_valid { @latest(state, number) is not none }  // So `state.batch` can't panic.
   if not @backlog.batches.has(number) { @backlog.add(number, state.batch(number)) }
 
-  hops = @backlog.cut_from(number, min(lost.slot.depart, @now))
+  hops = @backlog.cut_from(number, min(lost.slot.depart, @horizon))
 
   // Nor can `release`.
   prove if @began_valid {
@@ -355,7 +357,7 @@ pub fn Planner.finish(take self, edit state: State) -> List<BatchNumber> {
           and (old state).batches.row(number) is some(was)
           and batch.is_same_job_as(was)
           and old state.last_revision < batch.revision <= state.last_revision
-          and state.has_done_its_best(number, batch, planner.now)
+          and state.has_done_its_best(number, batch, planner.horizon)
       } else {
         state.batches.row(number) == (old state).batches.row(number)
           and not planner.backlog.batches.has(number)
@@ -376,7 +378,7 @@ pub fn Planner.finish(take self, edit state: State) -> List<BatchNumber> {
       if planner.began_valid
           and planner.network.is_booked(hop, cargo)
           and not state.is_planned(hop, cargo) {
-        hop.slot.depart >= planner.now and not planner.backlog.is_at_most(cargo.priority)
+        hop.slot.depart >= planner.horizon and not planner.backlog.is_at_most(cargo.priority)
       }
     }
   }
@@ -384,7 +386,7 @@ pub fn Planner.finish(take self, edit state: State) -> List<BatchNumber> {
   replanned = @replan_all(edit state)
   prove every priority: Priority {
     if @began_valid and planner.backlog.is_at_most(priority) {
-      @network.spares(planner.network, RightOfWay { priority, now: @now })
+      @network.spares(planner.network, RightOfWay { priority, horizon: @horizon })
         and every number in replanned {
           planner.backlog.batches.has(number)
             or (state.batches.row(number) is some(batch) and batch.rank() < priority.rank)
@@ -412,15 +414,20 @@ fn Planner.replan_all(edit self, edit state: State) -> List<BatchNumber> {
     (number, waiting) = @backlog.pop() else return replanned
     var batch = waiting
     @route(state, number, edit batch, @quotas.hops_to_replan)
-    proof network.room_never_grows(before, @network, batch.cargo(number), batch.right_of_way(@now))
-    prove has_done_its_best(@network, number, batch, @now)
+    proof network.room_never_grows(
+      before,
+      @network,
+      batch.cargo(number),
+      batch.right_of_way(@horizon),
+    )
+    prove has_done_its_best(@network, number, batch, @horizon)
     prove every n in replanned {
       if @began_valid and state.batches.row(n) is some(done) {
-        has_done_its_best(@network, n, done, @now)
+        has_done_its_best(@network, n, done, @horizon)
       }
     } by {
       if @began_valid and state.batches.row(n) is some(done) {
-        stays_best(before, @network, n, done, @now)
+        stays_best(before, @network, n, done, @horizon)
       }
     }
 

@@ -12,7 +12,7 @@ fn network_of(windows: [(Str, Str, Int, Int)]) -> Network {
 }
 
 const ten_bytes = Cargo { batch: BatchNumber(1), bytes: 10, priority: :bulk }
-const yields = RightOfWay { priority: :bulk, now: 0 }
+const yields = RightOfWay { priority: :bulk, horizon: 0 }
 
 data Found { links: List<LinkIndex>, arrival: Time }
 

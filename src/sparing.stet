@@ -7,9 +7,15 @@ import ./search { Leg, Path, Trip }
 import ./units { Priority, Time }
 
 // Whether the second path arrives as early, and needs no higher a priority than the first.
-pub spec fn is_as_good(network: Network, trip: Trip, now: Time, first: Path, second: Path) -> Bool {
+pub spec fn is_as_good(
+  network: Network,
+  trip: Trip,
+  horizon: Time,
+  first: Path,
+  second: Path,
+) -> Bool {
   second.arrival <= first.arrival and every right: RightOfWay {
-    if right.is_plain(now) and can_take(network, trip, right, first) {
+    if right.is_plain(horizon) and can_take(network, trip, right, first) {
       can_take(network, trip, right, second)
     }
   }
@@ -20,16 +26,21 @@ pub spec fn is_as_good(network: Network, trip: Trip, now: Time, first: Path, sec
 pub fn least_displacing(
   network: Network,
   trip: Trip,
-  now: Time,
+  horizon: Time,
   path: Path,
   max_legs: Int,
 ) -> Path {
-  proved require can_take(network, trip, RightOfWay { priority: trip.cargo.priority, now }, path)
-  claim is_as_good(network, trip, now, path, result)
+  proved require can_take(
+    network,
+    trip,
+    RightOfWay { priority: trip.cargo.priority, horizon },
+    path,
+  )
+  claim is_as_good(network, trip, horizon, path, result)
 
-  fewest_normal = spare_priority(network, trip, now, path, :normal, max_legs)
-  fewest_bulk = spare_priority(network, trip, now, fewest_normal, :bulk, max_legs)
-  on_free_room(network, trip, now, fewest_bulk)
+  fewest_normal = spare_priority(network, trip, horizon, path, :normal, max_legs)
+  fewest_bulk = spare_priority(network, trip, horizon, fewest_normal, :bulk, max_legs)
+  on_free_room(network, trip, horizon, fewest_bulk)
 }
 
 // Spares the batches of one priority that it can, the oldest first. It may displace lower ones in
@@ -37,23 +48,25 @@ pub fn least_displacing(
 fn spare_priority(
   network: Network,
   trip: Trip,
-  now: Time,
+  horizon: Time,
   path: Path,
   priority: Priority,
   max_legs: Int,
 ) -> Path {
   proved require is_timely(trip, path)
-  claim is_as_good(network, trip, now, path, result)
+  claim is_as_good(network, trip, horizon, path, result)
 
   displaced = in_the_way(network, path)
   group = displaced.keys().filter(cargo => cargo.priority == priority).sorted_by(it => it.batch)
   if group.is_empty() { return path }
 
-  var right = RightOfWay { priority, now, also: displaced }
+  var right = RightOfWay { priority, horizon, also: displaced }
   proof paths.legs_in_order(trip, path)
   prove right.also.has(group[0]) and group[0].priority == priority
   prove every wider: RightOfWay {
-    if wider.is_plain(now) and can_take(network, trip, wider, path) { covers(wider, right, group) }
+    if wider.is_plain(horizon) and can_take(network, trip, wider, path) {
+      covers(wider, right, group)
+    }
   }
 
   as_early = Trip { ..trip, deadline: path.arrival }
@@ -79,9 +92,11 @@ fn in_the_way(network: Network, path: Path) -> Set<Cargo> {
 
 // Whether the first right may displace all that the second may, and these batches too.
 spec fn covers(wider: RightOfWay, right: RightOfWay, group: [Cargo]) -> Bool {
-  wider.now == right.now and wider.priority.rank >= right.priority.rank and every cargo: Cargo {
-    if right.also.has(cargo) or group.has(cargo) { cargo.priority.rank < wider.priority.rank }
-  }
+  wider.horizon == right.horizon
+    and wider.priority.rank >= right.priority.rank
+    and every cargo: Cargo {
+      if right.also.has(cargo) or group.has(cargo) { cargo.priority.rank < wider.priority.rank }
+    }
 }
 
 // Takes each of these batches out of the right of way if the trip can do without its room, and
@@ -122,9 +137,9 @@ fn spare(
 // Moves each leg to free room that's in time for the next, since a batch that's displaced on one
 // leg may still want its place on another. It begins with the last, since a leg that can wait gives
 // the one before it more time too.
-fn on_free_room(network: Network, trip: Trip, now: Time, path: Path) -> Path {
+fn on_free_room(network: Network, trip: Trip, horizon: Time, path: Path) -> Path {
   proved require is_joined(network, trip, path.legs) and is_timely(trip, path)
-  claim is_as_good(network, trip, now, path, result)
+  claim is_as_good(network, trip, horizon, path, result)
 
   var moved = copy path
   for i in reverse 0..path.legs.size {
@@ -138,7 +153,7 @@ fn on_free_room(network: Network, trip: Trip, now: Time, path: Path) -> Path {
 
     (ready, due) = (ready_for(trip, moved.legs, i), needed_by(moved, i + 1))
     proof paths.legs_in_order(trip, moved)
-    moved.legs[i] = free_leg(network, trip.cargo, now, leg, ready, due) else continue
+    moved.legs[i] = free_leg(network, trip.cargo, horizon, leg, ready, due) else continue
   }
 
   moved
@@ -152,7 +167,14 @@ spec fn joins_same_stops(network: Network, a: Leg, b: Leg) -> Bool {
 }
 
 // Returns a leg between the same two stops that displaces nobody, and fits between these times.
-fn free_leg(network: Network, cargo: Cargo, now: Time, leg: Leg, ready: Time, due: Time) -> Leg? {
+fn free_leg(
+  network: Network,
+  cargo: Cargo,
+  horizon: Time,
+  leg: Leg,
+  ready: Time,
+  due: Time,
+) -> Leg? {
   claim if result is some(free) {
     joins_same_stops(network, free, leg)
       and ready <= free.slot.depart
@@ -163,7 +185,7 @@ fn free_leg(network: Network, cargo: Cargo, now: Time, leg: Leg, ready: Time, du
   }
 
   taken = network.links[leg.link].contact
-  yields = RightOfWay { priority: :bulk, now }
+  yields = RightOfWay { priority: :bulk, horizon }
   for link in network.departures[taken.window.from] {
     contact = network.links[link].contact
     if contact.window.to != taken.window.to { continue }

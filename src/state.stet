@@ -77,10 +77,15 @@ pub spec fn State.has_room(self, hops: [Hop], cargo: Cargo, right: RightOfWay) -
 
 // Whether the batch is routed, or is over the quota, or else has no way to meet its deadline, even
 // by displacing all that it may.
-pub spec fn State.has_done_its_best(self, number: BatchNumber, batch: Batch, now: Time) -> Bool {
+pub spec fn State.has_done_its_best(
+  self,
+  number: BatchNumber,
+  batch: Batch,
+  horizon: Time,
+) -> Bool {
   batch.is_routed() or batch.is_over_quota or every hops: List<Hop> {
-    if ways.would_deliver(hops, batch, now, batch.request.deadline) {
-      not @has_room(hops, batch.cargo(number), batch.right_of_way(now))
+    if ways.would_deliver(hops, batch, horizon, batch.request.deadline) {
+      not @has_room(hops, batch.cargo(number), batch.right_of_way(horizon))
     }
   }
 }

@@ -46,7 +46,10 @@ test "a hop can't be added without its booking, or a booking without its hop" {
   expect not is_allowed(state => {
     cargo = state.batch(first).cargo(first)
     _ = state.contacts.update("me/pass", row => {
-      _ = row.edit_value(contact => contact.book(cargo, 0, RightOfWay { priority: :bulk, now: 0 }))
+      _ = row.edit_value(contact => contact.book(cargo, 0, RightOfWay {
+        priority: :bulk,
+        horizon: 0,
+      }))
     })
   })
 }

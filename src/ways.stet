@@ -14,9 +14,9 @@ pub spec fn is_way(hops: [Hop], stop: Str, ready: Int, to: Str, arrival: Int) ->
 }
 
 // Whether these hops would finish the batch's route by `arrival`, and that meets its deadline.
-pub spec fn would_deliver(hops: [Hop], batch: Batch, now: Time, arrival: Int) -> Bool {
+pub spec fn would_deliver(hops: [Hop], batch: Batch, horizon: Time, arrival: Int) -> Bool {
   arrival <= batch.request.deadline
-    and is_way(hops, batch.last_stop(), max(batch.arrival(), now), batch.request.to, arrival)
+    and is_way(hops, batch.last_stop(), max(batch.arrival(), horizon), batch.request.to, arrival)
 }
 
 // Whether the cargo could be booked for this hop, once the right of way has displaced what it may.

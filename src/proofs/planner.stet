@@ -15,9 +15,9 @@ spec fn Planner.knows(self, state: State, cargo: Cargo) -> Bool {
 }
 
 // Whether the cargo gives up this slot because one of these bookings of its own was lost.
-spec fn goes_with(lost: [Booking], cargo: Cargo, slot: Slot, now: Time) -> Bool {
+spec fn goes_with(lost: [Booking], cargo: Cargo, slot: Slot, horizon: Time) -> Bool {
   any booking in lost {
-    booking.cargo == cargo and slot.depart >= min(booking.slot.depart, now)
+    booking.cargo == cargo and slot.depart >= min(booking.slot.depart, horizon)
   }
 }
 
@@ -27,7 +27,7 @@ spec fn Planner.has_freed_only(self, before: Planner, lost: [Booking]) -> Bool {
     every booking: Booking {
       spec was_held = before.network.holds(id, booking)
       @network.holds(id, booking) == was_held
-        or (was_held and goes_with(lost, booking.cargo, booking.slot, @now))
+        or (was_held and goes_with(lost, booking.cargo, booking.slot, @horizon))
     }
   }
 }
@@ -36,7 +36,7 @@ spec fn Planner.has_freed_only(self, before: Planner, lost: [Booking]) -> Bool {
 spec fn Planner.has_cut(self, before: Planner, state: State, lost: [Booking]) -> Bool {
   every hop: Hop {
     every cargo: Cargo {
-      if before.is_planned(state, hop, cargo) and goes_with(lost, cargo, hop.slot, @now) {
+      if before.is_planned(state, hop, cargo) and goes_with(lost, cargo, hop.slot, @horizon) {
         not @is_planned(state, hop, cargo) and not @network.is_booked(hop, cargo)
       } else {
         @is_planned(state, hop, cargo) == before.is_planned(state, hop, cargo)
@@ -59,21 +59,32 @@ spec fn Planner.has_queued(self, before: Planner, state: State, lost: [Booking])
 }
 
 // This is `State.has_done_its_best`, for contacts that haven't been saved yet.
-spec fn has_done_its_best(network: Network, number: BatchNumber, batch: Batch, now: Time) -> Bool {
+spec fn has_done_its_best(
+  network: Network,
+  number: BatchNumber,
+  batch: Batch,
+  horizon: Time,
+) -> Bool {
   batch.is_routed() or batch.is_over_quota or every hops: List<Hop> {
-    if would_deliver(hops, batch, now, batch.request.deadline) {
-      not network.has_room(hops, batch.cargo(number), batch.right_of_way(now))
+    if would_deliver(hops, batch, horizon, batch.request.deadline) {
+      not network.has_room(hops, batch.cargo(number), batch.right_of_way(horizon))
     }
   }
 }
 
 // Replanning a batch of the same or a lower priority never opens a way for this one.
-proof fn stays_best(before: Network, after: Network, number: BatchNumber, batch: Batch, now: Time) {
-  require after.spares(before, batch.right_of_way(now))
-  require has_done_its_best(before, number, batch, now)
-  claim has_done_its_best(after, number, batch, now)
+proof fn stays_best(
+  before: Network,
+  after: Network,
+  number: BatchNumber,
+  batch: Batch,
+  horizon: Time,
+) {
+  require after.spares(before, batch.right_of_way(horizon))
+  require has_done_its_best(before, number, batch, horizon)
+  claim has_done_its_best(after, number, batch, horizon)
 
-  network.room_never_grows(before, after, batch.cargo(number), batch.right_of_way(now))
+  network.room_never_grows(before, after, batch.cargo(number), batch.right_of_way(horizon))
 }
 
 // Whether this batch has been replanned and saved since `before`, and can't be displaced again.
@@ -84,7 +95,7 @@ spec fn Planner.is_done_with(self, state: State, before: State, number: BatchNum
     and before.last_revision < batch.revision <= state.last_revision
     and not @backlog.batches.has(number)
     and @backlog.is_at_most(batch.request.priority)
-    and has_done_its_best(@network, number, batch, @now)
+    and has_done_its_best(@network, number, batch, @horizon)
 }
 
 // What holds after each batch's turn, where `start` and `before` are from before the first.
@@ -107,7 +118,7 @@ spec fn Planner.has_replanned(
   }
 
   displaces_only_lower = every right: RightOfWay {
-    if right.is_plain(@now) and start.backlog.is_at_most(right.priority) {
+    if right.is_plain(@horizon) and start.backlog.is_at_most(right.priority) {
       @network.spares(start.network, right)
         and @backlog.is_at_most(right.priority)
         and every number: BatchNumber {
@@ -126,28 +137,34 @@ spec fn Planner.has_replanned(
 }
 
 // The bookings that a withdrawal takes are just the unfinished hops on that contact.
-proof fn lost_bookings_are_hops(planner: Planner, state: State, id: Id, lost: [Booking]) {
+proof fn lost_bookings_are_hops(
+  planner: Planner,
+  state: State,
+  id: Id,
+  now: Time,
+  lost: [Booking],
+) {
   require planner.agrees_with(state, none) and planner.backlog.batches.is_empty()
   require every booking: Booking {
-    lost.has(booking) == (planner.network.holds(id, booking) and booking.slot.arrive > planner.now)
+    lost.has(booking) == (planner.network.holds(id, booking) and booking.slot.arrive > now)
   }
 
   claim every booking in lost {
     planner.knows(state, booking.cargo)
       and state.batches.row(booking.cargo.batch) is some(batch)
-      and batch.relies_on(id, planner.now)
+      and batch.relies_on(id, now)
   }
 
   claim every number: BatchNumber {
-    if state.batches.row(number) is some(batch) and batch.relies_on(id, planner.now) {
+    if state.batches.row(number) is some(batch) and batch.relies_on(id, now) {
       any booking in lost { booking.cargo.batch == number }
     }
   }
 
   claim every hop: Hop {
     every cargo: Cargo {
-      if state.is_planned(hop, cargo) and goes_with(lost, cargo, hop.slot, planner.now) {
-        hop.slot.depart >= planner.now or (hop.contact == id and hop.slot.arrive > planner.now)
+      if state.is_planned(hop, cargo) and goes_with(lost, cargo, hop.slot, now) {
+        hop.slot.depart >= now or (hop.contact == id and hop.slot.arrive > now)
       }
     }
   } by {
@@ -164,7 +181,7 @@ proof fn lost_bookings_are_hops(planner: Planner, state: State, id: Id, lost: [B
     if state.batches.row(number) is some(batch) {
       every hop in batch.hops {
         planner.network.is_booked(hop, batch.cargo(number))
-          and if hop.contact == id and hop.slot.arrive > planner.now {
+          and if hop.contact == id and hop.slot.arrive > now {
             lost.has(Booking { cargo: batch.cargo(number), slot: hop.slot })
           }
       }
