@@ -8,7 +8,7 @@ import ./quotas { Quotas }
 import ./rejection { Rejection }
 import ./reports
 import ./state { State, withdrawn_is_unused }
-import ./units { BatchNumber, Id, id_of, Name, Time }
+import ./units { BatchNumber, horizon_of, Id, id_of, Name, Notice, Time }
 import ./ways { would_deliver }
 
 // Returns the lines that follow the reply's "OK".
@@ -17,19 +17,21 @@ pub fn run(
   caller: Name,
   command: Command,
   now: Time,
+  notice: Notice,
   quotas: Quotas,
 ) -> List<Text> {
   claim if succeeds { state.may_follow(old state) }
 
+  horizon = horizon_of(now, notice)
   match command {
     :advertise(name, window) => {
       advertise(edit state, id_of(caller, name), window, now, quotas)
       []
     }
-    :cancel(name) => cancel(edit state, id_of(caller, name), now, quotas)
-    :route(name, request) => route(edit state, id_of(caller, name), request, now, quotas)
+    :cancel(name) => cancel(edit state, id_of(caller, name), now, horizon, quotas)
+    :route(name, request) => route(edit state, id_of(caller, name), request, horizon, quotas)
     :drop(name) => {
-      drop(edit state, id_of(caller, name), now)
+      drop(edit state, id_of(caller, name), horizon)
       []
     }
   }
@@ -58,7 +60,8 @@ fn advertise(edit state: State, id: Id, window: Window, now: Time, quotas: Quota
   state.contacts.insert(id, Frozen.of(Contact(window)))
 }
 
-fn cancel(edit state: State, id: Id, now: Time, quotas: Quotas) -> List<Text> {
+fn cancel(edit state: State, id: Id, now: Time, horizon: Time, quotas: Quotas) -> List<Text> {
+  proved require now <= horizon
   spec is_withdrawal = (old state).is_valid()
     and (old state).contacts.row(id) is some(open)
     and open.withdrawn_at is none
@@ -80,7 +83,7 @@ fn cancel(edit state: State, id: Id, now: Time, quotas: Quotas) -> List<Text> {
         state.batches.row(number) is some(batch)
           and batch.is_same_job_as(was)
           and if was.relies_on(id, now) or batch != was {
-            result.has(reports.outcome(batch)) and state.has_done_its_best(number, batch, now)
+            result.has(reports.outcome(batch)) and state.has_done_its_best(number, batch, horizon)
           }
       }
     }
@@ -113,7 +116,7 @@ fn cancel(edit state: State, id: Id, now: Time, quotas: Quotas) -> List<Text> {
   contact = state.contacts.get(id) else fail Rejection.missing
   if contact.withdrawn_at is not none { return [] }
 
-  var planner = Planner(state, now, quotas)
+  var planner = Planner(state, horizon, quotas)
   planner.withdraw(state, id, now)
   replanned = planner.finish(edit state)
   proof if is_withdrawal { withdrawn_is_unused(state, id, now) }
@@ -234,7 +237,7 @@ fn outcomes(state: State, numbers: [BatchNumber]) -> List<Text> {
   numbers.map(number => reports.outcome(state.batch(number)))
 }
 
-fn drop(edit state: State, id: Id, now: Time) {
+fn drop(edit state: State, id: Id, horizon: Time) {
   claim if succeeds { state.may_follow(old state) }
   claim if (old state).is_valid() {
     every n: BatchNumber {
@@ -247,7 +250,7 @@ fn drop(edit state: State, id: Id, now: Time) {
   }
 
   (number, _) = state.find_batch(id) else fail Rejection.missing
-  var planner = Planner(state, now)
+  var planner = Planner(state, horizon)
   planner.forget(edit state, number)
   _ = planner.finish(edit state)
 }

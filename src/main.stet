@@ -1,4 +1,4 @@
-// TOKENS=NAME:TOKEN,… contact-router --listen HOST:PORT [--data DIR]
+// TOKENS=NAME:TOKEN,… contact-router --listen HOST:PORT [--data DIR] [--notice MS]
 //
 // Plans routes for batches of data through future satellite passes. README.md has the protocol.
 import cli
@@ -11,11 +11,12 @@ import server/saved_state
 import ./expiry
 import ./state { database }
 import ./talk
-import ./units { Name }
+import ./units { Name, Notice }
 
 data Options is cli.Cli {
   listen: net.Address,  // where stations and peers connect
   data: cli.File?,      // the folder that holds the plan (data by default)
+  notice: Notice = 0,   // how many milliseconds ahead a hop has to be, to be booked or displaced
 }
 
 fn read_tokens() -> config.Tokens {
@@ -27,13 +28,13 @@ fn read_tokens() -> config.Tokens {
   tokens
 }
 
-fn run_listener(address: net.Address, tokens: config.Tokens) {
+fn run_listener(address: net.Address, tokens: config.Tokens, notice: Notice) {
   has_listened = listener.serve(
     address.host,
     address.port,
     talk.options,
     port => Console.line("listening on {address.line_with_port(port)}"),
-    connection => talk.handle_connection(edit connection, tokens),
+    connection => talk.handle_connection(edit connection, tokens, notice),
     talk.send_goodbye,
     background: expiry.forget_old_regularly,
   )
@@ -48,6 +49,6 @@ fn main() {
   tokens = read_tokens()
   data: Path = options.data?.path() else "data"
   with saved_state.Store = database.open_in(data) {
-    database.upkeep().run(() => run_listener(options.listen, tokens))
+    database.upkeep().run(() => run_listener(options.listen, tokens, options.notice))
   }
 }

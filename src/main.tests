@@ -218,3 +218,31 @@ test "the server follows its clock, and forgets a batch a day after it arrives" 
     expect send("later", "BATCH b") == "ERR missing"
   })
 }
+
+test "the server won't start with a notice that isn't 0 to 3,600,000 whole milliseconds" {
+  notice = each("-1", "1.5", "3600001", "5s", "''")
+  scenarios.run(main, autostart: false, settings: [tokens], () => {
+    ended = scenarios.run_command("--listen 127.0.0.1:8090 --notice {notice}")
+    expect ended.exit_code == 2 and ended.stderr.contains("--notice")
+  })
+}
+
+test "a restart with another notice moves no route, and applies to later changes" {
+  with_server(() => {
+    advertise_two_passes()
+    scenarios.move_clock(Duration.from_ms(at(-60) - checkpoint().at))
+    expect send("ops", "ROUTE b sat home 1000 normal 0 {at(900)}") == route_by("oslo", 0)
+
+    start(["--listen", "127.0.0.1:8090", "--notice", "3600000"])
+    sign_in("patient", "ops")
+    expect send("patient", "BATCH b") == route_by("oslo", 0)
+    expect send("patient", "CONTACT long sat home {at(0)} {at(9_000)} 100") == "OK 0"
+    horizon = checkpoint().at + 1 + 3_600_000  // The request takes 1 ms to reach the server.
+    expect send("patient", "ROUTE c sat home 100 urgent 0 {at(9_000)}")
+      == "OK 2\nROUTED ops/c {horizon + 1_000}\nHOP ops/long sat home {horizon} {horizon + 1_000}"
+
+    start(["--listen", "127.0.0.1:8090"])
+    sign_in("hasty", "oslo")
+    expect send("hasty", "CANCEL pass") == "OK 1\nROUTED ops/b {at(10)}"
+  })
+}

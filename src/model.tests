@@ -64,6 +64,8 @@ fn Job.report(self, id: Str) -> List<Text> {
   [@outcome(id)] + @steps.map(s => "HOP {s.pass} {s.from} {s.to} {s.depart} {s.arrive}")
 }
 
+fn World.horizon(self) -> Int { @node.now + @node.notice }
+
 // Sends a request about an id, such as "ann/3", from its owner.
 fn World.send(edit self, verb: Str, id: Str, rest: Str = "") -> List<Text> {
   [caller, name] = id.split('/').list() else panic("an id has an owner and a name")
@@ -130,7 +132,7 @@ fn World.try_step(self, job: Job, id: Str, depart: Int, taken: [Step]) -> Step? 
 fn World.earliest_arrival(self, job: Job, right: Int, also: [Text] = []) -> Int? {
   taken = @steps_in_the_way(right, also)
   var reached = Map.of_pairs([(job.stop_after(job.steps), job.time_after(job.steps))])
-  for depart in @node.now..job.deadline {
+  for depart in @horizon()..job.deadline {
     for id, pass in @passes {
       if not (reached.get(pass.from) is some(time) and time <= depart) { continue }
       step = @try_step(job, id, depart, taken) else continue
@@ -144,7 +146,7 @@ fn World.earliest_arrival(self, job: Job, right: Int, also: [Text] = []) -> Int?
 fn World.steps_in_the_way(self, right: Int, also: [Text] = []) -> List<Step> {
   @jobs.keys().flat_map(id => {
     job = @jobs[id]
-    job.steps.filter(step => (job.rank >= right and not also.has(id)) or step.depart < @node.now)
+    job.steps.filter(step => (job.rank >= right and not also.has(id)) or step.depart < @horizon())
   })
 }
 
@@ -157,11 +159,11 @@ fn World.steps_by_node(edit self, id: Str) -> List<Step> {
   })
 }
 
-// Each job that has such a step loses it, and all those that it hasn't begun.
+// Each job that has such a step loses it and its later ones, and all those that it hasn't begun.
 fn World.displace(edit self, is_lost: fn(Step) -> Bool) {
   for id, job in copy @jobs {
-    if not job.steps.any(step => is_lost(step)) { continue }
-    @jobs[id].steps = job.steps.filter(step => step.depart < @node.now and not is_lost(step))
+    first_lost = job.steps.find_where(step => is_lost(step)) else continue
+    @jobs[id].steps = job.steps[..first_lost].filter(step => step.depart < @horizon())
     @waiting.add(id)
   }
 }
@@ -198,7 +200,7 @@ fn World.plan(edit self, id: Text, max_steps: Int) {
   taken = @steps_in_the_way(0)
   for i in job.steps.size..planned.steps.size {
     step = planned.steps[i]
-    expect step.depart >= @node.now
+    expect step.depart >= @horizon()
     expect not @steps_in_the_way(right).any(other => step.collides_with(other))
     if not taken.any(other => step.collides_with(other)) { continue }
 
@@ -230,7 +232,7 @@ fn World.check_had_to_displace(self, job: Job, i: Int, taken: [Step]) {
   needed_by = job.steps.get(i + 1)?.depart else step.arrive
   for id, pass in @passes {
     if pass.from != step.from or pass.to != step.to { continue }
-    for depart in max(job.time_after(job.steps[..i]), @node.now)..needed_by {
+    for depart in max(job.time_after(job.steps[..i]), @horizon())..needed_by {
       free = @try_step(job, id, depart, taken) else continue
       expect free.arrive > needed_by
     }
@@ -448,6 +450,25 @@ test "every reply agrees with a model of the spec" (seed: u64, shape: Shape, is_
   world.forget_old()
   world.act_many_times(edit rng, 30)
   for caller in callers { world.watch(caller) }
+}
+
+// Each round stands for a restart with another notice, which may be shorter than the last.
+test "every reply agrees with the model, whatever the notice" (
+  seed: u64,
+  shape: Shape,
+  is_cramped: Bool,
+) {
+  set_time_limit(120s)
+  var rng = random.new(seed), world = World { shape }
+  if is_cramped { world.node.quotas = small_quotas(edit rng) }
+  for _ in 0..3 {
+    world.node.notice = rng.below(15)
+    world.act_many_times(edit rng, 40)
+  }
+
+  world.node.now = day + rng.below(50)
+  world.forget_old()
+  world.check()
 }
 
 // Every way from "a" to "d" ends with a window that opens late and is soon crowded. So a route has

@@ -6,13 +6,18 @@ import ./protocol
 import ./queries
 import ./quotas { Quotas }
 import ./state { State }
-import ./units { Name, Time }
+import ./units { Name, Notice, Time }
 
-pub data Node { state: State = State.new(), now: Time = 0, quotas: Quotas = Quotas {} }
+pub data Node {
+  state: State = State.new(),
+  now: Time = 0,
+  notice: Notice = 0,
+  quotas: Quotas = Quotas {},
+}
 
 // Returns a node that has accepted these lines.
-pub fn node_after(lines: [Str]) -> Node {
-  var node = Node {}
+pub fn node_after(lines: [Str], notice: Notice = 0) -> Node {
+  var node = Node { notice }
   for line in lines {
     expect not node.send(line).any(reply => reply.starts_with("ERR"))
   }
@@ -23,9 +28,7 @@ pub fn node_after(lines: [Str]) -> Node {
 // Handles a line as talk.stet does. Returns the lines after the "OK", or the one line of an error.
 pub fn Node.send(edit self, line: Str, caller: Name = "me") -> List<Text> {
   var draft = copy @state
-  lines = respond(edit draft, caller, line, @now, @quotas) catch reason {
-    return ["ERR {reason.name}"]
-  }
+  lines = @respond(edit draft, caller, line) catch reason { return ["ERR {reason.name}"] }
 
   expect follows_rules(@state, draft)
   @state = draft
@@ -40,9 +43,9 @@ pub fn Node.tidy_at(edit self, now: Time) {
   expect follows_rules(before, @state)
 }
 
-fn respond(edit state: State, caller: Name, line: Str, now: Time, quotas: Quotas) -> List<Text> {
+fn Node.respond(self, edit state: State, caller: Name, line: Str) -> List<Text> {
   match protocol.parse(line) {
-    :command(command) => commands.run(edit state, caller, command, now, quotas)
+    :command(command) => commands.run(edit state, caller, command, @now, @notice, @quotas)
     :look_up(name) => queries.look_up(state, caller, name)
     :watch(cursor) => queries.news(state, caller, cursor)
   }

@@ -245,7 +245,7 @@ fn Planner.book_hop(edit self, state: State, cargo: Cargo, leg: Leg) -> Hop {
 }
 
 pub fn Planner.withdraw(edit self, state: State, id: Id, now: Time) {
-  proved require now == @horizon
+  proved require now <= @horizon
   proved require @network.contact(id) is not none and @backlog.batches.is_empty()
   proved require if @began_valid { @agrees_with(state, none) }
   claim if @began_valid { @agrees_with(state, none) }
@@ -315,7 +315,7 @@ fn Planner.displace_all(edit self, state: State, bookings: [Booking]) {
 }
 
 // Frees the rest of the route of a batch that has lost a booking. The batch keeps the earlier hops
-// that it has begun, since those can't be undone, and is replanned from where they end.
+// that depart before the horizon, since those count as begun, and is replanned from where they end.
 fn Planner.displace(edit self, state: State, lost: Booking) {
   proved require if @began_valid { @knows(state, lost.cargo) }
   claim @has_freed_only(old self, [lost]) and @has_queued(old self, state, [lost])

@@ -12,7 +12,7 @@ import ./quotas { Quotas }
 import ./rejection { Rejection }
 import ./queries
 import ./state { database }
-import ./units { Name, time_of }
+import ./units { Name, Notice, time_of }
 
 const max_line_size = 1_024
 const max_watch = 30s
@@ -24,7 +24,11 @@ pub const options: listener.Options = listener.Options {
   files_per_connection: 0,
 }
 
-pub fn handle_connection(edit connection: listener.Connection, tokens: config.Tokens) {
+pub fn handle_connection(
+  edit connection: listener.Connection,
+  tokens: config.Tokens,
+  notice: Notice,
+) {
   connection.mark_idle()
   first_line = connection.read_line(max_line_size)
   caller = sign_in(connection, first_line, tokens) catch reason {
@@ -35,7 +39,7 @@ pub fn handle_connection(edit connection: listener.Connection, tokens: config.To
   loop {
     connection.mark_idle()  // A shutdown doesn't wait for a connection that is between requests.
     line = connection.read_line(max_line_size)
-    lines = respond(edit connection, caller, line) catch e {
+    lines = respond(edit connection, caller, line, notice) catch e {
       match e {
         // The client may be speaking another protocol, so its later lines mustn't run as commands.
         Rejection(:unknown) => return connection.send("ERR unknown\n")
@@ -64,7 +68,12 @@ fn sign_in(connection: listener.Connection, line: [u8], tokens: config.Tokens) -
   }
 }
 
-fn respond(edit connection: listener.Connection, caller: Name, line: [u8]) -> List<Text> {
+fn respond(
+  edit connection: listener.Connection,
+  caller: Name,
+  line: [u8],
+  notice: Notice,
+) -> List<Text> {
   message = protocol.parse(line)
   if message is :watch(cursor) { wait_for_news(edit connection, caller, cursor) }
 
@@ -73,16 +82,16 @@ fn respond(edit connection: listener.Connection, caller: Name, line: [u8]) -> Li
     memory_per_hop * queries.hops_to_list(database.state(), caller, message)
   )
   match message {
-    :command(command) => run_command(caller, command)
+    :command(command) => run_command(caller, command, notice)
     :look_up(name) => queries.look_up(database.state(), caller, name)
     :watch(cursor) => queries.news(database.state(), caller, cursor)
   }
 }
 
-fn run_command(caller: Name, command: Command) -> List<Text> {
+fn run_command(caller: Name, command: Command, notice: Notice) -> List<Text> {
   database.change(rules.no_caller(), (state, tx) => {
     if command is :cancel(_) | :drop(_) { tx.allow_when_full() }
-    commands.run(edit state, caller, command, time_of(tx.now), Quotas {})
+    commands.run(edit state, caller, command, time_of(tx.now), notice, Quotas {})
   })
 }
 

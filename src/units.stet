@@ -4,8 +4,18 @@
 // Milliseconds since 1970 in UTC, up to the end of the year 9999.
 pub type Time = Int where 0 <= it <= 253_402_300_799_999
 
+const last_time: Time = 253_402_300_799_999
+
 pub fn time_of(now: Moment) -> Time {
   Time.of(now.ms()) else panic("the clock is set to before 1970 or after 9999")
+}
+
+// How many milliseconds a sender gets between a change and the first hop that it books or moves.
+pub type Notice = Int where 0 <= it <= 3_600_000
+
+// A change books and displaces only hops that depart at its horizon or later.
+pub fn horizon_of(now: Time, notice: Notice) -> Time {
+  min(now + notice, last_time)  // No hop can depart that late, so a later horizon means the same.
 }
 
 pub type ByteCount = Int where 1 <= it <= 1_000_000_000_000_000
