@@ -206,7 +206,8 @@ fn route(edit state: State, id: Id, request: Request, horizon: Time, quotas: Quo
     return reports.in_full(known)  // A repeated request doesn't book a second route.
   }
 
-  if state.batches.size() >= quotas.batches { fail Rejection.full }
+  limits = quotas.to_admit(request.priority)
+  if state.batches.size() >= limits.batches { fail Rejection.full }
 
   var planner = Planner(state, horizon, quotas), batch = Batch(id, request)
   number = state.new_batch_number()
@@ -217,7 +218,7 @@ fn route(edit state: State, id: Id, request: Request, horizon: Time, quotas: Quo
     }
   }
 
-  planner.route(state, number, edit batch, quotas.hops_to_admit)
+  planner.route(state, number, edit batch, limits.hops)
   if batch.is_over_quota { fail Rejection.full }
   if not batch.is_routed() { fail Rejection.undeliverable }
 

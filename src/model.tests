@@ -2,7 +2,7 @@
 // model knows only what was asked and answered, and calls none of the planning code.
 import random
 import ./node { Node }
-import ./quotas { Quotas }
+import ./quotas { Admission, Quotas }
 
 const day = 86_400_000
 const stops = ["a", "b", "c", "d"]
@@ -299,15 +299,21 @@ fn World.route(edit self, id: Text, job: Job) {
     return
   }
 
-  if @jobs.size >= @node.quotas.batches {
+  limits = if priorities[job.rank] == "urgent" {
+    @node.quotas.urgent
+  } else {
+    @node.quotas.ordinary
+  }
+
+  if @jobs.size >= limits.batches {
     expect reply == ["ERR full"]
   } else if @earliest_arrival(job, job.rank) is none {
     expect reply == ["ERR undeliverable"]
   } else if reply == ["ERR full"] {
-    expect @step_count() + @steps_without_quotas(id, job) > @node.quotas.hops_to_admit
+    expect @step_count() + @steps_without_quotas(id, job) > limits.hops
   } else {
     @jobs[id] = job
-    @plan(id, @node.quotas.hops_to_admit)
+    @plan(id, limits.hops)
     report = @jobs[id].report(id)
     expect reply == report + @replan() and @jobs[id].arrival() is not none
     return
@@ -430,12 +436,17 @@ fn World.act_many_times(edit self, edit rng: random.Rng, count: Int) {
 }
 
 fn small_quotas(edit rng: random.Rng) -> Quotas {
-  hops_to_admit = 5 + rng.below(15)
+  ordinary = Admission { batches: 5 + rng.below(15), hops: 5 + rng.below(15) }
+  urgent = Admission {
+    batches: ordinary.batches + rng.below(4),
+    hops: ordinary.hops + rng.below(4),
+  }
+
   Quotas {
     contacts: 20 + rng.below(30),
-    batches: 5 + rng.below(15),
-    hops_to_admit,
-    hops_to_replan: hops_to_admit + rng.below(3),
+    ordinary,
+    urgent,
+    hops_to_replan: urgent.hops + rng.below(3),
   }
 }
 

@@ -157,8 +157,8 @@ test "a batch isn't spared by a way that's over the quota of hops" {
     "ROUTE a sat hub 10 bulk 0 900",
     "ROUTE b hub home 10 bulk 0 900",
   ])
-  (hops_to_admit, first_contact) = each((4, "me/direct"), (5, "me/pass"))
-  node.quotas = Quotas { hops_to_admit }
+  (max_hops, first_contact) = each((4, "me/direct"), (5, "me/pass"))
+  node.quotas.urgent.hops = max_hops
   expect node.send("ROUTE storm sat home 10 urgent 0 900")[1].starts_with("HOP {first_contact} ")
 }
 

@@ -10,9 +10,9 @@ pub type Client { socket: net.Conn, connection: listener.Connection }
 fn port_number() -> net.Port { settings.port("PORT") else panic("PORT isn't set") }
 
 // Each call starts the server on the same data, and has to end with a clean shutdown.
-pub fn with_server(settings: [exec.EnvVar] = [], scenario: fn()) {
+pub fn with_server(settings: [exec.EnvVar] = [], options: [Text] = [], scenario: fn()) {
   program = Env.get("PROGRAM") else panic("PROGRAM isn't set")
-  command = exec.any_program(program, ["--listen", "127.0.0.1:{port_number()}"])
+  command = exec.any_program(program, ["--listen", "127.0.0.1:{port_number()}"] + options)
   tokens = exec.EnvVar { name: "TOKENS", value: "oslo:token-for-oslo-0000,ops:token-for-ops-0000" }
   how = exec.Start { output: :pipe, error: :inherit, settings: [tokens] + settings }
   :started(server) = exec.start(command, how) else panic("the server didn't start")
@@ -30,10 +30,15 @@ pub fn sign_in(caller: Str) -> Client {
   client
 }
 
+// Sends a request, and reads just the first line of its reply.
+pub fn Client.status_of(edit self, request: Str) -> Text {
+  @connection.send("{request}\n") catch e { panic("can't send {request}: {e}") }
+  @read_line()
+}
+
 // Returns the lines after the reply's "OK", and panics on any other reply.
 pub fn Client.ask(edit self, request: Str) -> List<Text> {
-  @connection.send("{request}\n") catch e { panic("can't send {request}: {e}") }
-  status = @read_line()
+  status = @status_of(request)
   count = status.strip_prefix("OK ")?.to_int() else panic("{request} got {status}")
   var lines = List<Text>()
   for _ in 0..count { lines.push(@read_line()) }
