@@ -54,6 +54,13 @@ pub spec fn Batch.relies_on(self, contact: Id, now: Time) -> Bool {
   any hop in @hops { hop.contact == contact and hop.slot.arrive > now }
 }
 
+// Whether canceling the contact now takes this hop, or one that comes before it.
+pub spec fn Batch.is_cut_off(self, hop: Hop, contact: Id, now: Time) -> Bool {
+  any lost in @hops {
+    lost.contact == contact and lost.slot.arrive > now and lost.slot.depart <= hop.slot.depart
+  }
+}
+
 pub spec fn Batch.is_same_job_as(self, other: Batch) -> Bool {
   @id == other.id and @request == other.request
 }
@@ -118,16 +125,4 @@ proof fn hops_in_order(batch: Batch) {
   claim every j in 0..hops.size {
     every i in 0..j { hops[i].slot.arrive <= hops[j].slot.depart }
   }
-}
-
-pub proof fn hops_are_apart(batch: Batch) {
-  claim every a: Hop {
-    every b: Hop {
-      if batch.hops.has(a) and batch.hops.has(b) {
-        a == b or a.slot.arrive <= b.slot.depart or b.slot.arrive <= a.slot.depart
-      }
-    }
-  }
-
-  hops_in_order(batch)
 }

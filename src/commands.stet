@@ -22,6 +22,22 @@ pub fn run(
 ) -> List<Text> {
   claim if succeeds { state.may_follow(old state) }
 
+  // **Notice.** No hop is booked with less, or lost with less unless it's cut off or dropped.
+  claim if succeeds and (old state).is_valid() {
+    every hop: Hop {
+      every cargo: Cargo {
+        spec was_planned = (old state).is_planned(hop, cargo)
+        if hop.slot.depart < now + notice and state.is_planned(hop, cargo) != was_planned {
+          was_planned and match command {
+            :cancel(name) => (old state).is_cut_off(hop, cargo, id_of(caller, name), now)
+            :drop(name) => (old state).batches.row(cargo.batch)?.id == id_of(caller, name)
+            :advertise(_, _) | :route(_, _) => false
+          }
+        }
+      }
+    }
+  }
+
   horizon = horizon_of(now, notice)
   match command {
     :advertise(name, window) => {
@@ -102,12 +118,13 @@ fn cancel(edit state: State, id: Id, now: Time, horizon: Time, quotas: Quotas) -
     }
   }
 
-  // A hop that has begun is lost only if it was cut off.
-  claim if succeeds and is_withdrawal {
+  // Before the horizon, it takes away just the hops that it cuts off, and adds none.
+  claim if succeeds and (old state).is_valid() {
     every hop: Hop {
       every cargo: Cargo {
-        if (old state).is_planned(hop, cargo) and hop.slot.depart < now {
-          state.is_planned(hop, cargo) or (hop.contact == id and hop.slot.arrive > now)
+        spec is_lost = is_withdrawal and (old state).is_cut_off(hop, cargo, id, now)
+        if hop.slot.depart < horizon {
+          state.is_planned(hop, cargo) == ((old state).is_planned(hop, cargo) and not is_lost)
         }
       }
     }
@@ -172,12 +189,12 @@ fn route(edit state: State, id: Id, request: Request, horizon: Time, quotas: Quo
     }
   }
 
-  // A hop that has begun is never lost.
-  claim if succeeds and is_new {
+  // No hop before the horizon is lost or added.
+  claim if succeeds and (old state).is_valid() {
     every hop: Hop {
       every cargo: Cargo {
-        if (old state).is_planned(hop, cargo) and hop.slot.depart < horizon {
-          state.is_planned(hop, cargo)
+        if hop.slot.depart < horizon {
+          state.is_planned(hop, cargo) == (old state).is_planned(hop, cargo)
         }
       }
     }

@@ -85,11 +85,15 @@ pub spec fn Network.has_windows_of(self, other: Network) -> Bool {
 }
 
 // Whether this has all the bookings of an earlier network, but for some that the right may
-// displace.
+// displace, and no new ones before the right's horizon.
 pub spec fn Network.spares(self, before: Network, right: RightOfWay) -> Bool {
   @has_windows_of(before) and every id: Id {
     every booking: Booking {
-      if before.holds(id, booking) { @holds(id, booking) or may_lose(booking, right) }
+      if before.holds(id, booking) {
+        @holds(id, booking) or may_lose(booking, right)
+      } else {
+        not @holds(id, booking) or booking.slot.depart >= right.horizon
+      }
     }
   }
 }

@@ -45,7 +45,8 @@ pub spec fn Planner.agrees_given(self, state: State, number: BatchNumber, batch:
   @agrees_with(state, number) and @network.agrees_with(number, batch)
 }
 
-// Whether all that has been displaced since `before` is what this right of way may displace.
+// Whether all that has been displaced since `before` is what this right of way may displace, and
+// nothing has been booked before its horizon.
 pub spec fn Planner.spares(self, before: Planner, right: RightOfWay) -> Bool {
   @network.spares(before.network, right)
     and if @began_valid {
@@ -193,7 +194,7 @@ fn Planner.book_path(edit self, state: State, trip: Trip, path: Path, edit batch
 // Books the leg's slot, and displaces whatever is in it.
 fn Planner.book_hop(edit self, state: State, cargo: Cargo, leg: Leg) -> Hop {
   spec own = RightOfWay { priority: cargo.priority, horizon: old @horizon }
-  proved require leg.link < @network.links.size
+  proved require leg.link < @network.links.size and leg.slot.depart >= @horizon
   proved require @network.links[leg.link].contact.can_carry(cargo, leg.slot, own)
   proved require if @began_valid { @agrees_with(state, cargo.batch) }
   proved require if @began_valid {
@@ -268,7 +269,18 @@ pub fn Planner.withdraw(edit self, state: State, id: Id, now: Time) {
       every cargo: Cargo {
         if state.is_planned(hop, cargo) and not @network.is_booked(hop, cargo) {
           @backlog.batches.has(cargo.batch)
-            and (hop.slot.depart >= now or (hop.contact == id and hop.slot.arrive > now))
+            and (hop.slot.depart >= @horizon or state.is_cut_off(hop, cargo, id, now))
+        }
+      }
+    }
+  }
+
+  // Nothing is booked, and no hop that's cut off keeps its room.
+  claim if @began_valid {
+    every hop: Hop {
+      every cargo: Cargo {
+        if @network.is_booked(hop, cargo) {
+          state.is_planned(hop, cargo) and not state.is_cut_off(hop, cargo, id, now)
         }
       }
     }
@@ -379,6 +391,15 @@ pub fn Planner.finish(take self, edit state: State) -> List<BatchNumber> {
           and planner.network.is_booked(hop, cargo)
           and not state.is_planned(hop, cargo) {
         hop.slot.depart >= planner.horizon and not planner.backlog.is_at_most(cargo.priority)
+      }
+    }
+  }
+
+  // It books nothing before the horizon.
+  claim every hop: Hop {
+    every cargo: Cargo {
+      if planner.began_valid and state.is_planned(hop, cargo) {
+        hop.slot.depart >= planner.horizon or planner.network.is_booked(hop, cargo)
       }
     }
   }

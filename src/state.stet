@@ -64,6 +64,10 @@ pub spec fn State.is_planned(self, hop: Hop, cargo: Cargo) -> Bool {
   ways.is_planned(@batches.row(cargo.batch), hop, cargo)
 }
 
+pub spec fn State.is_cut_off(self, hop: Hop, cargo: Cargo, contact: Id, now: Time) -> Bool {
+  @batches.row(cargo.batch) is some(batch) and batch.is_cut_off(hop, contact, now)
+}
+
 // A route is stored twice, as its batch's hops and as its contacts' bookings, and the two agree.
 pub spec fn State.is_valid(self) -> Bool {
   @has_fresh_numbers() and every hop: Hop {

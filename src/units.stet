@@ -15,6 +15,9 @@ pub type Notice = Int where 0 <= it <= 3_600_000
 
 // A change books and displaces only hops that depart at its horizon or later.
 pub fn horizon_of(now: Time, notice: Notice) -> Time {
+  claim result >= now
+  claim every depart in 0..last_time { (depart < result) == (depart < now + notice) }
+
   min(now + notice, last_time)  // No hop can depart that late, so a later horizon means the same.
 }
 

@@ -163,12 +163,15 @@ proof fn lost_bookings_are_hops(
 
   claim every hop: Hop {
     every cargo: Cargo {
-      if state.is_planned(hop, cargo) and goes_with(lost, cargo, hop.slot, now) {
-        hop.slot.depart >= now or (hop.contact == id and hop.slot.arrive > now)
+      if state.is_planned(hop, cargo) {
+        spec goes = goes_with(lost, cargo, hop.slot, planner.horizon)
+        if state.is_cut_off(hop, cargo, id, now) {
+          goes
+        } else {
+          not goes or hop.slot.depart >= planner.horizon
+        }
       }
     }
-  } by {
-    if state.batches.row(cargo.batch) is some(batch) { batches.hops_are_apart(batch) }
   }
 
   if planner.network.contact(id) is some(contact) {
