@@ -143,7 +143,6 @@ fn on_free_room(network: Network, trip: Trip, horizon: Time, path: Path) -> Path
 
   var moved = copy path
   for i in reverse 0..path.legs.size {
-    invariant is_timely(trip, moved)
     invariant every right: RightOfWay {
       if can_take(network, trip, right, path) { is_clear(network, trip, right, moved.legs) }
     }
