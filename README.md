@@ -4,7 +4,7 @@ A TCP server that plans routes for batches of data through future satellite pass
 ## Running it
 Build it with `stet build`. Give each caller a name and a random token of at least 16 bytes:
 
-    TOKENS=demo:not-a-secret-0123456789 tmp/main --listen 127.0.0.1:4556 --data data
+    TOKENS=demo:not-a-secret-0123456789 tmp/main --listen 127.0.0.1:4556 --data data --notice 30000
 
 Tokens are sent in the clear, so keep the port on a trusted network or inside a tunnel. Then, in bash:
 
@@ -34,6 +34,15 @@ The first four lines each get `OK 0`. The archive is then booked on the first pa
     OK 1
     UNDELIVERABLE demo/storm noaa
 
+### Notice
+`--notice MS` gives senders time to follow a change of plan. It's 0 to 3,600,000 milliseconds, and 0 by default. A change's *horizon* is the node's clock as the change starts, plus the notice.
+- No hop is planned to depart before the horizon.
+- A booked hop that departs before the horizon counts as *begun*. It isn't displaced, and a replanned batch keeps it, even if the batch is then undeliverable.
+- `CANCEL` still closes its window at once. Each unfinished hop on it is lost, and so are that batch's later hops, however soon they depart.
+- `DROP` frees even a hop that's under way, so its sender has to stop within the notice.
+
+**Choose a notice that covers your slowest change, plus the time to tell a sender.** A change's planning and its write to disk come out of the notice, since nobody hears of it until it's saved. Limits, below, has some timings. The notice isn't saved: a restart with another one moves no route, and applies to later changes.
+
 ## The protocol
 A request is one line of words. The reply is `OK n` followed by n lines, or `ERR word` (src/rejection.stet explains each word but `down`).
 
@@ -55,11 +64,21 @@ A request is one line of words. The reply is `OK n` followed by n lines, or `ERR
 
 - A name or a stop is 1 to 32 of `a-z`, `0-9`, `-`, `_` and `.`. Each caller has its own names for windows and batches, and stops are shared.
 - Times are milliseconds since 1970 in UTC, up to the year 9999. A rate is 1 to 10^12 bytes a second, and a batch is 1 to 10^15 bytes. A priority is `bulk`, `normal` or `urgent`.
-- A first hop may depart at once, so set `ready` late enough for the reply to reach whoever sends the batch.
+- A hop may depart exactly at the horizon. With no notice, that's before the reply can reach whoever sends the batch.
 - After `ERR down` or no reply, a write may or may not have happened, and it's safe to send again. A repeat doesn't list the replanned batches again, but their owners still hear through `WATCH`.
 - The server closes the connection after a failed sign-in, `ERR down`, a line that isn't a command or is over 1,024 bytes, or a minute of silence. While memory is short, a request that would list many hops waits for it, and the connection is closed if that takes too long or the caller stops reading.
 
-The node holds 10,000 windows and 10,000 batches, for all callers together. It admits new batches up to 100,000 hops in all, and replans up to 200,000. With two weeks of passes filling it, a route takes a few milliseconds plus the write to disk, a cancellation that moves 550 batches takes about 0.2 s, and one that strands all 10,000 takes about 4 s. Other writes wait meanwhile. On a chain of 10,000 stops, one cancellation (slow/long_chain.stet) or one route that displaces every batch has held them up for 20 seconds to 2 minutes, depending on the machine and its load. Nothing limits that time.
+## Limits
+- The node holds 10,000 windows. It admits a bulk or normal batch up to 10,000 batches and 100,000 hops, and an urgent one up to 11,000 and 110,000. These count every batch, of any caller and priority, and nothing is thrown out to make room.
+- Replanning may take the node up to 200,000 hops, which can use up the room for urgent batches. Past that, a batch is reported as undeliverable with `full`, though it had a route.
+- A batch crosses each hop whole, in one unbroken stretch of one window. So it can be undeliverable even though several gaps would hold it between them.
+- Overlapping windows are separate channels, so a station has to offer each moment of a dish only once.
+- Callers are trusted. Each may name any stop and priority, and none has a share of its own, so one can fill the node for all.
+- A new window rescues no undeliverable batch. Its owner can ask again under a new name, from the stop that the report gives, and ready once any hops that it kept have ended.
+- To clear up after a caller that's gone, restart the node with a new token for that name. Then sign in with it, cancel its windows and drop its batches.
+- The clock is believed, so keep it synchronized. If it's set back, a batch that has arrived can be replanned or reported as undeliverable. If it jumps ahead, routes that are still to come can be forgotten for good.
+
+With two weeks of passes filling the node, a route takes a few milliseconds plus the write to disk, a cancellation that moves 550 batches takes about 0.2 s, and one that strands all 10,000 takes about 4 s. One that moves 11,000 batches of ten hops each takes about 10 s. Other writes wait meanwhile. On a chain of 10,000 stops, one cancellation (slow/long_chain.stet) or one route that displaces every batch has held them up for 20 seconds to 2 minutes, depending on the machine and its load. Nothing limits that time.
 
 ## What's proved
 A route is saved twice, as its batch's hops and as its contacts' bookings. **The two always agree,** for the batch's real size and priority: they do on a new node, and every change keeps it so, including any that's added later (`State.rules`). The rest builds on that.
@@ -69,11 +88,16 @@ Of the saved plan (src/contacts.stet, src/batches.stet and src/state.stet):
 - **A batch never leaves a stop before it has fully arrived there.** The hop that brought it has had time to carry its last byte. A route starts at the batch's stop once it's ready, its hops join up, and they end by the deadline.
 - **No route relies on a canceled window.** Only the hops that had finished stay on it.
 
+Of every command, whatever the notice (`run` in src/commands.stet):
+- **No hop is booked, moved or displaced with less than the notice.** A hop that departs before the horizon is never added, and is lost only if its batch is dropped, or if a cancellation takes it or an earlier hop of that batch.
+
+Below, a *way* is one that departs at the horizon or later.
+
 Of a cancellation (`cancel` in src/commands.stet):
 - **Every affected batch is listed,** with the outcome that's saved, and so is every other batch that changes. None is dropped.
 - **Each has a valid route, or is undeliverable.** If it's undeliverable without `full`, no way that's left meets its deadline, even by displacing all that it may.
 - **The command rejects it only if there's no such window,** and the checks that run before saving never refuse it.
-- A batch that wasn't on the window changes only if one of a higher priority was. A hop that has begun is lost only if it's cut off.
+- A batch that wasn't on the window changes only if one of a higher priority was. A hop that has begun is lost if it's cut off, and only then.
 
 Of a new route (`route` in src/commands.stet):
 - **It arrives earliest.** The route that's saved and sent back had room, and no way that had room arrives before it. If there's any such way, the only possible rejection of a new name is `full`.
@@ -85,9 +109,9 @@ A replanned batch gets the earliest route and displaces as little in the same wa
 Also, every batch that changes gets a new revision, which is what `WATCH` looks for. `DROP` changes no other batch. Unless it's dropped, a batch is forgotten no sooner than a day after its last hop, or if it's undeliverable, a day after its deadline.
 
 ### Where the proofs stop
-- They start from each command's own function, with the name and the time that it's given, and end at the lines that it returns. Passing it the caller's request and sending those lines is tested. Of a line's wording, they cover only whether it begins with `ROUTED` or `UNDELIVERABLE`.
+- They start from each command's own function, with the name and the times that it's given, or for the notice from `run`, and end at the lines that it returns. Passing it the caller's request, the clock and `--notice`, and sending those lines is tested. Of a line's wording, they cover only whether it begins with `ROUTED` or `UNDELIVERABLE`.
 - They let a window that has no bookings be forgotten or canceled by any change. That it stays open until its owner cancels it, and is kept for a day after it ends, is tested.
-- They let any batch be turned away as `full`. That this happens only at a quota is tested.
+- They let any batch be turned away as `full`. That this happens only at a quota, and for an urgent batch only at its higher ones, is tested.
 - They're about commands that finish. The planner's own `panic` calls are proved not to be reached in a cancellation, but running out of time, memory or disk isn't ruled out.
 - They take the store's word that a row reads back as it was saved, and don't cover a data folder that was edited by hand.
 
@@ -95,13 +119,13 @@ Also, every batch that changes gets a new revision, which is what `WATCH` looks 
 Each change is checked again for agreement between the hops and the bookings that it touches, and nothing is saved if they differ. That can only happen if the data was wrong already.
 
 ## What's only tested
-A slow model of the spec (src/model.tests) judges random requests from three callers, with repeats, drops, watches, small quotas and a day's passing. It expects each reply line for line, and looks up every batch after each request. Beyond what's proved, it covers:
+A slow model of the spec (src/model.tests) judges random requests from three callers, with repeats, drops, watches, small quotas, changes of notice and a day's passing. It expects each reply line for line, and looks up every batch after each request. Beyond what's proved, it covers:
 - That batches are replanned once each, the oldest first within a priority, and only if they lost a hop.
 - That no displaced batch could have been spared, and that each hop takes free room if that doesn't delay the next.
 - That `WATCH` tells an owner of each of its batches that changed, and of nobody else's.
 - Repeated requests, each caller's own names, the quotas, and that what's old is forgotten.
 
-Other tests cover parsing, sign-in, waiting in `WATCH` and its pages, callers that race or don't read their replies, and that a confirmed write survives a crash, a power failure or a failing disk.
+Other tests cover parsing, sign-in, a bad or changed `--notice`, the limits for new batches at their real sizes, waiting in `WATCH` and its pages, callers that race or don't read their replies, and that a confirmed write survives a crash, a power failure or a failing disk.
 
 ## The code
 **talk** handles a connection, **protocol** parses its lines, and **commands**, **queries** and **reports** answer them. **planner** books routes, and replans the batches in its **backlog**. **search** finds the earliest path in a working copy of the contacts (**network**), **paths** picks one as early that displaces no higher a priority than it has to, and **sparing** steers it around the batches that it can do without. **contacts** and **batches** have the rules for one of each, and **state** has the stored tables. **ways** defines the terms that the claims use, and src/proofs has lemmas.
