@@ -1,7 +1,7 @@
 # Notes
 
 ## Open questions
-- **Should replanning leave the urgent batches' room alone?** Here it doesn't, since it keeps its limit of 200,000 hops and every hop counts. So a cancellation that moves bulk onto longer routes can take the node past 110,000 hops, and an urgent batch then gets `full`. The alternative is to keep 10,000 hops for urgent batches above replanning's limit too.
+None.
 
 ## Rules that must always hold
 1. No contact is booked for more bytes than it can carry.
@@ -12,6 +12,10 @@
 6. What the node has confirmed survives a crash.
 7. No hop is booked, moved or displaced with less than the notice, apart from those that a cancellation cuts off.
 8. An urgent batch is refused as `full` only at its own, higher limits.
+9. A shipment is booked whole or not at all, even across a crash. One that's refused changes nothing for anybody.
+10. While the node knows a shipment, its pieces add up to exactly its bytes, and it's called `COMPLETE` only if every piece has a valid route.
+11. Every rule for a batch holds for each piece.
+12. A caller that doesn't read its shipments' replies can't stop a cancellation.
 
 ## Other rules
 - A hop takes its bytes divided by the window's rate, rounded up to a millisecond. A signal's travel time isn't counted, and a stop can hold any amount of waiting data.
@@ -26,6 +30,10 @@
 - Room that's freed doesn't move the batches that already have routes.
 - An undeliverable batch is replanned only if it loses a hop that it kept: to a cancellation, or after a restart with a shorter notice, to a higher priority.
 - A new batch's hops are counted against its priority's limit before it displaces anyone. Nothing is thrown out to make room, and it isn't offered a later route with fewer hops.
+- Replanning may use up the room for urgent batches, since saving a booked batch comes first.
 - A new batch that can't be delivered isn't kept, and displaces nobody.
+- A shipment's pieces are booked in order, all by one horizon, and the batches that they displace are replanned after the last. So a piece finds free the room that an earlier piece's displaced batches gave up, and their lost hops don't count against its limit.
+- Pieces are as old as their shipment, the lower number first.
+- A `SHIP` is a repeat only if all its words are the same, even if another `piece` would cut it the same way.
 - A name can't be used for something different until the node has forgotten it. So a corrected or restored window needs a new name, and the old one has to be canceled.
-- The node forgets a batch a day after its arrival, or a day after its deadline if it's undeliverable. It forgets a window a day after its end or cancellation, once the batches that crossed it are forgotten. Until then, both count toward the quotas.
+- The node forgets a batch a day after its arrival, or a day after its deadline if it's undeliverable. It forgets a shipment whole, once that's true of every piece. It forgets a window a day after its end or cancellation, once the batches that crossed it are forgotten. Until then, they all count toward the quotas.
