@@ -33,6 +33,11 @@ pub table Priority | rank: Int {
 // Batches are numbered in the order that they were first routed.
 pub type BatchNumber = distinct Int
 
+pub const max_pieces = 1_000
+
+// A piece's place in its shipment.
+pub type PieceNumber = Int where 1 <= it <= max_pieces
+
 pub type Name = Text where is_name(it)
 
 // A satellite, a ground station or any other place where a batch can wait.
