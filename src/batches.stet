@@ -1,7 +1,7 @@
 // A batch of observations, and the hops that are planned for it.
 import server/store
 import ./contacts { Cargo, RightOfWay, Slot, Window }
-import ./units { BatchNumber, ByteCount, Id, Priority, Stop, Time }
+import ./units { BatchNumber, ByteCount, Id, PieceNumber, Priority, Stop, Time }
 
 // What a peer asked for. All of the batch is at `from` by `ready`.
 pub data Request {
@@ -21,6 +21,7 @@ pub fn Hop.over(contact: Id, window: Window, slot: Slot) -> Hop {
 
 pub type Batch {
   pub readonly id: Id,
+  pub readonly piece: PieceNumber? = none,  // If it's a piece, `id` is its shipment's.
   pub readonly request: Request,
   pub readonly hops: List<Hop> = [],
   pub is_over_quota: Bool = false,  // It had a route, but the node had no room to keep it.
@@ -37,7 +38,14 @@ pub type Batch {
 
 pub Batch is store.Row, Equal
 
-pub fn Batch.new(id: Id, request: Request) -> Batch { Batch { id, request } }
+pub fn Batch.new(id: Id, request: Request, piece: PieceNumber? = none) -> Batch {
+  Batch { id, piece, request }
+}
+
+// What replies call it.
+pub fn Batch.label(self) -> Text {
+  if @piece is some(piece) { "{@id}:{piece}" } else { @id }
+}
 
 pub fn Batch.cargo(self, number: BatchNumber) -> Cargo {
   Cargo { batch: number, bytes: @request.bytes, priority: @request.priority }
@@ -62,7 +70,7 @@ pub spec fn Batch.is_cut_off(self, hop: Hop, contact: Id, now: Time) -> Bool {
 }
 
 pub spec fn Batch.is_same_job_as(self, other: Batch) -> Bool {
-  @id == other.id and @request == other.request
+  @id == other.id and @piece == other.piece and @request == other.request
 }
 
 // Where the batch's hops leave it.

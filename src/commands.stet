@@ -7,6 +7,7 @@ import ./protocol { Command }
 import ./quotas { Quotas }
 import ./rejection { Rejection }
 import ./reports
+import ./shipments { Order, Shipment }
 import ./state { State, withdrawn_is_unused }
 import ./units { BatchNumber, horizon_of, Id, id_of, Name, Notice, Time }
 import ./ways { would_deliver }
@@ -31,7 +32,7 @@ pub fn run(
           was_planned and match command {
             :cancel(name) => (old state).is_cut_off(hop, cargo, id_of(caller, name), now)
             :drop(name) => (old state).batches.row(cargo.batch)?.id == id_of(caller, name)
-            :advertise(_, _) | :route(_, _) => false
+            :advertise(_, _) | :route(_, _) | :ship(_, _) => false
           }
         }
       }
@@ -46,6 +47,7 @@ pub fn run(
     }
     :cancel(name) => cancel(edit state, id_of(caller, name), now, horizon, quotas)
     :route(name, request) => route(edit state, id_of(caller, name), request, horizon, quotas)
+    :ship(name, order) => ship(edit state, id_of(caller, name), order, horizon, quotas)
     :drop(name) => {
       drop(edit state, id_of(caller, name), horizon)
       []
@@ -141,7 +143,7 @@ fn cancel(edit state: State, id: Id, now: Time, horizon: Time, quotas: Quotas) -
 }
 
 fn route(edit state: State, id: Id, request: Request, horizon: Time, quotas: Quotas) -> List<Text> {
-  spec is_new = (old state).is_valid() and (old state).find_batch(id) is none
+  spec is_new = (old state).is_valid() and (old state).is_unused(id)
   spec asked = Batch(id, request)
   claim if succeeds { state.may_follow(old state) }
 
@@ -218,6 +220,7 @@ fn route(edit state: State, id: Id, request: Request, horizon: Time, quotas: Quo
     }
   }
 
+  if state.shipments.has(id) { fail Rejection.exists }
   if state.find_batch(id) is some((_, known)) {
     if known.request != request { fail Rejection.exists }
     return reports.in_full(known)  // A repeated request doesn't book a second route.
@@ -226,7 +229,8 @@ fn route(edit state: State, id: Id, request: Request, horizon: Time, quotas: Quo
   limits = quotas.to_admit(request.priority)
   if state.batches.size() >= limits.batches { fail Rejection.full }
 
-  var planner = Planner(state, horizon, quotas), batch = Batch(id, request)
+  var planner = Planner(state, horizon, quotas)
+  batch = Batch(id, request)
   number = state.new_batch_number()
   prove every right: RightOfWay {
     every hops: List<Hop> {
@@ -235,14 +239,48 @@ fn route(edit state: State, id: Id, request: Request, horizon: Time, quotas: Quo
     }
   }
 
-  planner.route(state, number, edit batch, limits.hops)
+  admit(edit state, edit planner, number, batch, limits.hops)
+  replanned = planner.finish(edit state)
+  prove if is_new { not replanned.has(number) }
+  reports.in_full(state.batch(number)) + outcomes(state, replanned)
+}
+
+fn ship(edit state: State, id: Id, order: Order, horizon: Time, quotas: Quotas) -> List<Text> {
+  if state.find_batch(id) is not none { fail Rejection.exists }
+  if state.shipments.get(id) is some(known) {
+    if known.order != order { fail Rejection.exists }
+    return reports.shipment_in_full(state, id, known)
+  }
+
+  limits = quotas.to_admit(order.request.priority)
+  if state.batches.size() + order.piece_count() > limits.batches { fail Rejection.full }
+
+  var planner = Planner(state, horizon, quotas), shipment = Shipment { order, pieces: [] }
+  for done in 0..order.piece_count() {
+    number = state.new_batch_number()
+    piece = Batch(id, order.request_for(done + 1), piece: done + 1)
+    admit(edit state, edit planner, number, piece, limits.hops)
+    shipment.pieces.push(number)
+  }
+
+  state.shipments.insert(id, shipment)
+  replanned = planner.finish(edit state)
+  reports.shipment_in_full(state, id, shipment) + outcomes(state, replanned)
+}
+
+// Routes and saves a new batch, or else rejects the command.
+fn admit(
+  edit state: State,
+  edit planner: Planner,
+  number: BatchNumber,
+  take batch: Batch,
+  max_hops: Size,
+) {
+  planner.route(state, number, edit batch, max_hops)
   if batch.is_over_quota { fail Rejection.full }
   if not batch.is_routed() { fail Rejection.undeliverable }
 
   state.save_batch(number, batch)
-  replanned = planner.finish(edit state)
-  prove if is_new { not replanned.has(number) }
-  reports.in_full(state.batch(number)) + outcomes(state, replanned)
 }
 
 // The outcomes are read from the saved batches, so they can't be out of date.

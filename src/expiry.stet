@@ -44,7 +44,8 @@ pub fn forget_old(edit state: State, now: Time) {
     invariant planner.network.has_windows_of(loaded)
     invariant every n: BatchNumber { is_kept_or_old(old state, state, n, now) }
 
-    if is_batch_old(state.batch(number), now) { planner.forget(edit state, number) }
+    batch = state.batch(number)
+    if batch.piece is none and is_batch_old(batch, now) { planner.forget(edit state, number) }
   }
 
   _ = planner.finish(edit state)

@@ -2,7 +2,8 @@
 import ./batches { Request }
 import ./contacts { Window }
 import ./rejection { Rejection }
-import ./units { ByteCount, Name, Priority, Rate, Time }
+import ./shipments { Order }
+import ./units { ByteCount, max_pieces, Name, Priority, Rate, Time }
 
 pub type Message = command(Command) | look_up(name: Name) | watch(cursor: Int)
 
@@ -11,6 +12,7 @@ pub type Command =
   | advertise(name: Name, window: Window)
   | cancel(name: Name)
   | route(name: Name, request: Request)
+  | ship(name: Name, order: Order)
   | drop(name: Name)
 
 // Returns the token in a connection's first line.
@@ -28,10 +30,15 @@ pub fn parse(line: [u8]) -> Message {
     ["CANCEL", name] => :command(:cancel(parse_name(name)))
     ["ROUTE", name, from, to, bytes, priority, ready, deadline] =>
       :command(:route(parse_name(name), parse_request(from, to, bytes, priority, ready, deadline)))
+    ["SHIP", name, from, to, bytes, priority, ready, deadline, piece] => {
+      request = parse_request(from, to, bytes, priority, ready, deadline)
+      :command(:ship(parse_name(name), parse_order(request, piece)))
+    }
     ["DROP", name] => :command(:drop(parse_name(name)))
     ["BATCH", name] => :look_up(parse_name(name))
     ["WATCH", cursor] => :watch(parse_number(cursor))
-    ["CONTACT" | "CANCEL" | "ROUTE" | "DROP" | "BATCH" | "WATCH", ..] => fail Rejection.args
+    ["CONTACT" | "CANCEL" | "ROUTE" | "SHIP" | "DROP" | "BATCH" | "WATCH", ..] =>
+      fail Rejection.args
     else => fail Rejection.unknown
   }
 }
@@ -67,6 +74,13 @@ fn parse_request(
     ready: parse_time(ready),
     deadline: parse_time(deadline),
   }
+}
+
+fn parse_order(request: Request, piece: Str) -> Order {
+  piece_bytes = ByteCount.of(parse_number(piece)) else fail Rejection.bad
+  if request.bytes > piece_bytes * max_pieces { fail Rejection.bad }
+
+  Order { request, piece_bytes }
 }
 
 fn parse_name(word: Str) -> Name { Name.of(word) else fail Rejection.bad }

@@ -18,6 +18,13 @@ test "a malformed request is told why" {
     ("ROUTE b a b 0 normal 0 9", "bad"),
     ("ROUTE b a b 1000000000000001 normal 0 9", "bad"),
     ("ROUTE b a b 1 high 0 9", "bad"),
+    ("SHIP s a b 1 normal 0 9", "args"),
+    ("SHIP s a a 1 normal 0 9 1", "bad"),
+    ("SHIP s a b 1 normal 0 9 0", "bad"),
+    ("SHIP s a b 1 normal 0 9 1000000000000001", "bad"),
+    ("SHIP s a b 1001 normal 0 9 1", "bad"),
+    ("SHIP s a b 7001 normal 0 9 7", "bad"),
+    ("SHIP s:1 a b 1 normal 0 9 1", "bad"),
     ("BATCH", "args"),
   ] {
     expect rejection_of(line) == reason

@@ -8,7 +8,12 @@ import ./units { id_of, Name }
 const batches_per_page = 100
 
 pub fn look_up(state: State, caller: Name, name: Name) -> List<Text> {
-  (_, batch) = state.find_batch(id_of(caller, name)) else fail Rejection.missing
+  id = id_of(caller, name)
+  if state.shipments.get(id) is some(shipment) {
+    return reports.shipment_in_full(state, id, shipment)
+  }
+
+  (_, batch) = state.find_batch(id) else fail Rejection.missing
   reports.in_full(batch)
 }
 
@@ -23,7 +28,7 @@ pub fn hops_to_list(state: State, caller: Name, message: Message) -> Int {
     }
     :watch(cursor) =>
       state.batches_after(caller, cursor, batches_per_page).sum(batch => batch.hops.size)
-    :command(:advertise(_, _) | :cancel(_) | :drop(_)) => 0
+    :command(:advertise(_, _) | :cancel(_) | :ship(_, _) | :drop(_)) => 0
   }
 }
 

@@ -1,6 +1,6 @@
 // A shipment is cut into pieces, and each of those is routed as a batch of its own.
 import ./batches { Request }
-import ./units { ByteCount, max_pieces, PieceNumber }
+import ./units { BatchNumber, ByteCount, max_pieces, PieceNumber }
 
 // What a peer asked to ship. The request is for all of its bytes.
 pub data Order { request: Request, piece_bytes: ByteCount }
@@ -18,3 +18,6 @@ pub fn Order.request_for(self, piece: PieceNumber) -> Request {
 
   Request { ..@request, bytes }
 }
+
+// It lists its pieces in order. How they're doing is saved only with them, so it can't be stale.
+pub data Shipment { order: Order, pieces: List<BatchNumber> }

@@ -3,6 +3,7 @@ import server/saved_state
 import server/store
 import ./batches { Batch, Hop }
 import ./contacts { Booking, bookings_in_order, Cargo, Contact, overlap, RightOfWay }
+import ./shipments { Shipment }
 import ./units { BatchNumber, Id, Name, owner_of, Time }
 import ./ways
 
@@ -10,7 +11,7 @@ data BatchIndexes { id: store.Index<Id>, news: store.Index<(Text, Int)> }
 
 BatchIndexes is store.Indexes<BatchNumber, Batch> {
   fn add_keys(edit self, _number: BatchNumber, batch: Batch) {
-    @id.add_unique(batch.id)
+    if batch.piece is none { @id.add_unique(batch.id) }
     @news.add((owner_of(batch.id), batch.revision))
   }
 }
@@ -19,6 +20,7 @@ pub type State {
   pub contacts: store.Table<Id, Frozen<Contact>> = store.Table(),
   pub readonly batches: store.Table<BatchNumber, Batch, store.InMemory, BatchIndexes> =
     store.Table(),
+  pub shipments: store.Table<Id, Shipment> = store.Table(),
   pub readonly batches_numbered: Int = 0,
   pub readonly last_revision: Int = 0,
 }
@@ -92,6 +94,11 @@ pub spec fn State.has_done_its_best(
       not @has_room(hops, batch.cargo(number), batch.right_of_way(horizon))
     }
   }
+}
+
+// A caller's batches and shipments share their names.
+pub spec fn State.is_unused(self, id: Id) -> Bool {
+  @find_batch(id) is none and @shipments.row(id) is none
 }
 
 pub spec fn State.newest_number(self) -> BatchNumber { BatchNumber(@batches_numbered) }
@@ -214,11 +221,14 @@ fn State.agrees_on_bookings(self, id: Id, row: Frozen<Contact>?, except: Frozen<
   })
 }
 
+// It never finds a piece, since a request can't name one.
 pub fn State.find_batch(self, id: Id) -> (BatchNumber, Batch)? {
   claim if result is some((number, batch)) {
-    @batches.row(number) == batch and batch.id == id
+    @batches.row(number) == batch and batch.id == id and batch.piece is none
   } else {
-    every number: BatchNumber { @batches.row(number)?.id != id }
+    every number: BatchNumber {
+      if @batches.row(number) is some(batch) { batch.id != id or batch.piece is not none }
+    }
   }
 
   @batches.find(it => it.id, id)
@@ -227,7 +237,12 @@ pub fn State.find_batch(self, id: Id) -> (BatchNumber, Batch)? {
 pub fn State.batch(self, number: BatchNumber) -> Batch {
   claim @batches.row(number) == result
 
-  @batches.get(number) else panic("a booking's batch is stored")
+  @batches.get(number) else panic("a booking's batch, or a shipment's piece, is stored")
+}
+
+// Reads a piece in place, since a shipment's hops can take megabytes to copy.
+pub fn State.read_piece<R: Owned>(self, number: BatchNumber, f: fn(Batch) -> R) -> R {
+  @batches.read(number, f) else panic("a shipment's piece is stored")
 }
 
 pub fn State.new_batch_number(edit self) -> BatchNumber {

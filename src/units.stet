@@ -43,8 +43,8 @@ pub type Name = Text where is_name(it)
 // A satellite, a ground station or any other place where a batch can wait.
 pub type Stop = Name
 
-// Stands for a contact or a batch. It begins with its owner's name, so two callers' names never
-// clash, and a caller has no way to name what belongs to another.
+// Stands for a contact, a batch or a shipment. It begins with its owner's name, so two callers'
+// names never clash, and a caller has no way to name what belongs to another.
 pub type Id = Text
 
 pub fn id_of(owner: Name, name: Name) -> Id { "{owner}/{name}" }
