@@ -305,8 +305,11 @@ fn drop(edit state: State, id: Id, horizon: Time) {
     succeeds and (not (old state).is_valid() or state.batches.row(number) is none)
   }
 
-  (number, _) = state.find_batch(id) else fail Rejection.missing
+  (batch, shipment) = (state.find_batch(id), state.shipments.get(id))
+  if batch is none and shipment is none { fail Rejection.missing }
+
   var planner = Planner(state, horizon)
-  planner.forget(edit state, number)
+  if batch is some((number, _)) { planner.forget(edit state, number) }
+  if shipment is some(whole) { planner.forget_shipment(edit state, id, whole) }
   _ = planner.finish(edit state)
 }

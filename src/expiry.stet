@@ -1,4 +1,5 @@
-// Forgets the batches and contacts that have been over for a day, so that the node doesn't fill up.
+// Forgets the batches, shipments and contacts that have been over for a day, so that the node
+// doesn't fill up.
 import tasks
 import server/rules
 import ./batches { Batch }
@@ -46,6 +47,12 @@ pub fn forget_old(edit state: State, now: Time) {
 
     batch = state.batch(number)
     if batch.piece is none and is_batch_old(batch, now) { planner.forget(edit state, number) }
+  }
+
+  for (id, shipment) in state.shipments.all().to_list() {
+    if shipment.pieces.all(number => is_batch_old(state.batch(number), now)) {
+      planner.forget_shipment(edit state, id, shipment)
+    }
   }
 
   _ = planner.finish(edit state)

@@ -10,6 +10,7 @@ import ./network { Network }
 import ./paths
 import ./quotas { Quotas }
 import ./search { Leg, Path, Trip }
+import ./shipments { Shipment }
 import ./sparing
 import ./state { State }
 import ./units { BatchNumber, Id, Priority, Time }
@@ -304,6 +305,12 @@ pub fn Planner.forget(edit self, edit state: State, number: BatchNumber) {
   batch = state.batch(number)
   @network.release(batch.cargo(number), batch.hops)
   state.remove_batch(number)
+}
+
+// Removes a shipment and all of its pieces, and frees their bookings.
+pub fn Planner.forget_shipment(edit self, edit state: State, id: Id, shipment: Shipment) {
+  for number in shipment.pieces { @forget(edit state, number) }
+  state.shipments.remove(id)
 }
 
 fn Planner.displace_all(edit self, state: State, bookings: [Booking]) {

@@ -115,3 +115,20 @@ test "each piece counts toward the limits, and the first that can't be booked gi
   expect node.send("SHIP o sat gs 4 urgent 0 9 1") == ["ERR undeliverable"]
   expect node.send("SHIP o sat gs 3 urgent 0 9 1")[0] == "COMPLETE me/o 3"
 }
+
+test "a piece that has begun isn't displaced, and a drop frees the room of them all" {
+  var node = node_after(
+    ["CONTACT p sat gs 10000 40000 1000", "SHIP o sat gs 30000 bulk 0 600000 10000"],
+    notice: 5_000,
+  )
+  node.now = 6_000
+  expect node.send("ROUTE storm sat gs 10000 urgent 0 600000")
+    == ["ROUTED me/storm 30000", "HOP me/p sat gs 20000 30000", "UNDELIVERABLE me/o:2 sat"]
+  expect node.send("BATCH o")[4..] == ["ROUTED me/o:3 40000", "HOP me/p sat gs 30000 40000"]
+
+  expect node.send("DROP o", caller: "other") == ["ERR missing"]
+  expect node.send("DROP o") == []
+  expect node.send("BATCH o") == ["ERR missing"] and node.state.batches.size() == 1
+  expect node.send("ROUTE b sat gs 9000 bulk 0 600000")[1..] == ["HOP me/p sat gs 11000 20000"]
+  expect node.send("ROUTE o sat gs 10000 bulk 0 600000")[1..] == ["HOP me/p sat gs 30000 40000"]
+}
