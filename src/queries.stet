@@ -1,9 +1,10 @@
 // The messages that only read. Each returns the lines that follow the reply's "OK".
+import ./batches { Batch }
 import ./protocol { Message }
 import ./rejection { Rejection }
 import ./reports
 import ./state { State }
-import ./units { id_of, Name }
+import ./units { Id, id_of, Name }
 
 const batches_per_page = 100
 
@@ -37,10 +38,25 @@ pub fn has_news(state: State, caller: Name, cursor: Int) -> Bool {
 }
 
 // The caller's batches that are new or replanned since the cursor, after a line with the next one.
+// The summaries of their shipments come last.
 pub fn news(state: State, caller: Name, cursor: Int) -> List<Text> {
   // We never gave out this cursor, and following it would skip news.
   if cursor > state.last_revision { fail Rejection.bad }
 
   batches = state.batches_after(caller, cursor, batches_per_page)
-  ["CURSOR {batches.last()?.revision else cursor}"] + batches.flat_map(reports.in_full)
+  summaries = shipments_of(batches).map(id => {
+    reports.summary(state, id, state.shipments.get(id) else panic("a piece's shipment is stored"))
+  })
+
+  ["CURSOR {batches.last()?.revision else cursor}"] + batches.flat_map(reports.in_full) + summaries
+}
+
+// The shipments that have a piece among these batches, in the order of their first pieces there.
+fn shipments_of(batches: [Batch]) -> List<Id> {
+  var ids = List<Id>()
+  for batch in batches {
+    if batch.piece is not none { ids.push_unique(batch.id) }
+  }
+
+  ids
 }

@@ -55,6 +55,7 @@ test "a piece that becomes undeliverable leaves the others their routes" {
   expect report[0] == "SHORT me/o 10000"
   expect report[1..] == orbit_as_booked[1..5] + moved + orbit_as_booked[9..]
   expect node.send(ship_orbit) == report
+  expect node.send("WATCH 5") == ["CURSOR 7"] + moved + ["SHORT me/o 10000"]
 }
 
 test "a repeated shipment books nothing, and shipments and batches share their names" {
