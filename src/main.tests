@@ -246,3 +246,80 @@ test "a restart with another notice moves no route, and applies to later changes
     expect send("hasty", "CANCEL pass") == "OK 1\nROUTED ops/b {at(10)}"
   })
 }
+
+// The shipment's three pieces fill Oslo's pass, and push a batch that was there on to Nome's.
+fn ship_orbit() -> Text { "SHIP o sat home 6000 urgent 0 {at(900)} 2000" }
+
+fn orbit_as_booked(owner: Str) -> Text {
+  pieces = List.filled_by(3, i => {
+    (depart, arrive) = (at(i * 20), at(i * 20 + 20))
+    "ROUTED {owner}/o:{i + 1} {arrive}\nHOP oslo/pass sat home {depart} {arrive}"
+  })
+
+  "OK 7\nCOMPLETE {owner}/o {at(60)}\n{pieces.join("\n")}"
+}
+
+test "whatever fails, a shipment is booked whole or not at all, and a confirmed one is kept" {
+  with_server(() => {
+    advertise_two_passes()
+    expect send("ops", "ROUTE b sat home 1000 normal 0 {at(900)}") == route_by("oslo", 0)
+    reply = simulate(() => send("nome", ship_orbit()))
+
+    for caller in ["ops", "nome"] { sign_in("{caller}-again", caller) }
+
+    // The write goes first, since it waits for a shipment that's still being saved.
+    name = send("nome-again", "ROUTE o sat nowhere 1 bulk 0 0")
+    (orbit, route) = (send("nome-again", "BATCH o"), send("ops-again", "BATCH b"))
+    if name == "ERR exists" {
+      expect orbit == orbit_as_booked("nome") and route == route_by("nome", 100)
+    } else {
+      expect name == "ERR undeliverable" and not reply.starts_with("OK")
+      expect orbit == "ERR missing" and route == route_by("oslo", 0)
+      expect send("nome-again", "ROUTE c sat home 5000 bulk 0 {at(60)}").starts_with("OK 2")
+    }
+  })
+}
+
+test "a shipment that's refused at its last piece changes nothing for anybody" {
+  with_server(() => {
+    advertise_two_passes()
+    expect send("ops", "ROUTE b sat home 1000 normal 0 {at(900)}") == route_by("oslo", 0)
+    expect send("ops", "WATCH 1") == ""
+
+    expect send("nome", "SHIP o sat home 6001 urgent 0 {at(60)} 2000") == "ERR undeliverable"
+    expect receive("ops", 30s) == "OK 1\nCURSOR 1"
+    expect send("ops", "BATCH b") == route_by("oslo", 0)
+    expect send("nome", "BATCH o") == "ERR missing"
+    expect send("nome", "WATCH 2") == "ERR bad"  // Nor did it use up a revision.
+  })
+}
+
+test "of the shipments that race for one pass, one gets all of it" {
+  with_server(() => {
+    expect send("oslo", "CONTACT pass sat home {at(0)} {at(60)} 100") == "OK 0"
+    peers = ["oslo", "nome", "ops"]
+    replies = simulate(only: [], () => tasks.map(peers, peer => send(peer, ship_orbit())))
+    expect replies.count(reply => reply == "ERR undeliverable") == 2
+    expect peers.any(peer => replies.has(orbit_as_booked(peer)))
+  })
+}
+
+test "a shipment that's short says the same after a restart" {
+  with_server(() => {
+    expect send("oslo", "CONTACT p sat gs {at(0)} {at(25)} 1000") == "OK 0"
+    expect send("oslo", "CONTACT q sat gs {at(100)} {at(125)} 1000") == "OK 0"
+    ship = "SHIP o sat gs 45000 normal {at(0)} {at(600)} 10000"
+    expect send("ops", ship).starts_with("OK 11\nCOMPLETE ops/o {at(120)}\n")
+    expect send("oslo", "CONTACT r sat gs {at(200)} {at(210)} 1000") == "OK 0"
+    expect send("oslo", "CANCEL q") == "OK 2\nROUTED ops/o:3 {at(210)}\nUNDELIVERABLE ops/o:4 sat"
+    (report, news) = (send("ops", "BATCH o"), send("ops", "WATCH 5"))
+    expect report.starts_with("OK 10\nSHORT ops/o 10000\n")
+      and news.ends_with("\nSHORT ops/o 10000")
+
+    power_loss()
+    start([])
+    sign_in("back", "ops")
+    expect send("back", "BATCH o") == report and send("back", ship) == report
+    expect send("back", "WATCH 5") == news
+  })
+}
