@@ -23,6 +23,9 @@ data Job {
   was_turned_away: Bool = false,  // It had a route, but that was over the quota of hops.
 }
 
+// A shipment as it was asked for. Its pieces are jobs, with ids such as "ann/3:1".
+data Load { whole: Job, piece_bytes: Int }
+
 // A sparse world strands more batches, and a dense one gives them other ways to compete for. In a
 // chain, each window leads to the next stop, so routes are long and cross each other often.
 type Shape = sparse | dense | chain
@@ -32,7 +35,8 @@ data World {
   node: Node = Node {},
   passes: Map<Text, Pass> = Map(),
   jobs: Map<Text, Job> = Map(),  // The oldest is first.
-  waiting: Set<Text> = Set(),    // The jobs that have lost a step, and have yet to be replanned.
+  loads: Map<Text, Load> = Map(),
+  waiting: Set<Text> = Set(),  // The jobs that have lost a step, and have yet to be replanned.
   // The jobs that were planned since their owners last watched, in order.
   unheard: List<Text> = [],
   cursors: Map<Text, Int> = Map(),
@@ -62,6 +66,35 @@ fn Job.outcome(self, id: Str) -> Text {
 
 fn Job.report(self, id: Str) -> List<Text> {
   [@outcome(id)] + @steps.map(s => "HOP {s.pass} {s.from} {s.to} {s.depart} {s.arrive}")
+}
+
+fn Load.cut(self) -> List<Job> {
+  var pieces = List<Job>(), left = @whole.bytes
+  while left > 0 {
+    pieces.push(Job { ..@whole, bytes: min(left, @piece_bytes) })
+    left -= @piece_bytes
+  }
+
+  pieces
+}
+
+// The id that a request uses, which for a piece is its shipment's.
+fn name_of(id: Str) -> Text { id.cut(':').0 }
+
+// The ids of a shipment's pieces, or of the one batch by that name.
+fn World.jobs_named(self, id: Str) -> List<Text> { @jobs.keys().filter(job => name_of(job) == id) }
+
+fn World.summary(self, id: Str) -> Text {
+  pieces = @jobs_named(id).map(piece => @jobs[piece])
+  stranded = pieces.filter(job => job.arrival() is none)
+  if not stranded.is_empty() { return "SHORT {id} {stranded.sum(job => job.bytes)}" }
+
+  last = pieces.filter_map(job => job.arrival()).max() else panic("a shipment has a piece")
+  "COMPLETE {id} {last}"
+}
+
+fn World.load_report(self, id: Str) -> List<Text> {
+  [@summary(id)] + @jobs_named(id).flat_map(piece => @jobs[piece].report(piece))
 }
 
 fn World.horizon(self) -> Int { @node.now + @node.notice }
@@ -104,9 +137,12 @@ fn World.step_count(self) -> Int { @jobs.values().sum(job => job.steps.size) }
 fn World.check(edit self) {
   expect @step_count() <= @node.quotas.hops_to_replan
   for id, job in copy @jobs {
-    expect @send("BATCH", id) == job.report(id)
+    if name_of(id) == id { expect @send("BATCH", id) == job.report(id) }
     @check_route(job)
   }
+
+  for id in @loads.keys() { expect @send("BATCH", id) == @load_report(id) }
+  expect @node.state.batches.size() == @jobs.size  // No piece outlives its shipment.
 
   @check_capacity()
 }
@@ -153,7 +189,10 @@ fn World.steps_in_the_way(self, right: Int, also: [Text] = []) -> List<Step> {
 // ## Following the node's plans
 
 fn World.steps_by_node(edit self, id: Str) -> List<Step> {
-  @send("BATCH", id)[1..].map(line => {
+  lines = @send("BATCH", name_of(id))
+  outcome = lines.find_where(line => line.words().get(1) == id) else panic("{id} isn't listed")
+  rest = lines[outcome + 1..]
+  rest[..rest.find_where(line => not line.starts_with("HOP ")) else rest.size].map(line => {
     ["HOP", pass, from, to, depart, arrive] = line.words().list() else panic("it isn't a hop")
     Step { pass, from, to, depart: number(depart), arrive: number(arrive) }
   })
@@ -292,6 +331,10 @@ fn Job.request(self) -> Text {
   "{@from} {@to} {@bytes} {priorities[@rank]} {@ready} {@deadline}"
 }
 
+fn World.limits_for(self, job: Job) -> Admission {
+  if priorities[job.rank] == "urgent" { @node.quotas.urgent } else { @node.quotas.ordinary }
+}
+
 fn World.route(edit self, id: Text, job: Job) {
   reply = @send("ROUTE", id, job.request())
   if @jobs.get(id) is some(known) {
@@ -299,12 +342,12 @@ fn World.route(edit self, id: Text, job: Job) {
     return
   }
 
-  limits = if priorities[job.rank] == "urgent" {
-    @node.quotas.urgent
-  } else {
-    @node.quotas.ordinary
+  if @loads.has(id) {
+    expect reply == ["ERR exists"]
+    return
   }
 
+  limits = @limits_for(job)
   if @jobs.size >= limits.batches {
     expect reply == ["ERR full"]
   } else if @earliest_arrival(job, job.rank) is none {
@@ -329,22 +372,78 @@ fn World.steps_without_quotas(self, id: Str, job: Job) -> Int {
   roomy.send("ROUTE", id, job.request()).count(line => line.starts_with("HOP"))
 }
 
-fn World.drop(edit self, id: Text) {
-  expect @send("DROP", id) == if @jobs.has(id) { [] } else { ["ERR missing"] }
-  @forget_job(id)
+fn Load.request(self) -> Text { "{@whole.request()} {@piece_bytes}" }
+
+fn World.ship(edit self, id: Text, load: Load) {
+  reply = @send("SHIP", id, load.request())
+  if not @jobs_named(id).is_empty() {
+    expect reply == if @loads.get(id) == load { @load_report(id) } else { ["ERR exists"] }
+    return
+  }
+
+  if @jobs.size + load.cut().size > @limits_for(load.whole).batches {
+    expect reply == ["ERR full"]
+  } else if reply[0].starts_with("ERR") {
+    @check_refusal(id, load, reply)
+  } else {
+    @plan_pieces(id, load.cut())
+    @loads[id] = load
+    report = @load_report(id)
+    expect reply == report + @replan()
+    return
+  }
+
+  expect @send("BATCH", id) == ["ERR missing"]
 }
 
-fn World.forget_job(edit self, id: Text) {
+// Each is judged as a new batch, by the room that there is at its turn.
+fn World.plan_pieces(edit self, id: Str, pieces: [Job]) {
+  for i, job in pieces {
+    piece = "{id}:{i + 1}"
+    @jobs[piece] = job
+    @plan(piece, @limits_for(job).hops)
+    expect @jobs[piece].arrival() is not none
+  }
+}
+
+// A copy of the node is asked for fewer and fewer of the pieces, to see where it put the ones that
+// fitted. The next piece has to deserve the error.
+fn World.check_refusal(self, id: Str, load: Load, reply: [Text]) {
+  pieces = load.cut()
+  var trial = copy self, fitted = pieces.size - 1
+  while fitted > 0 {
+    fewer = Load { ..load, whole: Job { ..load.whole, bytes: fitted * load.piece_bytes } }
+    if not trial.send("SHIP", id, fewer.request())[0].starts_with("ERR") { break }
+    fitted -= 1
+  }
+
+  trial.plan_pieces(id, pieces[..fitted])
+  if trial.earliest_arrival(pieces[fitted], load.whole.rank) is none {
+    expect reply == ["ERR undeliverable"]
+  } else {
+    expect reply == ["ERR full"]
+    expect trial.step_count() + stops.size - 1 > @limits_for(load.whole).hops
+  }
+}
+
+fn World.drop(edit self, id: Text) {
+  expect @send("DROP", id) == if @jobs_named(id).is_empty() { ["ERR missing"] } else { [] }
+  @forget(id)
+}
+
+fn World.forget(edit self, id: Text) {
   expect @send("BATCH", id) == ["ERR missing"]
-  @jobs.retain((other, _) => other != id)
-  @unheard.retain(other => other != id)
+  @jobs.retain((other, _) => name_of(other) != id)
+  @unheard.retain(other => name_of(other) != id)
+  @loads.swap_remove(id)
 }
 
 fn World.forget_old(edit self) {
   now = @node.now
   @node.tidy_at(now)
-  for id, job in copy @jobs {
-    if (job.arrival() else job.deadline) + day <= now { @forget_job(id) }
+  for id in Set.of(@jobs.keys().map(name_of)) {
+    jobs = @jobs_named(id).map(job => @jobs[job])
+    if jobs.all(job => (job.arrival() else job.deadline) + day <= now) { @forget(id) }
   }
 
   steps = @steps_in_the_way(0)
@@ -362,8 +461,9 @@ fn World.forget_old(edit self) {
 // An owner hears of each of its jobs that was planned since it last watched, and of no others.
 fn World.watch(edit self, caller: Text) {
   reply = @node.send("WATCH {@cursors.get(caller) else 0}", caller)
-  news = @unheard.filter(id => id.starts_with("{caller}/"))
-  expect reply[1..] == news.flat_map(id => @jobs[id].report(id))
+  news = copy @unheard.filter(id => id.starts_with("{caller}/")).first_items(100)
+  loads = Set.of(news.map(name_of)).keys().filter(id => @loads.has(id))
+  expect reply[1..] == news.flat_map(id => @jobs[id].report(id)) + loads.map(id => @summary(id))
 
   @cursors[caller] = number(reply[0].trim_prefix("CURSOR "))
   @unheard.retain(id => not news.has(id))
@@ -402,24 +502,33 @@ fn World.any_job(self, edit rng: random.Rng) -> Job {
   Job { from, to, bytes, rank, ready, deadline }
 }
 
+fn World.any_load(self, edit rng: random.Rng) -> Load {
+  (whole, piece_bytes) = (@any_job(edit rng), 1 + rng.below(6))
+  Load { whole: Job { ..whole, bytes: 1 + rng.below(5 * piece_bytes) }, piece_bytes }
+}
+
 // Sends a request again, as a caller would that didn't get the reply.
 fn World.repeat(edit self, edit rng: random.Rng) {
   pass_id = id_among(edit rng, @passes.keys())
   if @passes.get(pass_id) is some(pass) { @advertise(pass_id, Pass { ..pass, canceled_at: none }) }
 
   job_id = id_among(edit rng, @jobs.keys())
-  if @jobs.get(job_id) is some(job) { @route(job_id, Job { ..job, steps: [] }) }
+  if @jobs.get(job_id) is some(job) { @route(name_of(job_id), Job { ..job, steps: [] }) }
+
+  load_id = id_among(edit rng, @loads.keys())
+  if @loads.get(load_id) is some(load) { @ship(load_id, load) }
 }
 
 fn World.act(edit self, edit rng: random.Rng) {
-  match rng.below(26) {
+  match rng.below(30) {
     0..=3 => @advertise(any_id(edit rng), @any_pass(edit rng))
     4..=7 => @cancel(id_among(edit rng, @passes.keys()))
     8..=9 => @node.now += rng.below(6)
-    10 => @drop(id_among(edit rng, @jobs.keys()))
+    10 => @drop(name_of(id_among(edit rng, @jobs.keys())))
     11 => @repeat(edit rng)
     12..=13 => @watch(callers[rng.below(callers.size)])
     14 => @forget_old()
+    15..=18 => @ship(any_id(edit rng), @any_load(edit rng))
     else => @route(any_id(edit rng), @any_job(edit rng))
   }
 }
