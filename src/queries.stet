@@ -1,12 +1,11 @@
 // The messages that only read. Each returns the lines that follow the reply's "OK".
 import ./batches { Batch }
-import ./protocol { Message }
 import ./rejection { Rejection }
 import ./reports
 import ./state { State }
 import ./units { Id, id_of, Name }
 
-const batches_per_page = 100
+pub const batches_per_page = 100
 
 pub fn look_up(state: State, caller: Name, name: Name) -> List<Text> {
   id = id_of(caller, name)
@@ -16,21 +15,6 @@ pub fn look_up(state: State, caller: Name, name: Name) -> List<Text> {
 
   (_, batch) = state.find_batch(id) else fail Rejection.missing
   reports.in_full(batch)
-}
-
-// How many hops that are already saved the reply to this message would list.
-pub fn hops_to_list(state: State, caller: Name, message: Message) -> Int {
-  match message {
-    :look_up(name) | :command(:route(name, _)) => if state.find_batch(id_of(caller, name))
-        is some((_, batch)) {
-      batch.hops.size
-    } else {
-      0
-    }
-    :watch(cursor) =>
-      state.batches_after(caller, cursor, batches_per_page).sum(batch => batch.hops.size)
-    :command(:advertise(_, _) | :cancel(_) | :ship(_, _) | :drop(_)) => 0
-  }
 }
 
 pub fn has_news(state: State, caller: Name, cursor: Int) -> Bool {

@@ -32,7 +32,7 @@ pub fn summary(state: State, id: Id, shipment: Shipment) -> Text {
   var arrival = 0, short_by = 0
   for number in shipment.pieces {
     (is_routed, at, bytes) =
-      state.read_piece(number, piece => (piece.is_routed(), piece.arrival(), piece.request.bytes))
+      state.read_batch(number, piece => (piece.is_routed(), piece.arrival(), piece.request.bytes))
     if is_routed { arrival = max(arrival, at) } else { short_by += bytes }
   }
 

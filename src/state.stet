@@ -240,9 +240,9 @@ pub fn State.batch(self, number: BatchNumber) -> Batch {
   @batches.get(number) else panic("a booking's batch, or a shipment's piece, is stored")
 }
 
-// Reads a piece in place, since a shipment's hops can take megabytes to copy.
-pub fn State.read_piece<R: Owned>(self, number: BatchNumber, f: fn(Batch) -> R) -> R {
-  @batches.read(number, f) else panic("a shipment's piece is stored")
+// Reads a batch in place, since the hops of many can take megabytes to copy.
+pub fn State.read_batch<R: Owned>(self, number: BatchNumber, f: fn(Batch) -> R) -> R {
+  @batches.read(number, f) else panic("a batch that's listed is stored")
 }
 
 pub fn State.new_batch_number(edit self) -> BatchNumber {
@@ -255,6 +255,11 @@ pub fn State.batches_after(self, owner: Name, revision: Int, limit: Size) -> Lis
   claim every batch in result { owner_of(batch.id) == owner and batch.revision > revision }
 
   @batches.all_by(it => it.news).under(owner).after((owner, revision)).limit(limit).values()
+}
+
+// The numbers of the batches that `batches_after` returns.
+pub fn State.numbers_after(self, owner: Name, revision: Int, limit: Size) -> List<BatchNumber> {
+  @batches.all_by(it => it.news).under(owner).after((owner, revision)).limit(limit).keys()
 }
 
 // Each save gets the next revision, which is how the batch's owner finds out about it.

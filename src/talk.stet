@@ -7,6 +7,7 @@ import server/config
 import server/listener
 import server/rules
 import ./commands
+import ./memory
 import ./protocol { Command }
 import ./quotas { Quotas }
 import ./rejection { Rejection }
@@ -16,7 +17,6 @@ import ./units { Name, Notice, time_of }
 
 const max_line_size = 1_024
 const max_watch = 30s
-const memory_per_hop = 400  // The longest HOP line takes about half of that, and is held twice.
 
 pub const options: listener.Options = listener.Options {
   request_read_timeout: 30s,
@@ -77,10 +77,8 @@ fn respond(
   message = protocol.parse(line)
   if message is :watch(cursor) { wait_for_news(edit connection, caller, cursor) }
 
-  // A reply is held until it's read, and a few bytes can ask for megabytes of saved hops.
-  connection.reserve_memory(
-    memory_per_hop * queries.hops_to_list(database.state(), caller, message)
-  )
+  // A reply is held until it's read, and a few bytes can ask for megabytes of hops.
+  connection.reserve_memory(memory.to_reserve(database.state(), caller, message, Quotas {}))
   match message {
     :command(command) => run_command(caller, command, notice)
     :look_up(name) => queries.look_up(database.state(), caller, name)
