@@ -246,6 +246,46 @@ fn route(edit state: State, id: Id, request: Request, horizon: Time, quotas: Quo
 }
 
 fn ship(edit state: State, id: Id, order: Order, horizon: Time, quotas: Quotas) -> List<Text> {
+  spec is_new = (old state).is_valid() and (old state).is_unused(id)
+  claim if succeeds { state.may_follow(old state) }
+
+  // **Whole.** The reply begins with the shipment that's saved, and every piece of it has a route.
+  claim if succeeds and is_new {
+    state.shipments.row(id) is some(shipment)
+      and shipment.order == order
+      and state.is_complete(shipment)
+      and reports.shipment_in_full(state, id, shipment).is_prefix_of(result)
+  }
+
+  // **Priority.** No batch is dropped, and one that changes is of a lower priority, and is listed.
+  claim if succeeds and is_new {
+    every number: BatchNumber {
+      if (old state).batches.row(number) is some(was) {
+        state.batches.row(number) is some(batch)
+          and batch.is_same_job_as(was)
+          and if batch != was {
+            batch.rank() < order.request.priority.rank
+              and result.has(reports.outcome(batch))
+              and state.has_done_its_best(number, batch, horizon)
+          }
+      }
+    }
+  }
+
+  // No hop before the horizon is lost or added.
+  claim if succeeds and (old state).is_valid() {
+    every hop: Hop {
+      every cargo: Cargo {
+        if hop.slot.depart < horizon {
+          state.is_planned(hop, cargo) == (old state).is_planned(hop, cargo)
+        }
+      }
+    }
+  }
+
+  // A name that's in use books nothing.
+  claim if not (old state).is_unused(id) { identical(state, old state) }
+
   if state.find_batch(id) is not none { fail Rejection.exists }
   if state.shipments.get(id) is some(known) {
     if known.order != order { fail Rejection.exists }
@@ -255,17 +295,68 @@ fn ship(edit state: State, id: Id, order: Order, horizon: Time, quotas: Quotas) 
   limits = quotas.to_admit(order.request.priority)
   if state.batches.size() + order.piece_count() > limits.batches { fail Rejection.full }
 
-  var planner = Planner(state, horizon, quotas), shipment = Shipment { order, pieces: [] }
-  for done in 0..order.piece_count() {
-    number = state.new_batch_number()
-    piece = Batch(id, order.request_for(done + 1), piece: done + 1)
-    admit(edit state, edit planner, number, piece, limits.hops)
-    shipment.pieces.push(number)
-  }
-
+  var planner = Planner(state, horizon, quotas)
+  shipment = admit_pieces(edit state, edit planner, id, order, limits.hops)
   state.shipments.insert(id, shipment)
   replanned = planner.finish(edit state)
   reports.shipment_in_full(state, id, shipment) + outcomes(state, replanned)
+}
+
+// Books each piece in turn. The batches that they displace are left in the planner's backlog.
+fn admit_pieces(
+  edit state: State,
+  edit planner: Planner,
+  id: Id,
+  order: Order,
+  max_hops: Size,
+) -> Shipment {
+  spec own = RightOfWay { priority: order.request.priority, horizon: old planner.horizon }
+  proved require if planner.began_valid {
+    planner.agrees_with(state, none) and state.has_fresh_numbers()
+  }
+
+  claim if succeeds {
+    result.order == order
+      and result.pieces.size == order.piece_count()
+      and planner.spares(old planner, own)
+  }
+
+  claim if succeeds and planner.began_valid {
+    planner.agrees_with(state, none) and has_added(state, old state, id, result)
+  }
+
+  var shipment = Shipment { order, pieces: [] }
+  for done in 0..order.piece_count() {
+    invariant shipment.order == order
+      and shipment.pieces.size == done
+      and planner.spares(old planner, own)
+    invariant if planner.began_valid {
+      planner.agrees_with(state, none) and has_added(state, old state, id, shipment)
+    }
+
+    number = state.new_batch_number()
+    piece = Batch(id, order.request_for(done + 1), piece: done + 1)
+    admit(edit state, edit planner, number, piece, max_hops)
+    shipment.pieces.push(number)
+  }
+
+  shipment
+}
+
+// Whether the shipment's pieces are new and routed, and no other batch has been saved since
+// `before`.
+spec fn has_added(state: State, before: State, id: Id, shipment: Shipment) -> Bool {
+  state.has_fresh_numbers()
+    and state.has_pieces(id, shipment)
+    and state.is_complete(shipment)
+    and state.announces_changes(before)
+    and every number: BatchNumber {
+      if shipment.pieces.has(number) {
+        before.batches.row(number) is none
+      } else {
+        state.batches.row(number) == before.batches.row(number)
+      }
+    }
 }
 
 // Routes and saves a new batch, or else rejects the command.
@@ -276,6 +367,8 @@ fn admit(
   take batch: Batch,
   max_hops: Size,
 ) {
+  proved require if planner.began_valid { planner.agrees_given(state, number, batch) }
+
   planner.route(state, number, edit batch, max_hops)
   if batch.is_over_quota { fail Rejection.full }
   if not batch.is_routed() { fail Rejection.undeliverable }
@@ -303,6 +396,10 @@ fn drop(edit state: State, id: Id, horizon: Time) {
 
   claim if (old state).find_batch(id) is some((number, _)) {
     succeeds and (not (old state).is_valid() or state.batches.row(number) is none)
+  }
+
+  claim if (old state).is_valid() and (old state).shipments.row(id) is not none {
+    succeeds and state.shipments.row(id) is none
   }
 
   (batch, shipment) = (state.find_batch(id), state.shipments.get(id))

@@ -44,12 +44,17 @@ pub fn forget_old(edit state: State, now: Time) {
   for number in state.batches.all().keys() {
     invariant planner.network.has_windows_of(loaded)
     invariant every n: BatchNumber { is_kept_or_old(old state, state, n, now) }
+    invariant if planner.began_valid { state.has_whole_shipments() }
 
     batch = state.batch(number)
     if batch.piece is none and is_batch_old(batch, now) { planner.forget(edit state, number) }
   }
 
   for (id, shipment) in state.shipments.all().to_list() {
+    invariant planner.network.has_windows_of(loaded)
+    invariant every n: BatchNumber { is_kept_or_old(old state, state, n, now) }
+    invariant if planner.began_valid { state.has_whole_shipments() }
+
     if shipment.pieces.all(number => is_batch_old(state.batch(number), now)) {
       planner.forget_shipment(edit state, id, shipment)
     }

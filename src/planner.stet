@@ -309,7 +309,29 @@ pub fn Planner.forget(edit self, edit state: State, number: BatchNumber) {
 
 // Removes a shipment and all of its pieces, and frees their bookings.
 pub fn Planner.forget_shipment(edit self, edit state: State, id: Id, shipment: Shipment) {
-  for number in shipment.pieces { @forget(edit state, number) }
+  proved require @backlog.batches.is_empty() and state.shipments.row(id) == shipment
+  proved require if @began_valid { @agrees_with(state, none) and state.has_whole_shipments() }
+  claim if @began_valid { @agrees_with(state, none) and state.has_whole_shipments() }
+  claim @network.has_windows_of(old @network)
+  claim every n: BatchNumber {
+    state.batches.row(n) == if shipment.pieces.has(n) { none } else { (old state).batches.row(n) }
+  }
+
+  claim every other: Id {
+    state.shipments.row(other) == if other == id { none } else { (old state).shipments.row(other) }
+  }
+
+  for done, number in shipment.pieces {
+    invariant if @began_valid { @agrees_with(state, none) }
+    invariant @network.has_windows_of(old @network)
+    invariant every n: BatchNumber {
+      state.batches.row(n)
+        == if shipment.pieces[..done].has(n) { none } else { (old state).batches.row(n) }
+    }
+
+    @forget(edit state, number)
+  }
+
   state.shipments.remove(id)
 }
 
@@ -359,6 +381,7 @@ fn Planner.displace(edit self, state: State, lost: Booking) {
 pub fn Planner.finish(take self, edit state: State) -> List<BatchNumber> {
   spec planner = old self
   proved require if @began_valid { @agrees_with(state, none) and state.has_fresh_numbers() }
+  proved require if @began_valid { state.has_whole_shipments() }
   claim state.last_revision >= old state.last_revision
   claim if planner.began_valid { state.is_valid() }
   claim if planner.began_valid {

@@ -29,6 +29,8 @@ pub fn shipment_in_full(state: State, id: Id, shipment: Shipment) -> List<Text> 
 }
 
 pub fn summary(state: State, id: Id, shipment: Shipment) -> Text {
+  claim result.starts_with(if state.is_complete(shipment) { "COMPLETE " } else { "SHORT " })
+
   var arrival = 0, short_by = 0
   for number in shipment.pieces {
     (is_routed, at, bytes) =

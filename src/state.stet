@@ -1,7 +1,7 @@
 // The stored data, and the rules that every change to it has to follow.
 import server/saved_state
 import server/store
-import ./batches { Batch, Hop }
+import ./batches { Batch, Hop, Request }
 import ./contacts { Booking, bookings_in_order, Cargo, Contact, overlap, RightOfWay }
 import ./shipments { Shipment }
 import ./units { BatchNumber, Id, Name, owner_of, Time }
@@ -72,9 +72,43 @@ pub spec fn State.is_cut_off(self, hop: Hop, cargo: Cargo, contact: Id, now: Tim
 
 // A route is stored twice, as its batch's hops and as its contacts' bookings, and the two agree.
 pub spec fn State.is_valid(self) -> Bool {
-  @has_fresh_numbers() and every hop: Hop {
+  @has_fresh_numbers() and @has_whole_shipments() and every hop: Hop {
     every cargo: Cargo { @is_booked(hop, cargo) == @is_planned(hop, cargo) }
   }
+}
+
+// Each shipment has all of its pieces, and no other batch is a piece or has a shipment's id.
+pub spec fn State.has_whole_shipments(self) -> Bool {
+  has_all = every id: Id {
+    if @shipments.row(id) is some(shipment) {
+      shipment.pieces.size == shipment.order.piece_count() and @has_pieces(id, shipment)
+    }
+  }
+
+  has_all and every number: BatchNumber {
+    if @batches.row(number) is some(batch) {
+      if @shipments.row(batch.id) is some(shipment) {
+        batch.piece is some(piece) and shipment.pieces.get(piece - 1) == number
+      } else {
+        batch.piece is none
+      }
+    }
+  }
+}
+
+// Whether the batches that the shipment lists are the ones that its order is cut into.
+pub spec fn State.has_pieces(self, id: Id, shipment: Shipment) -> Bool {
+  every i, number in shipment.pieces {
+    @batches.row(number) is some(batch)
+      and batch.id == id
+      and batch.piece is some(piece)
+      and piece == i + 1
+      and batch.request == shipment.order.request_for(piece)
+  }
+}
+
+pub spec fn State.is_complete(self, shipment: Shipment) -> Bool {
+  every number in shipment.pieces { @batches.row(number) is some(piece) and piece.is_routed() }
 }
 
 pub spec fn State.has_room(self, hops: [Hop], cargo: Cargo, right: RightOfWay) -> Bool {
@@ -107,7 +141,7 @@ pub spec fn State.newest(self) -> Batch? { @batches.row(@newest_number()) }
 // What every change has to do.
 pub spec fn State.may_follow(self, before: State) -> Bool {
   if not before.is_valid() { return true }
-  @is_valid() and @announces_changes(before) and @keeps_windows(before)
+  @is_valid() and @announces_changes(before) and @keeps_windows(before) and @keeps_shipments(before)
 }
 
 // Each batch that's added or edited gets a revision that's later than any cursor so far, which is
@@ -126,6 +160,15 @@ pub spec fn State.keeps_windows(self, before: State) -> Bool {
     if before.contacts.row(id) is some(was) and @contacts.row(id) is some(contact) {
       contact.window == was.window
         and (was.withdrawn_at is none or contact.withdrawn_at == was.withdrawn_at)
+    }
+  }
+}
+
+// Until it's forgotten, a shipment keeps its order and its pieces.
+pub spec fn State.keeps_shipments(self, before: State) -> Bool {
+  every id: Id {
+    if before.shipments.row(id) is some(was) and @shipments.row(id) is some(shipment) {
+      shipment == was
     }
   }
 }
@@ -187,6 +230,40 @@ pub proof fn hops_never_collide(state: State, a: Hop, a_cargo: Cargo, b: Hop, b_
   claim if a.contact == b.contact and overlap(a.slot, b.slot) { a == b and a_cargo == b_cargo }
 
   if state.contacts.row(a.contact) is some(contact) { bookings_in_order(contact) }
+}
+
+// **Nothing is lost in the cutting.** A shipment's pieces are different batches, have its stops,
+// priority and times, and add up to exactly its bytes.
+pub proof fn pieces_add_up(state: State, id: Id, shipment: Shipment) {
+  require state.is_valid() and state.shipments.row(id) == shipment
+
+  spec (pieces, whole) = (shipment.pieces, shipment.order.request)
+  claim every j in 0..pieces.size {
+    every i in 0..j { pieces[i] != pieces[j] }
+  }
+
+  claim every number in pieces {
+    state.batches.row(number) is some(piece)
+      and piece.request.bytes <= shipment.order.piece_bytes
+      and Request { ..piece.request, bytes: whole.bytes } == whole
+  }
+
+  claim pieces.sum(number => state.bytes_of(number)) == whole.bytes
+
+  first_pieces_are_full(state, id, shipment, pieces.size - 1)
+}
+
+spec fn State.bytes_of(self, number: BatchNumber) -> Int {
+  @batches.row(number)?.request.bytes else 0
+}
+
+proof fn first_pieces_are_full(state: State, id: Id, shipment: Shipment, count: Int) {
+  require state.has_pieces(id, shipment)
+  require 0 <= count < shipment.pieces.size and shipment.pieces.size == shipment.order.piece_count()
+  claim shipment.pieces[..count].sum(number => state.bytes_of(number))
+    == count * shipment.order.piece_bytes
+
+  if count > 0 { first_pieces_are_full(state, id, shipment, count - 1) }
 }
 
 // Whether a hop is both in its batch's route and booked on its contact, or else is neither.
