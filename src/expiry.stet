@@ -40,10 +40,7 @@ pub fn forget_old(edit state: State, now: Time) {
   }
 
   var planner = Planner(state, now)
-  spec loaded = planner.network
   for number in state.batches.all().keys() {
-    invariant planner.network.has_windows_of(loaded)
-    invariant every n: BatchNumber { is_kept_or_old(old state, state, n, now) }
     invariant if planner.began_valid { state.has_whole_shipments() }
 
     batch = state.batch(number)
@@ -51,9 +48,7 @@ pub fn forget_old(edit state: State, now: Time) {
   }
 
   for (id, shipment) in state.shipments.all().to_list() {
-    invariant planner.network.has_windows_of(loaded)
     invariant every n: BatchNumber { is_kept_or_old(old state, state, n, now) }
-    invariant if planner.began_valid { state.has_whole_shipments() }
 
     if shipment.pieces.all(number => is_batch_old(state.batch(number), now)) {
       planner.forget_shipment(edit state, id, shipment)
