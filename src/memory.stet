@@ -13,7 +13,7 @@ const per_line = 400  // The longest line takes about half of that, and is held 
 // never makes a small one wait. So a reply about a shipment asks for this much more than it needs.
 fn left_for_canceling() -> Int {
   limit = runtime.read(:memory_limit) else return 0
-  min(64 << 20, limit / 4)
+  min(256 << 20, limit / 4)  // The first is enough to replan a full node.
 }
 
 pub fn to_reserve(state: State, caller: Name, message: Message, quotas: Quotas) -> Int {
