@@ -1,5 +1,5 @@
 # Satellite Contact Router
-A TCP server that plans routes for batches of data through future satellite passes. Stations advertise and cancel contact windows. A peer asks for a route, and gets the one that arrives earliest, with room booked on every hop. If a cancellation or a higher priority takes that room, the node replans the batch, or reports it as undeliverable. The plan is saved on disk.
+A TCP server that plans routes for batches of data through future satellite passes. Stations advertise and cancel contact windows. A peer asks for a route, and gets the one that arrives earliest, with room booked on every hop. If a cancellation or a higher priority takes that room, the node replans the batch, or reports it as undeliverable. Data that's too much for one pass can be shipped in pieces. The plan is saved on disk.
 
 ## Running it
 Build it with `stet build`. Give each caller a name and a random token of at least 16 bytes:
@@ -43,6 +43,15 @@ The first four lines each get `OK 0`. The archive is then booked on the first pa
 
 **Choose a notice that covers your slowest change, plus the time to tell a sender.** A change's planning and its write to disk come out of the notice, since nobody hears of it until it's saved. Limits, below, has some timings. The notice isn't saved: a restart with another one moves no route, and applies to later changes.
 
+### Shipments
+`SHIP` cuts its bytes into pieces of `piece` bytes, the last taking what's left, and books all of them or none. `ROUTE` never cuts a batch.
+- Each piece is a batch of its own, with the shipment's stops, priority and times. They're shown as `owner/name:1`, `owner/name:2` and so on. Pieces may take different routes, and none waits for another.
+- They're booked in that order, all by one horizon. Each gets the earliest route, and displaces as little, as a new batch would at its turn. Displaced batches are replanned after the last piece.
+- **No better packing is looked for.** An early piece may take room that a later one needed, so a shipment can be refused though other routes, or smaller pieces, would have fitted it.
+- Each piece counts as a batch toward the limits. If together they'd pass the limit of batches, it's `ERR full`. Otherwise the first piece that can't be booked refuses the shipment, with the error that a batch would get.
+- Afterwards each piece is displaced, replanned and reported by itself. One that becomes undeliverable leaves the others their routes.
+- A request can't name a piece. A shipment is dropped whole, and is forgotten whole once every piece is old enough.
+
 ## The protocol
 A request is one line of words. The reply is `OK n` followed by n lines, or `ERR word` (src/rejection.stet explains each word but `down`).
 
@@ -52,33 +61,37 @@ A request is one line of words. The reply is `OK n` followed by n lines, or `ERR
 | `CONTACT name from to start end rate` | Advertises a one-way window. | |
 | `CANCEL name` | Withdraws your window, from now on. | The outcome of each batch that was replanned |
 | `ROUTE name from to bytes priority ready deadline` | Books the earliest route, or gets `ERR undeliverable`. | Its outcome and hops, and then the outcome of each batch that had to be replanned |
-| `BATCH name` | Looks up your batch. | Its outcome and hops |
-| `WATCH cursor` | Waits up to 30 seconds for any of your batches to be routed or replanned. Start with 0. | `CURSOR next`, and then the outcome and hops of up to 100 batches |
-| `DROP name` | Forgets your batch, and frees its room. | |
+| `SHIP name from to bytes priority ready deadline piece` | Books a shipment. | Its summary, each piece's outcome and hops, and then the outcome of each batch that had to be replanned |
+| `BATCH name` | Looks up your batch or shipment. | A batch's outcome and hops, or a shipment's summary and then each piece's outcome and hops |
+| `WATCH cursor` | Waits up to 30 seconds for any of your batches to be routed or replanned. Start with 0. | `CURSOR next`, the outcome and hops of up to 100 batches or pieces, and then the current summary of each shipment that has a piece among them, in the order that they first appear |
+| `DROP name` | Forgets your batch or shipment, and frees its room. | |
 
 | Line | Meaning |
 |-|-|
 | `ROUTED owner/batch arrival` | An outcome. All of the batch reaches its destination at that time. |
 | `UNDELIVERABLE owner/batch stop` | An outcome. No route from that stop meets the deadline. With `full` after it, there was a route, but the node had no room to keep it. |
+| `COMPLETE owner/shipment arrival` | A summary. Every piece is routed, and the last to arrive does so at that time. |
+| `SHORT owner/shipment bytes` | A summary. Its undeliverable pieces come to that many bytes. |
 | `HOP owner/contact from to depart arrive` | The batch has that contact to itself between those times. Hops that it has already made are listed too. |
 
-- A name or a stop is 1 to 32 of `a-z`, `0-9`, `-`, `_` and `.`. Each caller has its own names for windows and batches, and stops are shared.
-- Times are milliseconds since 1970 in UTC, up to the year 9999. A rate is 1 to 10^12 bytes a second, and a batch is 1 to 10^15 bytes. A priority is `bulk`, `normal` or `urgent`.
+- A name or a stop is 1 to 32 of `a-z`, `0-9`, `-`, `_` and `.`. Each caller has its own names for windows and batches, and stops are shared. A caller's shipments and batches share their names.
+- Times are milliseconds since 1970 in UTC, up to the year 9999. A rate is 1 to 10^12 bytes a second, and a batch, a shipment or a piece is 1 to 10^15 bytes. A shipment has at most 1,000 pieces. A priority is `bulk`, `normal` or `urgent`.
 - A hop may depart exactly at the horizon. With no notice, that's before the reply can reach whoever sends the batch.
 - After `ERR down` or no reply, a write may or may not have happened, and it's safe to send again. A repeat doesn't list the replanned batches again, but their owners still hear through `WATCH`.
-- The server closes the connection after a failed sign-in, `ERR down`, a line that isn't a command or is over 1,024 bytes, or a minute of silence. While memory is short, a request that would list many hops waits for it, and the connection is closed if that takes too long or the caller stops reading.
+- The server closes the connection after a failed sign-in, `ERR down`, a line that isn't a command or is over 1,024 bytes, or a minute of silence. While memory is short, a request that would list many hops, or anything of a shipment, waits for it, and the connection is closed if that takes too long or the caller stops reading.
 
 ## Limits
 - The node holds 10,000 windows. It admits a bulk or normal batch up to 10,000 batches and 100,000 hops, and an urgent one up to 11,000 and 110,000. These count every batch, of any caller and priority, and nothing is thrown out to make room.
 - Replanning may take the node up to 200,000 hops, which can use up the room for urgent batches. Past that, a batch is reported as undeliverable with `full`, though it had a route.
 - A batch crosses each hop whole, in one unbroken stretch of one window. So it can be undeliverable even though several gaps would hold it between them.
 - Overlapping windows are separate channels, so a station has to offer each moment of a dish only once.
+- A reply about a shipment is built only if there's memory for it with a quarter of the memory limit (`STET_MEMORY`) to spare, up to 256 MB. That's what unread ones leave for a cancellation. One that replans a full node takes over 100 MB, so give such a node 1 GB.
 - Callers are trusted. Each may name any stop and priority, and none has a share of its own, so one can fill the node for all.
 - A new window rescues no undeliverable batch. Its owner can ask again under a new name, from the stop that the report gives, and ready once any hops that it kept have ended.
 - To clear up after a caller that's gone, restart the node with a new token for that name. Then sign in with it, cancel its windows and drop its batches.
 - The clock is believed, so keep it synchronized. If it's set back, a batch that has arrived can be replanned or reported as undeliverable. If it jumps ahead, routes that are still to come can be forgotten for good.
 
-With two weeks of passes filling the node, a route takes a few milliseconds plus the write to disk, a cancellation that moves 550 batches takes about 0.2 s, and one that strands all 10,000 takes about 4 s. One that moves 11,000 batches of ten hops each takes about 10 s. Other writes wait meanwhile. On a chain of 10,000 stops, one cancellation (slow/long_chain.stet) or one route that displaces every batch has held them up for 20 seconds to 2 minutes, depending on the machine and its load. Nothing limits that time.
+With two weeks of passes filling the node, a route takes a few milliseconds plus the write to disk, a cancellation that moves 550 batches takes about 0.2 s, and one that strands all 10,000 takes about 4 s. One that moves 11,000 batches of ten hops each takes about 10 s. A shipment of 1,000 pieces takes under half a second, or about 3 s if it displaces 10,000 batches of ten hops. Other writes wait meanwhile. On a chain of 10,000 stops, one cancellation (slow/long_chain.stet) or one route that displaces every batch has held them up for 20 seconds to 2 minutes, depending on the machine and its load. Nothing limits that time.
 
 ## What's proved
 A route is saved twice, as its batch's hops and as its contacts' bookings. **The two always agree,** for the batch's real size and priority: they do on a new node, and every change keeps it so, including any that's added later (`State.rules`). The rest builds on that.
@@ -87,9 +100,13 @@ Of the saved plan (src/contacts.stet, src/batches.stet and src/state.stet):
 - **No contact is booked for more bytes than it can carry.** Each hop is inside a window between its two stops, is long enough for all of its batch, and overlaps no other hop there. A window stays as it was advertised.
 - **A batch never leaves a stop before it has fully arrived there.** The hop that brought it has had time to carry its last byte. A route starts at the batch's stop once it's ready, its hops join up, and they end by the deadline.
 - **No route relies on a canceled window.** Only the hops that had finished stay on it.
+- **A shipment is always whole.** It has every one of its pieces, and no piece is kept without it. They have its stops, priority and times, and add up to exactly its bytes.
+- **A summary says `COMPLETE` if every piece has a valid route, and otherwise `SHORT`** (`summary` in src/reports.stet).
+
+A piece is saved as a batch, so what this section says of the saved plan, of cancellations and of displaced batches holds for pieces too.
 
 Of every command, whatever the notice (`run` in src/commands.stet):
-- **No hop is booked, moved or displaced with less than the notice.** A hop that departs before the horizon is never added, and is lost only if its batch is dropped, or if a cancellation takes it or an earlier hop of that batch.
+- **No hop is booked, moved or displaced with less than the notice.** A hop that departs before the horizon is never added, and is lost only if its batch or shipment is dropped, or if a cancellation takes it or an earlier hop of that batch.
 
 Below, a *way* is one that departs at the horizon or later.
 
@@ -104,14 +121,19 @@ Of a new route (`route` in src/commands.stet):
 - **It displaces only lower priorities, and no hop that has begun.** Each batch that changes is listed, and is routed or undeliverable as after a cancellation.
 - It displaces nobody if a free route arrives as early, and only bulk if that's enough.
 
-A replanned batch gets the earliest route and displaces as little in the same way, going by the room that there is when its turn comes (`Planner.route`).
+Of a new shipment (`ship` in src/commands.stet):
+- **If it's booked, every piece has a route,** and the reply begins with the shipment that's saved. A name that's in use books nothing.
+- **It displaces only lower priorities, and no hop that has begun.** Each batch that changes is listed, and is routed or undeliverable as after a cancellation.
 
-Also, every batch that changes gets a new revision, which is what `WATCH` looks for. `DROP` changes no other batch. Unless it's dropped, a batch is forgotten no sooner than a day after its last hop, or if it's undeliverable, a day after its deadline.
+A piece or a replanned batch gets the earliest route and displaces as little as a new batch does, going by the room that there is when its turn comes (`Planner.route`).
+
+Also, every batch that changes gets a new revision, which is what `WATCH` looks for. `DROP` removes the batch or shipment that it names, and changes no other batch. Unless it's dropped, a batch is forgotten no sooner than a day after its last hop, or if it's undeliverable, a day after its deadline.
 
 ### Where the proofs stop
-- They start from each command's own function, with the name and the times that it's given, or for the notice from `run`, and end at the lines that it returns. Passing it the caller's request, the clock and `--notice`, and sending those lines is tested. Of a line's wording, they cover only whether it begins with `ROUTED` or `UNDELIVERABLE`.
+- They start from each command's own function, with the name and the times that it's given, or for the notice from `run`, and end at the lines that it returns. Passing it the caller's request, the clock and `--notice`, and sending those lines is tested. Of a line's wording, they cover only whether it begins with `ROUTED` or `UNDELIVERABLE`, or with `COMPLETE` or `SHORT`.
 - They let a window that has no bookings be forgotten or canceled by any change. That it stays open until its owner cancels it, and is kept for a day after it ends, is tested.
 - They let any batch be turned away as `full`. That this happens only at a quota, and for an urgent batch only at its higher ones, is tested.
+- They let any shipment be refused. That this happens only if a piece can't be booked at its turn is tested, and so is that the store then discards the earlier pieces.
 - They're about commands that finish. The planner's own `panic` calls are proved not to be reached in a cancellation, but running out of time, memory or disk isn't ruled out.
 - They take the store's word that a row reads back as it was saved, and don't cover a data folder that was edited by hand.
 
@@ -119,13 +141,14 @@ Also, every batch that changes gets a new revision, which is what `WATCH` looks 
 Each change is checked again for agreement between the hops and the bookings that it touches, and nothing is saved if they differ. That can only happen if the data was wrong already.
 
 ## What's only tested
-A slow model of the spec (src/model.tests) judges random requests from three callers, with repeats, drops, watches, small quotas, changes of notice and a day's passing. It expects each reply line for line, and looks up every batch after each request. Beyond what's proved, it covers:
+A slow model of the spec (src/model.tests) judges random requests from three callers, with shipments, repeats, drops, watches, small quotas, changes of notice and a day's passing. It expects each reply line for line, and looks up every batch after each request. Beyond what's proved, it covers:
 - That batches are replanned once each, the oldest first within a priority, and only if they lost a hop.
 - That no displaced batch could have been spared, and that each hop takes free room if that doesn't delay the next.
 - That `WATCH` tells an owner of each of its batches that changed, and of nobody else's.
+- That pieces are booked in order, before anyone is replanned. The numbers in a summary, and which replies have one.
 - Repeated requests, each caller's own names, the quotas, and that what's old is forgotten.
 
-Other tests cover parsing, sign-in, a bad or changed `--notice`, the limits for new batches at their real sizes, waiting in `WATCH` and its pages, callers that race or don't read their replies, and that a confirmed write survives a crash, a power failure or a failing disk.
+Other tests cover parsing, sign-in, a bad or changed `--notice`, the limits for new batches and shipments at their real sizes, waiting in `WATCH` and its pages, callers that race or don't read their replies, and that a confirmed write survives a crash, a power failure or a failing disk, none of which leaves part of a shipment.
 
 ## The code
-**talk** handles a connection, **protocol** parses its lines, and **commands**, **queries** and **reports** answer them. **planner** books routes, and replans the batches in its **backlog**. **search** finds the earliest path in a working copy of the contacts (**network**), **paths** picks one as early that displaces no higher a priority than it has to, and **sparing** steers it around the batches that it can do without. **contacts** and **batches** have the rules for one of each, and **state** has the stored tables. **ways** defines the terms that the claims use, and src/proofs has lemmas.
+**talk** handles a connection, **protocol** parses its lines, and **commands**, **queries** and **reports** answer them, once there's the **memory**. **planner** books routes, and replans the batches in its **backlog**. **search** finds the earliest path in a working copy of the contacts (**network**), **paths** picks one as early that displaces no higher a priority than it has to, and **sparing** steers it around the batches that it can do without. **contacts**, **batches** and **shipments** have the rules for one of each, and **state** has the stored tables. **ways** defines the terms that the claims use, and src/proofs has lemmas.
