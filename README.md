@@ -85,7 +85,7 @@ A request is one line of words. The reply is `OK n` followed by n lines, or `ERR
 - Replanning may take the node up to 200,000 hops, which can use up the room for urgent batches. Past that, a batch is reported as undeliverable with `full`, though it had a route.
 - A batch crosses each hop whole, in one unbroken stretch of one window. So it can be undeliverable even though several gaps would hold it between them.
 - Overlapping windows are separate channels, so a station has to offer each moment of a dish only once.
-- A reply about a shipment is built only if there's memory for it with a quarter of the memory limit (`STET_MEMORY`) to spare, up to 256 MB. That's what unread ones leave for a cancellation. One that replans a full node takes over 100 MB, so give such a node 1 GB.
+- A reply about a shipment is built only if there's memory for it with a quarter of the memory limit (`STET_MEMORY`) to spare, up to 256 MB. That's what unread ones leave for a cancellation. One that replans a full node takes over 100 MB, so give such a node 1 GB. Replies about plain batches leave no such margin, so unread ones on thousands of connections can still cut a cancellation off.
 - Callers are trusted. Each may name any stop and priority, and none has a share of its own, so one can fill the node for all.
 - A new window rescues no undeliverable batch. Its owner can ask again under a new name, from the stop that the report gives, and ready once any hops that it kept have ended.
 - To clear up after a caller that's gone, restart the node with a new token for that name. Then sign in with it, cancel its windows and drop its batches.
