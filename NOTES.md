@@ -1,14 +1,14 @@
 # Notes
 
 ## Open questions
-None.
+**Should a correction be able to take a hop that has begun?** The ticket says that any hop outside the new times is lost, but rule 7 lets only a cancellation take one with less than the notice, and the ticket doesn't name that rule. So the rule is kept: a `RETIME` that would leave out a hop that departs before the horizon gets `ERR begun`, whether that hop is about to leave, under way or finished. The cost is that a station whose pass really ends in the middle of such a hop still has to cancel the whole window. If rule 7 should let corrections off too, should a batch whose hop has already finished be sent again?
 
 ## Rules that must always hold
 1. No contact is booked for more bytes than it can carry.
 2. Whatever the notice, no route relies on a canceled window, and a batch never leaves a stop before it has fully arrived there.
-3. After a cancellation, every affected batch either has a valid route or is reported as undeliverable in time.
+3. After a cancellation or a correction, every batch that lost a hop either has a valid route or is reported as undeliverable in time.
 4. A batch gets the earliest arrival that the windows, the reservations and the notice allow.
-5. A batch loses its place only to a cancellation or to a batch of higher priority, and its owner can always find out.
+5. A batch loses its place only to a cancellation, a correction or a batch of higher priority, and its owner can always find out.
 6. What the node has confirmed survives a crash.
 7. No hop is booked, moved or displaced with less than the notice, apart from those that a cancellation cuts off.
 8. An urgent batch is refused as `full` only at its own, higher limits.
@@ -16,24 +16,27 @@ None.
 10. While the node knows a shipment, its pieces add up to exactly its bytes, and it's called `COMPLETE` only if every piece has a valid route.
 11. Every rule for a batch holds for each piece.
 12. A caller that doesn't read its shipments' replies can't stop a cancellation.
+13. A correction that's refused changes nothing for anybody, and README.md gives each reason for a refusal.
 
 ## Other rules
 - A hop takes its bytes divided by the window's rate, rounded up to a millisecond. A signal's travel time isn't counted, and a stop can hold any amount of waiting data.
 - The node goes by its own clock, and assumes that batches move as planned. A change's horizon is the clock plus the notice. No hop is planned to depart before it, and a booked hop that departs before it counts as begun.
-- A window that has already ended is refused. That, canceling and forgetting go by the clock, and not by the horizon.
+- A window that has already ended is refused, and so is a correction to times that have. That, canceling and forgetting go by the clock, and not by the horizon.
 - A hop that has begun is never displaced. If its window is canceled before it finishes, the batch loses it and all its later hops, however soon they depart. The whole batch is sent again from the stop that it was leaving.
+- A correction changes only a window's times. A batch with a hop there that isn't wholly within them gives up all the hops that it hasn't begun, on any window, and is replanned.
+- A window that has ended can still be corrected to end later, until it's forgotten.
 - A replanned batch keeps the hops that it has begun, and goes on from where they end, even if it's then undeliverable.
 - Batches are replanned from the highest priority down, and the oldest first within a priority. A replanned batch may displace lower ones in turn, and those are listed too.
 - A higher priority takes its earliest arrival even if that makes a lower one undeliverable. It displaces nobody if a free route arrives as early, and only bulk if that's enough.
 - No batch is displaced that the route could do without, given the room of the others that it displaces. Normal batches are spared before bulk. A way that would spare one is passed over only if it's over the quota of hops.
 - On each hop, a route takes free room on any window between those two stops if that doesn't delay its next hop, going by the room that there was before it displaced anyone.
-- Room that's freed doesn't move the batches that already have routes.
-- An undeliverable batch is replanned only if it loses a hop that it kept: to a cancellation, or after a restart with a shorter notice, to a higher priority.
+- Room that's freed, or gained by a correction, doesn't move the batches that already have routes.
+- An undeliverable batch is replanned only if it loses a hop that it kept: to a cancellation, or after a restart with a shorter notice, to a correction or a higher priority.
 - A new batch's hops are counted against its priority's limit before it displaces anyone. Nothing is thrown out to make room, and it isn't offered a later route with fewer hops.
 - Replanning may use up the room for urgent batches, since saving a booked batch comes first.
 - A new batch that can't be delivered isn't kept, and displaces nobody.
 - A shipment's pieces are booked in order, all by one horizon, and the batches that they displace are replanned after the last. So a piece finds free the room that an earlier piece's displaced batches gave up, and their lost hops don't count against its limit.
 - Pieces are as old as their shipment, the lower number first.
 - A `SHIP` is a repeat only if all its words are the same, even if another `piece` would cut it the same way.
-- A name can't be used for something different until the node has forgotten it. So a corrected or restored window needs a new name, and the old one has to be canceled.
-- The node forgets a batch a day after its arrival, or a day after its deadline if it's undeliverable. It forgets a shipment whole, once that's true of every piece. It forgets a window a day after its end or cancellation, once the batches that crossed it are forgotten. Until then, they all count toward the quotas.
+- A name can't be used for something different until the node has forgotten it. So a window that's restored, or has other stops or another rate, needs a new name, and the old one has to be canceled.
+- The node forgets a batch a day after its arrival, or a day after its deadline if it's undeliverable. It forgets a shipment whole, once that's true of every piece. It forgets a window a day after its cancellation or its end as last corrected, once the batches that crossed it are forgotten. Until then, they all count toward the quotas.
