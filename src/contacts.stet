@@ -12,6 +12,13 @@ pub data Window { from: Stop, to: Stop, start: Time, end: Time, rate: Rate }
 // The first byte leaves at `depart`, and the last has arrived by `arrive`.
 pub data Slot { depart: Time, arrive: Time } where depart < arrive
 
+// The start and the end that a correction gives a window.
+pub data Times { start: Time, end: Time } where start < end
+
+pub fn Window.times(self) -> Times { Times { start: @start, end: @end } }
+
+fn Slot.is_within(self, times: Times) -> Bool { times.start <= @depart and @arrive <= times.end }
+
 // A batch, as much of it as a contact needs to know.
 pub data Cargo { batch: BatchNumber, bytes: ByteCount, priority: Priority }
 
@@ -222,5 +229,18 @@ pub fn Contact.withdraw(edit self, now: Time) -> List<Booking> {
 
   lost = @bookings.split_off(@first_unfinished(now))
   @withdrawn_at = now
+  lost
+}
+
+// Returns the bookings that aren't wholly within these times.
+pub fn Contact.outside(self, times: Times) -> List<Booking> {
+  @bookings.filter(booking => not booking.slot.is_within(times))
+}
+
+// Returns the bookings that are lost.
+pub fn Contact.retime(edit self, times: Times) -> List<Booking> {
+  lost = @outside(times)
+  @bookings.retain(booking => booking.slot.is_within(times))
+  @window = Window { ..@window, start: times.start, end: times.end }
   lost
 }

@@ -57,3 +57,14 @@ test "a right of way displaces only lower priorities that haven't begun" {
   expect booked.lost.map(booking => booking.slot.depart) == [1_200, 1_300]
   expect contact.bookings.map(booking => booking.slot.depart) == [1_000, 1_100, 1_200, 1_400]
 }
+
+test "new times keep a booking that just fits, and lose one that's a millisecond over" {
+  var contact = one_pass()
+  for _ in 0..3 { _ = contact.book(cargo(100), 0, yields) }
+  expect contact.retime(Times { start: 1_000, end: 1_300 }) == []
+
+  lost = contact.retime(Times { start: 1_001, end: 1_299 })
+  expect lost.map(booking => booking.slot.depart) == [1_000, 1_200]
+  expect contact.bookings.map(booking => booking.slot.depart) == [1_100]
+  expect contact.window == Window { ..one_pass().window, start: 1_001, end: 1_299 }
+}
