@@ -1,7 +1,7 @@
 // The commands that write. Each one edits a draft of the State, which is discarded if the command
 // is rejected, so a command doesn't have to undo its earlier edits.
 import ./batches { Batch, Hop, Request }
-import ./contacts { Cargo, Contact, RightOfWay, Window }
+import ./contacts { Cargo, Contact, RightOfWay, Times, Window }
 import ./planner { Planner }
 import ./protocol { Command }
 import ./quotas { Quotas }
@@ -32,7 +32,7 @@ pub fn run(
           was_planned and match command {
             :cancel(name) => (old state).is_cut_off(hop, cargo, id_of(caller, name), now)
             :drop(name) => (old state).batches.row(cargo.batch)?.id == id_of(caller, name)
-            :advertise(_, _) | :route(_, _) | :ship(_, _) => false
+            :advertise(_, _) | :retime(_, _) | :route(_, _) | :ship(_, _) => false
           }
         }
       }
@@ -46,6 +46,7 @@ pub fn run(
       []
     }
     :cancel(name) => cancel(edit state, id_of(caller, name), now, horizon, quotas)
+    :retime(name, times) => retime(edit state, id_of(caller, name), times, now, horizon, quotas)
     :route(name, request) => route(edit state, id_of(caller, name), request, horizon, quotas)
     :ship(name, order) => ship(edit state, id_of(caller, name), order, horizon, quotas)
     :drop(name) => {
@@ -139,6 +140,28 @@ fn cancel(edit state: State, id: Id, now: Time, horizon: Time, quotas: Quotas) -
   planner.withdraw(state, id, now)
   replanned = planner.finish(edit state)
   proof if is_withdrawal { withdrawn_is_unused(state, id, now) }
+  outcomes(state, replanned)
+}
+
+fn retime(
+  edit state: State,
+  id: Id,
+  times: Times,
+  now: Time,
+  horizon: Time,
+  quotas: Quotas,
+) -> List<Text> {
+  contact = state.contacts.get(id) else fail Rejection.missing
+  if contact.withdrawn_at is not none { fail Rejection.withdrawn }
+  if contact.window.times() == times { return [] }
+  if times.end <= now { fail Rejection.past }
+
+  // Only a cancellation may take a hop with less than the notice.
+  if contact.outside(times).any(booking => booking.slot.depart < horizon) { fail Rejection.begun }
+
+  var planner = Planner(state, horizon, quotas)
+  planner.retime(state, id, times)
+  replanned = planner.finish(edit state)
   outcomes(state, replanned)
 }
 

@@ -27,7 +27,7 @@ pub fn to_reserve(state: State, caller: Name, message: Message, quotas: Quotas) 
     :command(:ship(name, order)) =>
       max(for_saved_shipment(state, id_of(caller, name)), for_new_shipment(state, order, quotas))
     :watch(cursor) => for_news(state, caller, cursor)
-    :command(:advertise(_, _) | :cancel(_) | :drop(_)) => 0
+    :command(:advertise(_, _) | :cancel(_) | :retime(_, _) | :drop(_)) => 0
   }
 }
 

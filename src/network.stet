@@ -2,7 +2,7 @@
 // batches, so it reads the contacts from the store once, and saves the ones it edited at its end.
 import server/store
 import ./batches { Batch, Hop }
-import ./contacts { Booked, Booking, Cargo, Contact, may_lose, overlap, RightOfWay }
+import ./contacts { Booked, Booking, Cargo, Contact, may_lose, overlap, RightOfWay, Times }
 import ./units { BatchNumber, Id, Stop, Time }
 import ./ways
 
@@ -252,6 +252,11 @@ pub fn Network.withdraw(edit self, id: Id, now: Time) -> List<Booking> {
 
   link = @link_to_edit(id)
   @links[link].contact.edit_value(contact => contact.withdraw(now))
+}
+
+pub fn Network.retime(edit self, id: Id, times: Times) -> List<Booking> {
+  link = @link_to_edit(id)
+  @links[link].contact.edit_value(contact => contact.retime(times))
 }
 
 fn Network.link_to_edit(edit self, id: Id) -> LinkIndex {

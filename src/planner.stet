@@ -5,7 +5,7 @@ part proofs/planner
 
 import ./backlog { Backlog }
 import ./batches { Batch, Hop }
-import ./contacts { Booking, Cargo, RightOfWay, Slot }
+import ./contacts { Booking, Cargo, RightOfWay, Slot, Times }
 import ./network { Network }
 import ./paths
 import ./quotas { Quotas }
@@ -289,6 +289,11 @@ pub fn Planner.withdraw(edit self, state: State, id: Id, now: Time) {
 
   bookings = @network.withdraw(id, now)
   proof if @began_valid { lost_bookings_are_hops(old self, state, id, now, bookings) }
+  @displace_all(state, bookings)
+}
+
+pub fn Planner.retime(edit self, state: State, id: Id, times: Times) {
+  bookings = @network.retime(id, times)
   @displace_all(state, bookings)
 }
 

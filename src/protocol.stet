@@ -1,6 +1,6 @@
 // Parses a line into a message. README.md describes the protocol.
 import ./batches { Request }
-import ./contacts { Window }
+import ./contacts { Times, Window }
 import ./rejection { Rejection }
 import ./shipments { Order }
 import ./units { ByteCount, max_pieces, Name, Priority, Rate, Time }
@@ -11,6 +11,7 @@ pub type Message = command(Command) | look_up(name: Name) | watch(cursor: Int)
 pub type Command =
   | advertise(name: Name, window: Window)
   | cancel(name: Name)
+  | retime(name: Name, times: Times)
   | route(name: Name, request: Request)
   | ship(name: Name, order: Order)
   | drop(name: Name)
@@ -28,6 +29,7 @@ pub fn parse(line: [u8]) -> Message {
     ["CONTACT", name, from, to, start, end, rate] =>
       :command(:advertise(parse_name(name), parse_window(from, to, start, end, rate)))
     ["CANCEL", name] => :command(:cancel(parse_name(name)))
+    ["RETIME", name, start, end] => :command(:retime(parse_name(name), parse_times(start, end)))
     ["ROUTE", name, from, to, bytes, priority, ready, deadline] =>
       :command(:route(parse_name(name), parse_request(from, to, bytes, priority, ready, deadline)))
     ["SHIP", name, from, to, bytes, priority, ready, deadline, piece] => {
@@ -37,21 +39,28 @@ pub fn parse(line: [u8]) -> Message {
     ["DROP", name] => :command(:drop(parse_name(name)))
     ["BATCH", name] => :look_up(parse_name(name))
     ["WATCH", cursor] => :watch(parse_number(cursor))
-    ["CONTACT" | "CANCEL" | "ROUTE" | "SHIP" | "DROP" | "BATCH" | "WATCH", ..] =>
+    ["CONTACT" | "CANCEL" | "RETIME" | "ROUTE" | "SHIP" | "DROP" | "BATCH" | "WATCH", ..] =>
       fail Rejection.args
     else => fail Rejection.unknown
   }
 }
 
-fn parse_window(from: Str, to: Str, start: Str, end: Str, rate: Str) -> Window {
+fn parse_times(start: Str, end: Str) -> Times {
   (opens, closes) = (parse_time(start), parse_time(end))
-  if from == to or opens >= closes { fail Rejection.bad }
+  if opens >= closes { fail Rejection.bad }
+
+  Times { start: opens, end: closes }
+}
+
+fn parse_window(from: Str, to: Str, start: Str, end: Str, rate: Str) -> Window {
+  times = parse_times(start, end)
+  if from == to { fail Rejection.bad }
 
   Window {
     from: parse_name(from),
     to: parse_name(to),
-    start: opens,
-    end: closes,
+    start: times.start,
+    end: times.end,
     rate: Rate.of(parse_number(rate)) else fail Rejection.bad,
   }
 }

@@ -13,6 +13,12 @@ test "a malformed request is told why" {
     ("CONTACT p/q a b 0 1 1", "bad"),
     ("CONTACT p A b 0 1 1", "bad"),
     ("CONTACT p a {"b".repeat(33)} 0 1 1", "bad"),
+    ("RETIME p 0", "args"),
+    ("RETIME p 0 1 1", "args"),
+    ("RETIME p 1 0", "bad"),
+    ("RETIME p -1 1", "bad"),
+    ("RETIME p 0 253402300800000", "bad"),
+    ("RETIME me/p 0 1", "bad"),
     ("ROUTE b a b 1 normal 0", "args"),
     ("ROUTE b a a 1 normal 0 9", "bad"),
     ("ROUTE b a b 0 normal 0 9", "bad"),

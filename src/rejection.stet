@@ -7,7 +7,8 @@ pub type Rejection =
   | later          // Its address has tried too many wrong tokens.
   | exists         // That name is in use for something different.
   | missing        // The caller has nothing by that name.
-  | past           // The window has already ended.
+  | past           // The window has already ended, or would have by its new times.
+  | begun          // The window's new times would leave out a hop that has begun.
   | withdrawn      // The window by that name was canceled.
   | full           // The node has reached one of its quotas.
   | undeliverable  // No route arrives by the deadline.
