@@ -327,6 +327,31 @@ fn World.cancel(edit self, id: Text) {
   expect reply == @replan()
 }
 
+fn World.retime(edit self, id: Text, start: Int, end: Int) {
+  reply = @send("RETIME", id, "{start} {end}")
+  pass = copy @passes.get(id) else {
+    expect reply == ["ERR missing"]
+    return
+  }
+
+  lost = @steps_in_the_way(0).filter(s => s.pass == id and (s.depart < start or s.arrive > end))
+  if pass.canceled_at is not none {
+    expect reply == ["ERR withdrawn"]
+  } else if (start, end) == (pass.start, pass.end) {
+    expect reply == []
+  } else if end <= @node.now {
+    expect reply == ["ERR past"]
+  } else if lost.any(step => step.depart < @horizon()) {
+    expect reply == ["ERR begun"]
+  } else {
+    @passes[id] = Pass { ..pass, start, end }
+    @displace(step => lost.has(step))
+    expect reply == @replan()
+  }
+
+  @advertise(id, Pass { ..@passes[id], canceled_at: none })  // The node has to agree on its times.
+}
+
 fn Job.request(self) -> Text {
   "{@from} {@to} {@bytes} {priorities[@rank]} {@ready} {@deadline}"
 }
@@ -507,6 +532,14 @@ fn World.any_load(self, edit rng: random.Rng) -> Load {
   Load { whole: Job { ..whole, bytes: 1 + rng.below(5 * piece_bytes) }, piece_bytes }
 }
 
+// Moves each end of a window a little, in either direction or not at all.
+fn World.correct(edit self, edit rng: random.Rng) {
+  id = id_among(edit rng, @passes.keys())
+  pass = @passes.get(id) else @any_pass(edit rng)
+  start = max(pass.start + rng.below(7) - 3, 0)
+  @retime(id, start, max(pass.end + rng.below(11) - 6, start + 1))
+}
+
 // Sends a request again, as a caller would that didn't get the reply.
 fn World.repeat(edit self, edit rng: random.Rng) {
   pass_id = id_among(edit rng, @passes.keys())
@@ -520,7 +553,7 @@ fn World.repeat(edit self, edit rng: random.Rng) {
 }
 
 fn World.act(edit self, edit rng: random.Rng) {
-  match rng.below(30) {
+  match rng.below(36) {
     0..=3 => @advertise(any_id(edit rng), @any_pass(edit rng))
     4..=7 => @cancel(id_among(edit rng, @passes.keys()))
     8..=9 => @node.now += rng.below(6)
@@ -529,6 +562,7 @@ fn World.act(edit self, edit rng: random.Rng) {
     12..=13 => @watch(callers[rng.below(callers.size)])
     14 => @forget_old()
     15..=18 => @ship(any_id(edit rng), @any_load(edit rng))
+    19..=24 => @correct(edit rng)
     else => @route(any_id(edit rng), @any_job(edit rng))
   }
 }
@@ -563,12 +597,12 @@ test "every reply agrees with a model of the spec" (seed: u64, shape: Shape, is_
   set_time_limit(120s)
   var rng = random.new(seed), world = World { shape }
   if is_cramped { world.node.quotas = small_quotas(edit rng) }
-  world.act_many_times(edit rng, 110)
+  world.act_many_times(edit rng, 132)
 
   // A day after some moment in all that, part of it is due to be forgotten.
   world.node.now = day + rng.below(50)
   world.forget_old()
-  world.act_many_times(edit rng, 30)
+  world.act_many_times(edit rng, 36)
   for caller in callers { world.watch(caller) }
 }
 
@@ -583,7 +617,7 @@ test "every reply agrees with the model, whatever the notice" (
   if is_cramped { world.node.quotas = small_quotas(edit rng) }
   for _ in 0..3 {
     world.node.notice = rng.below(15)
-    world.act_many_times(edit rng, 40)
+    world.act_many_times(edit rng, 48)
   }
 
   world.node.now = day + rng.below(50)
