@@ -323,3 +323,55 @@ test "a shipment that's short says the same after a restart" {
     expect send("back", "WATCH 5") == news
   })
 }
+
+test "a watching owner hears of a correction at once, and the new times survive a restart" {
+  with_server(() => {
+    expect send("oslo", "CONTACT p sat gs {at(0)} {at(45)} 1000") == "OK 0"
+    for name in ["a", "b", "c"] {
+      expect send("ops", "ROUTE {name} sat gs 10000 normal 0 {at(600)}").starts_with("OK 2")
+    }
+
+    expect send("ops", "WATCH 3") == ""
+    expect send("oslo", "RETIME p {at(2)} {at(47)}") == "OK 1\nROUTED ops/a {at(40)}"
+    expect receive("ops", 10ms)
+      == "OK 3\nCURSOR 4\nROUTED ops/a {at(40)}\nHOP oslo/p sat gs {at(30)} {at(40)}"
+
+    power_loss()
+    start([])
+    sign_in("back", "oslo")
+    expect send("back", "CONTACT p sat gs {at(2)} {at(47)} 1000") == "OK 0"
+    expect send("back", "CONTACT p sat gs {at(0)} {at(45)} 1000") == "ERR exists"
+    expect send("back", "RETIME p {at(2)} {at(47)}") == "OK 0"
+  })
+}
+
+test "a route that races with a correction ends up within the new times" {
+  with_server(() => {
+    advertise_two_passes()
+    _ = simulate(
+      only: [],
+      () => tasks.all(
+        () => send("ops", "ROUTE b sat home 1000 normal 0 {at(900)}"),
+        () => send("oslo", "RETIME pass {at(5)} {at(65)}"),
+      ),
+    )
+    expect send("ops", "BATCH b") == route_by("oslo", 5)
+  })
+}
+
+test "whatever fails, a correction and its replanning happen together, and a confirmed one is kept" {
+  with_server(() => {
+    advertise_two_passes()
+    expect send("ops", "ROUTE b sat home 1000 normal 0 {at(900)}") == route_by("oslo", 0)
+    reply = simulate(() => send("oslo", "RETIME pass {at(5)} {at(65)}"))
+
+    for caller in ["ops", "oslo"] { sign_in("{caller}-again", caller) }
+
+    // The write goes first, since it waits for a correction that's still being saved.
+    window = send("oslo-again", "CONTACT pass sat home {at(5)} {at(65)} 100")
+    route = send("ops-again", "BATCH b")
+    was_saved = route == route_by("oslo", 5) and window == "OK 0"
+    was_dropped = route == route_by("oslo", 0) and window == "ERR exists"
+    expect was_saved or (was_dropped and not reply.starts_with("OK"))
+  })
+}
