@@ -26,8 +26,10 @@ pub fn to_reserve(state: State, caller: Name, message: Message, quotas: Quotas) 
     // A repeat may be new again by the time that its turn comes.
     :command(:ship(name, order)) =>
       max(for_saved_shipment(state, id_of(caller, name)), for_new_shipment(state, order, quotas))
+    // It may list every piece of every shipment, and can be sent again and again.
+    :command(:retime(_, _)) => per_line * state.batches.size() + left_for_canceling()
     :watch(cursor) => for_news(state, caller, cursor)
-    :command(:advertise(_, _) | :cancel(_) | :retime(_, _) | :drop(_)) => 0
+    :command(:advertise(_, _) | :cancel(_) | :drop(_)) => 0
   }
 }
 
