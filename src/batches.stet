@@ -1,6 +1,6 @@
 // A batch of observations, and the hops that are planned for it.
 import server/store
-import ./contacts { Cargo, RightOfWay, Slot, Window }
+import ./contacts { Cargo, RightOfWay, Slot, sticks_out, Times, Window }
 import ./units { BatchNumber, ByteCount, Id, PieceNumber, Priority, Stop, Time }
 
 // What a peer asked for. All of the batch is at `from` by `ready`.
@@ -67,6 +67,11 @@ pub spec fn Batch.is_cut_off(self, hop: Hop, contact: Id, now: Time) -> Bool {
   any lost in @hops {
     lost.contact == contact and lost.slot.arrive > now and lost.slot.depart <= hop.slot.depart
   }
+}
+
+// Whether it has a hop on this contact that isn't wholly within these times.
+pub spec fn Batch.is_left_out(self, contact: Id, times: Times) -> Bool {
+  any hop in @hops { hop.contact == contact and sticks_out(hop.slot, times) }
 }
 
 pub spec fn Batch.is_same_job_as(self, other: Batch) -> Bool {

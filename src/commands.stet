@@ -1,14 +1,14 @@
 // The commands that write. Each one edits a draft of the State, which is discarded if the command
 // is rejected, so a command doesn't have to undo its earlier edits.
 import ./batches { Batch, Hop, Request }
-import ./contacts { Cargo, Contact, RightOfWay, Times, Window }
+import ./contacts { Cargo, Contact, RightOfWay, sticks_out, Times, Window }
 import ./planner { Planner }
 import ./protocol { Command }
 import ./quotas { Quotas }
 import ./rejection { Rejection }
 import ./reports
 import ./shipments { Order, Shipment }
-import ./state { State, withdrawn_is_unused }
+import ./state { none_is_left_out, State, withdrawn_is_unused }
 import ./units { BatchNumber, horizon_of, Id, id_of, Name, Notice, Time }
 import ./ways { would_deliver }
 
@@ -21,7 +21,9 @@ pub fn run(
   notice: Notice,
   quotas: Quotas,
 ) -> List<Text> {
-  claim if succeeds { state.may_follow(old state) }
+  // A window's times change only when its owner corrects it.
+  spec corrected = if command is :retime(name, _) { some(id_of(caller, name)) } else { none }
+  claim if succeeds { state.may_follow_correcting(old state, corrected) }
 
   // **Notice.** No hop is booked with less, or lost with less unless it's cut off or dropped.
   claim if succeeds and (old state).is_valid() {
@@ -151,8 +153,78 @@ fn retime(
   horizon: Time,
   quotas: Quotas,
 ) -> List<Text> {
+  spec was_valid = (old state).is_valid()
+  claim if succeeds { state.may_follow_correcting(old state, id) }
+
+  // It's refused for just these reasons. A refusal changes nothing, and nor does a repeat.
+  claim if fails { identical(state, old state) }
+  claim if (old state).contacts.row(id) is some(was) {
+    if was.withdrawn_at is not none {
+      fails :withdrawn
+    } else if was.window.start == times.start and was.window.end == times.end {
+      succeeds and result.is_empty() and identical(state, old state)
+    } else if times.end <= now {
+      fails :past
+    } else if any lost in was.bookings {
+      sticks_out(lost.slot, times) and lost.slot.depart < horizon
+    } {
+      fails :begun
+    } else {
+      succeeds
+    }
+  } else {
+    fails :missing
+  }
+
+  // **Correction.** The window is then open at the new times.
+  claim if succeeds and was_valid {
+    state.contacts.row(id) is some(open)
+      and open.window.start == times.start
+      and open.window.end == times.end
+      and open.withdrawn_at is none
+  }
+
+  // No batch is dropped. Each that's left out, or changes in any way, is listed, and is
+  // undeliverable only if it has no way left or is over the quota.
+  claim if succeeds and was_valid {
+    every number: BatchNumber {
+      if (old state).batches.row(number) is some(was) {
+        state.batches.row(number) is some(batch)
+          and batch.is_same_job_as(was)
+          and if was.is_left_out(id, times) or batch != was {
+            result.has(reports.outcome(batch)) and state.has_done_its_best(number, batch, horizon)
+          }
+      }
+    }
+  }
+
+  // Any other batch changes only to make room for one of a higher priority that's left out.
+  claim if succeeds and was_valid {
+    every number: BatchNumber {
+      if (old state).batches.row(number) is some(was) and state.batches.row(number) != was {
+        was.is_left_out(id, times) or any n: BatchNumber {
+          (old state).batches.row(n) is some(other)
+            and other.is_left_out(id, times)
+            and other.rank() > was.rank()
+        }
+      }
+    }
+  }
+
+  // No hop before the horizon is lost or added.
+  claim if succeeds and was_valid {
+    every hop: Hop {
+      every cargo: Cargo {
+        if hop.slot.depart < horizon {
+          state.is_planned(hop, cargo) == (old state).is_planned(hop, cargo)
+        }
+      }
+    }
+  }
+
   contact = state.contacts.get(id) else fail Rejection.missing
   if contact.withdrawn_at is not none { fail Rejection.withdrawn }
+  proof if was_valid { none_is_left_out(state, id, contact.window.times()) }
   if contact.window.times() == times { return [] }
   if times.end <= now { fail Rejection.past }
 

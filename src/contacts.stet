@@ -17,6 +17,10 @@ pub data Times { start: Time, end: Time } where start < end
 
 pub fn Window.times(self) -> Times { Times { start: @start, end: @end } }
 
+pub spec fn Window.is_same_link_as(self, other: Window) -> Bool {
+  @from == other.from and @to == other.to and @rate == other.rate
+}
+
 fn Slot.is_within(self, times: Times) -> Bool { times.start <= @depart and @arrive <= times.end }
 
 // A batch, as much of it as a contact needs to know.
@@ -102,6 +106,10 @@ pub spec fn Contact.can_carry(self, cargo: Cargo, slot: Slot, right: RightOfWay)
 }
 
 pub spec fn overlap(a: Slot, b: Slot) -> Bool { a.depart < b.arrive and b.depart < a.arrive }
+
+pub spec fn sticks_out(slot: Slot, times: Times) -> Bool {
+  slot.depart < times.start or slot.arrive > times.end
+}
 
 pub spec fn may_lose(booking: Booking, right: RightOfWay) -> Bool {
   is_outranked = match booking.cargo.priority {
@@ -234,11 +242,23 @@ pub fn Contact.withdraw(edit self, now: Time) -> List<Booking> {
 
 // Returns the bookings that aren't wholly within these times.
 pub fn Contact.outside(self, times: Times) -> List<Booking> {
+  claim every booking: Booking {
+    result.has(booking) == (@bookings.has(booking) and sticks_out(booking.slot, times))
+  }
+
   @bookings.filter(booking => not booking.slot.is_within(times))
 }
 
 // Returns the bookings that are lost.
 pub fn Contact.retime(edit self, times: Times) -> List<Booking> {
+  claim @window.is_same_link_as(old @window) and @window.times() == times
+  claim every booking: Booking {
+    spec was_booked = (old @bookings).has(booking)
+    @bookings.has(booking) == (was_booked and not sticks_out(booking.slot, times))
+      and result.has(booking) == (was_booked and sticks_out(booking.slot, times))
+  }
+
+  proof bookings_in_order(self)
   lost = @outside(times)
   @bookings.retain(booking => booking.slot.is_within(times))
   @window = Window { ..@window, start: times.start, end: times.end }

@@ -2,7 +2,9 @@
 // batches, so it reads the contacts from the store once, and saves the ones it edited at its end.
 import server/store
 import ./batches { Batch, Hop }
-import ./contacts { Booked, Booking, Cargo, Contact, may_lose, overlap, RightOfWay, Times }
+import ./contacts {
+  Booked, Booking, Cargo, Contact, may_lose, overlap, RightOfWay, sticks_out, Times,
+}
 import ./units { BatchNumber, Id, Stop, Time }
 import ./ways
 
@@ -81,6 +83,18 @@ pub spec fn Network.has_windows_of(self, other: Network) -> Bool {
       @original(id) == other.original(id)
         and @contact(id)?.window == other.contact(id)?.window
         and @contact(id)?.withdrawn_at == other.contact(id)?.withdrawn_at
+    }
+}
+
+// Whether one window has been given these times, and the windows are otherwise as they were.
+pub spec fn Network.is_retimed(self, before: Network, id: Id, times: Times) -> Bool {
+  @contact(id) is some(contact)
+    and before.contact(id) is some(was)
+    and contact.window.is_same_link_as(was.window)
+    and contact.window.times() == times
+    and every other: Id {
+      @contact(other)?.withdrawn_at == before.contact(other)?.withdrawn_at
+        and (other == id or @contact(other)?.window == before.contact(other)?.window)
     }
 }
 
@@ -255,6 +269,18 @@ pub fn Network.withdraw(edit self, id: Id, now: Time) -> List<Booking> {
 }
 
 pub fn Network.retime(edit self, id: Id, times: Times) -> List<Booking> {
+  claim @is_retimed(old self, id, times)
+  claim every other: Id {
+    @original(other) == (old self).original(other)
+      and (other == id or @contact(other) == (old self).contact(other))
+  }
+
+  claim every booking: Booking {
+    spec was_held = (old self).holds(id, booking)
+    @holds(id, booking) == (was_held and not sticks_out(booking.slot, times))
+      and result.has(booking) == (was_held and sticks_out(booking.slot, times))
+  }
+
   link = @link_to_edit(id)
   @links[link].contact.edit_value(contact => contact.retime(times))
 }

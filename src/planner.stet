@@ -5,7 +5,7 @@ part proofs/planner
 
 import ./backlog { Backlog }
 import ./batches { Batch, Hop }
-import ./contacts { Booking, Cargo, RightOfWay, Slot, Times }
+import ./contacts { Booking, Cargo, RightOfWay, Slot, sticks_out, Times }
 import ./network { Network }
 import ./paths
 import ./quotas { Quotas }
@@ -293,7 +293,40 @@ pub fn Planner.withdraw(edit self, state: State, id: Id, now: Time) {
 }
 
 pub fn Planner.retime(edit self, state: State, id: Id, times: Times) {
+  proved require @network.contact(id) is not none and @backlog.batches.is_empty()
+  proved require every booking: Booking {
+    if @network.holds(id, booking) and sticks_out(booking.slot, times) {
+      booking.slot.depart >= @horizon
+    }
+  }
+
+  proved require if @began_valid { @agrees_with(state, none) }
+  claim if @began_valid { @agrees_with(state, none) }
+  claim @network.is_retimed(old @network, id, times)
+
+  // The batches that are left out join the backlog, and nothing before the horizon changes.
+  claim if @began_valid {
+    every number: BatchNumber {
+      @backlog.batches.has(number)
+        == (state.batches.row(number) is some(batch) and batch.is_left_out(id, times))
+    }
+  }
+
+  claim if @began_valid {
+    every hop: Hop {
+      every cargo: Cargo {
+        if hop.slot.depart < @horizon {
+          @network.is_booked(hop, cargo) == state.is_planned(hop, cargo)
+        }
+      }
+    }
+  }
+
   bookings = @network.retime(id, times)
+  proof if @began_valid {
+    left_out_bookings_are_hops(old self, state, id, times, bookings)
+  }
+
   @displace_all(state, bookings)
 }
 

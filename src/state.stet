@@ -2,7 +2,7 @@
 import server/saved_state
 import server/store
 import ./batches { Batch, Hop, Request }
-import ./contacts { Booking, bookings_in_order, Cargo, Contact, overlap, RightOfWay }
+import ./contacts { Booking, bookings_in_order, Cargo, Contact, overlap, RightOfWay, Times }
 import ./shipments { Shipment }
 import ./units { BatchNumber, Id, Name, owner_of, Time }
 import ./ways
@@ -52,7 +52,7 @@ pub State is saved_state.Stored {
     )
 
     if not tx.skips_proof {
-      proved require after.may_follow(before)
+      proved require any corrected: Id? { after.may_follow_correcting(before, corrected) }
       proved require if before.is_valid() { batches_agree and contacts_agree }
     }
   }
@@ -138,10 +138,16 @@ pub spec fn State.is_unused(self, id: Id) -> Bool {
 pub spec fn State.newest_number(self) -> BatchNumber { BatchNumber(@batches_numbered) }
 pub spec fn State.newest(self) -> Batch? { @batches.row(@newest_number()) }
 
+// What a change has to do if it corrects no window.
+pub spec fn State.may_follow(self, before: State) -> Bool { @may_follow_correcting(before, none) }
+
 // What every change has to do.
-pub spec fn State.may_follow(self, before: State) -> Bool {
+pub spec fn State.may_follow_correcting(self, before: State, corrected: Id?) -> Bool {
   if not before.is_valid() { return true }
-  @is_valid() and @announces_changes(before) and @keeps_windows(before) and @keeps_shipments(before)
+  @is_valid()
+    and @announces_changes(before)
+    and @keeps_windows(before, corrected)
+    and @keeps_shipments(before)
 }
 
 // Each batch that's added or edited gets a revision that's later than any cursor so far, which is
@@ -154,11 +160,13 @@ pub spec fn State.announces_changes(self, before: State) -> Bool {
   }
 }
 
-// Until it's forgotten, a window stays as it was advertised, and a canceled one stays canceled.
-pub spec fn State.keeps_windows(self, before: State) -> Bool {
+// Until it's forgotten, a window stays as it is, but for the times of an open one that's being
+// corrected. A canceled one stays canceled.
+pub spec fn State.keeps_windows(self, before: State, corrected: Id?) -> Bool {
   every id: Id {
     if before.contacts.row(id) is some(was) and @contacts.row(id) is some(contact) {
-      contact.window == was.window
+      contact.window.is_same_link_as(was.window)
+        and (contact.window == was.window or (id == corrected and was.withdrawn_at is none))
         and (was.withdrawn_at is none or contact.withdrawn_at == was.withdrawn_at)
     }
   }
@@ -204,6 +212,22 @@ pub proof fn withdrawn_is_unused(state: State, id: Id, time: Time) {
   } by {
     if state.batches.row(number) is some(batch) {
       prove every hop in batch.hops { hop.contact != id or hop.slot.arrive <= time } by {
+        hop_is_real(state, number, batch, hop)
+      }
+    }
+  }
+}
+
+// **Correction.** No route has a hop on a window outside the times that it has now.
+pub proof fn none_is_left_out(state: State, id: Id, times: Times) {
+  require state.is_valid() and state.contacts.row(id)?.window.times() == times
+  claim every number: BatchNumber {
+    if state.batches.row(number) is some(batch) { not batch.is_left_out(id, times) }
+  } by {
+    if state.batches.row(number) is some(batch) {
+      prove every hop in batch.hops {
+        hop.contact != id or not contacts.sticks_out(hop.slot, times)
+      } by {
         hop_is_real(state, number, batch, hop)
       }
     }

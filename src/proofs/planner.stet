@@ -191,3 +191,46 @@ proof fn lost_bookings_are_hops(
     }
   }
 }
+
+// The bookings that a correction takes are just the hops on that contact that stick out.
+proof fn left_out_bookings_are_hops(
+  planner: Planner,
+  state: State,
+  id: Id,
+  times: Times,
+  lost: [Booking],
+) {
+  require planner.agrees_with(state, none) and planner.backlog.batches.is_empty()
+  require every booking: Booking {
+    lost.has(booking) == (planner.network.holds(id, booking) and sticks_out(booking.slot, times))
+  }
+
+  claim every booking in lost {
+    planner.knows(state, booking.cargo)
+      and state.batches.row(booking.cargo.batch) is some(batch)
+      and batch.is_left_out(id, times)
+  }
+
+  claim every number: BatchNumber {
+    if state.batches.row(number) is some(batch) and batch.is_left_out(id, times) {
+      any booking in lost { booking.cargo.batch == number }
+    }
+  }
+
+  if planner.network.contact(id) is some(contact) {
+    prove every booking in lost {
+      state.is_planned(Hop.over(id, contact.window, booking.slot), booking.cargo)
+    }
+  }
+
+  prove every number: BatchNumber {
+    if state.batches.row(number) is some(batch) {
+      every hop in batch.hops {
+        planner.network.is_booked(hop, batch.cargo(number))
+          and if hop.contact == id and sticks_out(hop.slot, times) {
+            lost.has(Booking { cargo: batch.cargo(number), slot: hop.slot })
+          }
+      }
+    }
+  }
+}
