@@ -1,5 +1,5 @@
 # Satellite Contact Router
-A TCP server that plans routes for batches of data through future satellite passes. Stations advertise and cancel contact windows. A peer asks for a route, and gets the one that arrives earliest, with room booked on every hop. If a cancellation or a higher priority takes that room, the node replans the batch, or reports it as undeliverable. Data that's too much for one pass can be shipped in pieces. The plan is saved on disk.
+A TCP server that plans routes for batches of data through future satellite passes. Stations advertise, correct and cancel contact windows. A peer asks for a route, and gets the one that arrives earliest, with room booked on every hop. If a cancellation, a correction or a higher priority takes that room, the node replans the batch, or reports it as undeliverable. Data that's too much for one pass can be shipped in pieces. The plan is saved on disk.
 
 ## Running it
 Build it with `stet build`. Give each caller a name and a random token of at least 16 bytes:
@@ -39,6 +39,7 @@ The first four lines each get `OK 0`. The archive is then booked on the first pa
 - No hop is planned to depart before the horizon.
 - A booked hop that departs before the horizon counts as *begun*. It isn't displaced, and a replanned batch keeps it, even if the batch is then undeliverable.
 - `CANCEL` still closes its window at once. Each unfinished hop on it is lost, and so are that batch's later hops, however soon they depart.
+- `RETIME` never takes a hop that has begun. It's refused if it would.
 - `DROP` frees even a hop that's under way, so its sender has to stop within the notice.
 
 **Choose a notice that covers your slowest change, plus the time to tell a sender.** A change's planning and its write to disk come out of the notice, since nobody hears of it until it's saved. Limits, below, has some timings. The notice isn't saved: a restart with another one moves no route, and applies to later changes.
@@ -52,6 +53,27 @@ The first four lines each get `OK 0`. The archive is then booked on the first pa
 - Afterwards each piece is displaced, replanned and reported by itself. One that becomes undeliverable leaves the others their routes.
 - A request can't name a piece. A shipment is dropped whole, and is forgotten whole once every piece is old enough.
 
+### Corrections
+`RETIME name start end` gives your window new times. It keeps its name, stops and rate.
+- A hop that's wholly within the new times stays, unless a replanned batch of a higher priority displaces its batch.
+- Any other hop on the window is lost. Its batch gives up all the hops that it hasn't begun, and is replanned as after a cancellation, but may use the corrected window. Its owner hears through `WATCH`.
+- Room that's gained moves no other batch, and rescues none that was already undeliverable.
+- The window then goes by its new times, for a repeated `CONTACT` and for when it's forgotten.
+
+A correction that's refused changes nothing for anybody. It gets the first of these replies that applies:
+
+| Reply | When |
+|-|-|
+| `ERR args` | It doesn't have just a name and two times. |
+| `ERR bad` | The name or a time is malformed or out of range, or the start isn't before the end. |
+| `ERR missing` | You have no window by that name. |
+| `ERR withdrawn` | The window was canceled. |
+| `OK 0` | The window already has those times, even if they're past. |
+| `ERR past` | The new end isn't after the node's clock. |
+| `ERR begun` | A hop that isn't wholly within the new times departs before the horizon, whether it's about to leave, under way or finished. |
+
+After `ERR begun`, send times that still cover those hops, such as the old start with the new end. If the window can't carry them after all, `CANCEL` it. While the disk or memory is full, a correction gets `ERR down` or no reply, as a new window would.
+
 ## The protocol
 A request is one line of words. The reply is `OK n` followed by n lines, or `ERR word` (src/rejection.stet explains each word but `down`).
 
@@ -60,6 +82,7 @@ A request is one line of words. The reply is `OK n` followed by n lines, or `ERR
 | `AUTH token` | Signs in. It has to be the first line. | |
 | `CONTACT name from to start end rate` | Advertises a one-way window. | |
 | `CANCEL name` | Withdraws your window, from now on. | The outcome of each batch that was replanned |
+| `RETIME name start end` | Corrects your window's times. | The outcome of each batch that was replanned |
 | `ROUTE name from to bytes priority ready deadline` | Books the earliest route, or gets `ERR undeliverable`. | Its outcome and hops, and then the outcome of each batch that had to be replanned |
 | `SHIP name from to bytes priority ready deadline piece` | Books a shipment. | Its summary, each piece's outcome and hops, and then the outcome of each batch that had to be replanned |
 | `BATCH name` | Looks up your batch or shipment. | A batch's outcome and hops, or a shipment's summary and then each piece's outcome and hops |
@@ -78,32 +101,32 @@ A request is one line of words. The reply is `OK n` followed by n lines, or `ERR
 - Times are milliseconds since 1970 in UTC, up to the year 9999. A rate is 1 to 10^12 bytes a second, and a batch, a shipment or a piece is 1 to 10^15 bytes. A shipment has at most 1,000 pieces. A priority is `bulk`, `normal` or `urgent`.
 - A hop may depart exactly at the horizon. With no notice, that's before the reply can reach whoever sends the batch.
 - After `ERR down` or no reply, a write may or may not have happened, and it's safe to send again. A repeat doesn't list the replanned batches again, but their owners still hear through `WATCH`.
-- The server closes the connection after a failed sign-in, `ERR down`, a line that isn't a command or is over 1,024 bytes, or a minute of silence. While memory is short, a request that would list many hops, or anything of a shipment, waits for it, and the connection is closed if that takes too long or the caller stops reading.
+- The server closes the connection after a failed sign-in, `ERR down`, a line that isn't a command or is over 1,024 bytes, or a minute of silence. While memory is short, a correction or a request that would list many hops, or anything of a shipment, waits for it, and the connection is closed if that takes too long or the caller stops reading.
 
 ## Limits
 - The node holds 10,000 windows. It admits a bulk or normal batch up to 10,000 batches and 100,000 hops, and an urgent one up to 11,000 and 110,000. These count every batch, of any caller and priority, and nothing is thrown out to make room.
 - Replanning may take the node up to 200,000 hops, which can use up the room for urgent batches. Past that, a batch is reported as undeliverable with `full`, though it had a route.
 - A batch crosses each hop whole, in one unbroken stretch of one window. So it can be undeliverable even though several gaps would hold it between them.
 - Overlapping windows are separate channels, so a station has to offer each moment of a dish only once.
-- A reply about a shipment is built only if there's memory for it with a quarter of the memory limit (`STET_MEMORY`) to spare, up to 256 MB. That's what unread ones leave for a cancellation. One that replans a full node takes over 100 MB, so give such a node 1 GB. Replies about plain batches leave no such margin, so unread ones on thousands of connections can still cut a cancellation off.
+- A reply about a shipment or a correction is built only if there's memory for it with a quarter of the memory limit (`STET_MEMORY`) to spare, up to 256 MB. That's what unread ones leave for a cancellation. One that replans a full node takes over 100 MB, so give such a node 1 GB. Replies about plain batches leave no such margin, so unread ones on thousands of connections can still cut a cancellation off.
 - Callers are trusted. Each may name any stop and priority, and none has a share of its own, so one can fill the node for all.
 - A new window rescues no undeliverable batch. Its owner can ask again under a new name, from the stop that the report gives, and ready once any hops that it kept have ended.
 - To clear up after a caller that's gone, restart the node with a new token for that name. Then sign in with it, cancel its windows and drop its batches.
 - The clock is believed, so keep it synchronized. If it's set back, a batch that has arrived can be replanned or reported as undeliverable. If it jumps ahead, routes that are still to come can be forgotten for good.
 
-With two weeks of passes filling the node, a route takes a few milliseconds plus the write to disk, a cancellation that moves 550 batches takes about 0.2 s, and one that strands all 10,000 takes about 4 s. One that moves 11,000 batches of ten hops each takes about 10 s. A shipment of 1,000 pieces takes under half a second, or about 3 s if it displaces 10,000 batches of ten hops. Other writes wait meanwhile. On a chain of 10,000 stops, one cancellation (slow/long_chain.stet) or one route that displaces every batch has held them up for 20 seconds to 2 minutes, depending on the machine and its load. Nothing limits that time.
+With two weeks of passes filling the node, a route takes a few milliseconds plus the write to disk, a cancellation that moves 550 batches takes about 0.2 s, and one that strands all 10,000 takes about 4 s. One that moves 11,000 batches of ten hops each takes about 10 s, and a correction that moves as many takes no longer. A shipment of 1,000 pieces takes under half a second, or about 3 s if it displaces 10,000 batches of ten hops. Other writes wait meanwhile. On a chain of 10,000 stops, one cancellation (slow/long_chain.stet), correction or route that displaces every batch has held them up for 20 seconds to 2 minutes, depending on the machine and its load. Nothing limits that time.
 
 ## What's proved
 A route is saved twice, as its batch's hops and as its contacts' bookings. **The two always agree,** for the batch's real size and priority: they do on a new node, and every change keeps it so, including any that's added later (`State.rules`). The rest builds on that.
 
 Of the saved plan (src/contacts.stet, src/batches.stet and src/state.stet):
-- **No contact is booked for more bytes than it can carry.** Each hop is inside a window between its two stops, is long enough for all of its batch, and overlaps no other hop there. A window stays as it was advertised.
+- **No contact is booked for more bytes than it can carry.** Each hop is inside a window between its two stops, is long enough for all of its batch, and overlaps no other hop there. A window keeps its stops and rate, and of the commands only its owner's `RETIME` changes its times.
 - **A batch never leaves a stop before it has fully arrived there.** The hop that brought it has had time to carry its last byte. A route starts at the batch's stop once it's ready, its hops join up, and they end by the deadline.
 - **No route relies on a canceled window.** Only the hops that had finished stay on it.
 - **A shipment is always whole.** It has every one of its pieces, and no piece is kept without it. They have its stops, priority and times, and add up to exactly its bytes.
 - **A summary says `COMPLETE` if every piece has a valid route, and otherwise `SHORT`** (`summary` in src/reports.stet).
 
-A piece is saved as a batch, so what this section says of the saved plan, of cancellations and of displaced batches holds for pieces too.
+A piece is saved as a batch, so what this section says of the saved plan, of cancellations, of corrections and of displaced batches holds for pieces too.
 
 Of every command, whatever the notice (`run` in src/commands.stet):
 - **No hop is booked, moved or displaced with less than the notice.** A hop that departs before the horizon is never added, and is lost only if its batch or shipment is dropped, or if a cancellation takes it or an earlier hop of that batch.
@@ -115,6 +138,11 @@ Of a cancellation (`cancel` in src/commands.stet):
 - **Each has a valid route, or is undeliverable.** If it's undeliverable without `full`, no way that's left meets its deadline, even by displacing all that it may.
 - **The command rejects it only if there's no such window,** and the checks that run before saving never refuse it.
 - A batch that wasn't on the window changes only if one of a higher priority was. A hop that has begun is lost if it's cut off, and only then.
+
+Of a correction (`retime` in src/commands.stet):
+- **Every batch with a hop outside the new times is listed,** and so is every other batch that changes. Each is routed or undeliverable as after a cancellation, and none is dropped.
+- **The command rejects it just as the table under Corrections says,** from `ERR missing` on, and then changes nothing. Nor does a repeat. Otherwise the window gets the new times.
+- A batch with no hop outside the new times changes only if one of a higher priority had such a hop. No hop that has begun is lost.
 
 Of a new route (`route` in src/commands.stet):
 - **It arrives earliest.** The route that's saved and sent back had room, and no way that had room arrives before it. If there's any such way, the only possible rejection of a new name is `full`.
@@ -141,14 +169,14 @@ Also, every batch that changes gets a new revision, which is what `WATCH` looks 
 Each change is checked again for agreement between the hops and the bookings that it touches, and nothing is saved if they differ. That can only happen if the data was wrong already.
 
 ## What's only tested
-A slow model of the spec (src/model.tests) judges random requests from three callers, with shipments, repeats, drops, watches, small quotas, changes of notice and a day's passing. It expects each reply line for line, and looks up every batch after each request. Beyond what's proved, it covers:
+A slow model of the spec (src/model.tests) judges random requests from three callers, with shipments, corrections, repeats, drops, watches, small quotas, changes of notice and a day's passing. It expects each reply line for line, and looks up every batch after each request. Beyond what's proved, it covers:
 - That batches are replanned once each, the oldest first within a priority, and only if they lost a hop.
 - That no displaced batch could have been spared, and that each hop takes free room if that doesn't delay the next.
 - That `WATCH` tells an owner of each of its batches that changed, and of nobody else's.
 - That pieces are booked in order, before anyone is replanned. The numbers in a summary, and which replies have one.
 - Repeated requests, each caller's own names, the quotas, and that what's old is forgotten.
 
-Other tests cover parsing, sign-in, a bad or changed `--notice`, the limits for new batches and shipments at their real sizes, waiting in `WATCH` and its pages, callers that race or don't read their replies, and that a confirmed write survives a crash, a power failure or a failing disk, none of which leaves part of a shipment.
+Other tests cover parsing, sign-in, a bad or changed `--notice`, the limits for new batches and shipments at their real sizes, waiting in `WATCH` and its pages, callers that race or don't read their replies, and that a confirmed write survives a crash, a power failure or a failing disk, none of which leaves part of a shipment or of a correction.
 
 ## The code
 **talk** handles a connection, **protocol** parses its lines, and **commands**, **queries** and **reports** answer them, once there's the **memory**. **planner** books routes, and replans the batches in its **backlog**. **search** finds the earliest path in a working copy of the contacts (**network**), **paths** picks one as early that displaces no higher a priority than it has to, and **sparing** steers it around the batches that it can do without. **contacts**, **batches** and **shipments** have the rules for one of each, and **state** has the stored tables. **ways** defines the terms that the claims use, and src/proofs has lemmas.

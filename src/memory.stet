@@ -10,7 +10,8 @@ import ./units { Id, id_of, Name, Stop }
 const per_line = 400  // The longest line takes about half of that, and is held twice.
 
 // The listener lets replies fill memory right up to where a cancellation would be refused any, and
-// never makes a small one wait. So a reply about a shipment asks for this much more than it needs.
+// never makes a small one wait. So a reply about a shipment or a correction asks for this much more
+// than it needs.
 fn left_for_canceling() -> Int {
   limit = runtime.read(:memory_limit) else return 0
   min(256 << 20, limit / 4)  // The first is enough to replan a full node.
