@@ -72,7 +72,7 @@ A correction that's refused changes nothing for anybody. It gets the first of th
 | `ERR past` | The new end isn't after the node's clock. |
 | `ERR begun` | A hop that isn't wholly within the new times departs before the horizon, whether it's about to leave, under way or finished. |
 
-After `ERR begun`, send times that still cover those hops, such as the old start with the new end. If the window can't carry them after all, `CANCEL` it. While the disk or memory is full, a correction gets `ERR down` or no reply, as a new window would.
+After `ERR begun`, send times that still cover those hops, such as the old start with the new end. If the window can't carry them after all, `CANCEL` it. While the disk or memory is full, a correction can also get `ERR down` or no reply, since it can't use the room that's kept for cancellations.
 
 ## The protocol
 A request is one line of words. The reply is `OK n` followed by n lines, or `ERR word` (src/rejection.stet explains each word but `down`).

@@ -375,3 +375,17 @@ test "whatever fails, a correction and its replanning happen together, and a con
     expect was_saved or (was_dropped and not reply.starts_with("OK"))
   })
 }
+
+test "a correction that can't be saved changes nothing" {
+  with_server(() => {
+    advertise_two_passes()
+    expect send("ops", "ROUTE b sat home 1000 normal 0 {at(900)}") == route_by("oslo", 0)
+    scenarios.set_disk_fault(:full)
+    expect send("oslo", "RETIME pass {at(5)} {at(65)}") == "ERR down"
+
+    scenarios.set_disk_fault(:ok)
+    sign_in("again", "oslo")
+    expect send("again", "CONTACT pass sat home {at(0)} {at(60)} 100") == "OK 0"
+    expect send("ops", "BATCH b") == route_by("oslo", 0)
+  })
+}
