@@ -117,52 +117,56 @@ A request is one line of words. The reply is `OK n` followed by n lines, or `ERR
 With two weeks of passes filling the node, a route takes a few milliseconds plus the write to disk, a cancellation that moves 550 batches takes about 0.2 s, and one that strands all 10,000 takes about 4 s. One that moves 11,000 batches of ten hops each takes about 10 s, and a correction that moves as many takes no longer. A shipment of 1,000 pieces takes under half a second, or about 3 s if it displaces 10,000 batches of ten hops. Other writes wait meanwhile. On a chain of 10,000 stops, one cancellation (slow/long_chain.stet), correction or route that displaces every batch has held them up for 20 seconds to 2 minutes, depending on the machine and its load. Nothing limits that time.
 
 ## What's proved
-A route is saved twice, as its batch's hops and as its contacts' bookings. **The two always agree,** for the batch's real size and priority: they do on a new node, and every change keeps it so, including any that's added later (`State.rules`). The rest builds on that.
+A route is saved twice: its batch lists the hops, and each window lists what's booked on it. **The two always agree,** on the batch's size and priority too. Every change has to keep that true, including any that's added later (`State.rules`).
+
+In this section, a piece counts as a batch. A *way* is a series of hops that takes a batch to its destination by its deadline, starting at the horizon or later. It may use free room, and the room of lower priorities' hops that haven't begun.
 
 Of the saved plan (src/contacts.stet, src/batches.stet and src/state.stet):
-- **No contact is booked for more bytes than it can carry.** Each hop is inside a window between its two stops, is long enough for all of its batch, and overlaps no other hop there. A window keeps its stops and rate, and of the commands only its owner's `RETIME` changes its times.
+- **No contact is booked for more bytes than it can carry.** Each hop is inside a window between its two stops, is long enough for all of its batch, and overlaps no other hop there. A window keeps its stops and rate, and no command changes its times but a `RETIME` that names it.
 - **A batch never leaves a stop before it has fully arrived there.** The hop that brought it has had time to carry its last byte. A route starts at the batch's stop once it's ready, its hops join up, and they end by the deadline.
 - **No route relies on a canceled window.** Only the hops that had finished stay on it.
 - **A shipment is always whole.** It has every one of its pieces, and no piece is kept without it. They have its stops, priority and times, and add up to exactly its bytes.
 - **A summary says `COMPLETE` if every piece has a valid route, and otherwise `SHORT`** (`summary` in src/reports.stet).
 
-A piece is saved as a batch, so what this section says of the saved plan, of cancellations, of corrections and of displaced batches holds for pieces too.
-
 Of every command, whatever the notice (`run` in src/commands.stet):
-- **No hop is booked, moved or displaced with less than the notice.** A hop that departs before the horizon is never added, and is lost only if its batch or shipment is dropped, or if a cancellation takes it or an earlier hop of that batch.
-
-Below, a *way* is one that departs at the horizon or later.
+- **No hop is booked, moved or displaced with less than the notice.** A hop that departs before the horizon is never added. It's lost only if its batch or shipment is dropped, or if a cancellation takes it or an earlier hop of that batch.
 
 Of a cancellation (`cancel` in src/commands.stet):
-- **Every affected batch is listed,** with the outcome that's saved, and so is every other batch that changes. None is dropped.
-- **Each has a valid route, or is undeliverable.** If it's undeliverable without `full`, no way that's left meets its deadline, even by displacing all that it may.
+- **Every batch with an unfinished hop on the window is listed in the reply,** and so is every other batch that changes. None is dropped.
+- **Each has a valid route, or is undeliverable.** If it's undeliverable without `full`, it has no way left.
 - **The command rejects it only if there's no such window,** and the checks that run before saving never refuse it.
-- A batch that wasn't on the window changes only if one of a higher priority was. A hop that has begun is lost if it's cut off, and only then.
+- Any other batch changes only if one of a higher priority had an unfinished hop on the window.
+- A hop that has begun is lost if it's an unfinished one on the window, or comes after one in its route, and otherwise stays.
 
 Of a correction (`retime` in src/commands.stet):
 - **Every batch with a hop outside the new times is listed,** and so is every other batch that changes. Each is routed or undeliverable as after a cancellation, and none is dropped.
-- **The command rejects it just as the table under Corrections says,** from `ERR missing` on, and then changes nothing. Nor does a repeat. Otherwise the window gets the new times.
-- A batch with no hop outside the new times changes only if one of a higher priority had such a hop. No hop that has begun is lost.
+- **The command rejects it just as the table under Corrections says,** from the row for `ERR missing` down. A rejection or a repeat changes nothing. Otherwise the window gets the new times.
+- Any other batch changes only if one of a higher priority had a hop outside the new times. No hop that has begun is lost.
 
 Of a new route (`route` in src/commands.stet):
-- **It arrives earliest.** The route that's saved and sent back had room, and no way that had room arrives before it. If there's any such way, the only possible rejection of a new name is `full`.
+- **It arrives earliest.** The route that's saved is a way, and no other way arrives before it. If there's any way, a batch with a new name can only be rejected as `full`.
 - **It displaces only lower priorities, and no hop that has begun.** Each batch that changes is listed, and is routed or undeliverable as after a cancellation.
 - It displaces nobody if a free route arrives as early, and only bulk if that's enough.
 
 Of a new shipment (`ship` in src/commands.stet):
-- **If it's booked, every piece has a route,** and the reply begins with the shipment that's saved. A name that's in use books nothing.
+- **If it's booked, every piece has a route.** A name that's in use books nothing.
 - **It displaces only lower priorities, and no hop that has begun.** Each batch that changes is listed, and is routed or undeliverable as after a cancellation.
 
-A piece or a replanned batch gets the earliest route and displaces as little as a new batch does, going by the room that there is when its turn comes (`Planner.route`).
-
-Also, every batch that changes gets a new revision, which is what `WATCH` looks for. `DROP` removes the batch or shipment that it names, and changes no other batch. Unless it's dropped, a batch is forgotten no sooner than a day after its last hop, or if it's undeliverable, a day after its deadline.
+Also:
+- **The step that plans one batch picks the earliest way,** given the room at its turn, and displaces no higher a priority than it has to (`Planner.route`). That every piece and replanned batch ends up with that step's route is only tested.
+- Every batch that changes is marked as news. That `WATCH` then reports it is only tested.
+- `DROP` removes the batch or shipment that it names, and changes no other batch.
+- The regular clean-up keeps a batch for a day after its last hop, and an undeliverable one for a day after its deadline.
 
 ### Where the proofs stop
-- They start from each command's own function, with the name and the times that it's given, or for the notice from `run`, and end at the lines that it returns. Passing it the caller's request, the clock and `--notice`, and sending those lines is tested. Of a line's wording, they cover only whether it begins with `ROUTED` or `UNDELIVERABLE`, or with `COMPLETE` or `SHORT`.
-- They let a window that has no bookings be forgotten or canceled by any change. That it stays open until its owner cancels it, and is kept for a day after it ends, is tested.
+- **What a reply says is mostly only tested.** The proofs say that it has an outcome for each replanned batch, and that an outcome or a summary begins with the right word. They don't cover the rest of those lines, or that `ROUTE`, `SHIP` and `BATCH` send back the route that's saved.
+- They begin once a request has been read. That a command gets the caller's words, the clock and `--notice`, and that a caller can name only what's its own, is tested.
+- They count the notice from the start of a change, and don't say that anyone hears of it in time.
+- They don't say that `CONTACT`, or a repeated `ROUTE` or `CANCEL`, leaves every batch as it was. That's tested.
+- They let any change add, cancel or forget a window, if every route stays valid. That a window is open from its `CONTACT` until its owner cancels it, and is kept for a day after it ends, is tested.
 - They let any batch be turned away as `full`. That this happens only at a quota, and for an urgent batch only at its higher ones, is tested.
-- They let any shipment be refused. That this happens only if a piece can't be booked at its turn is tested, and so is that the store then discards the earlier pieces.
-- They're about commands that finish. The planner's own `panic` calls are proved not to be reached in a cancellation, but running out of time, memory or disk isn't ruled out.
+- They let any shipment be refused. That this happens only if a piece can't be booked at its turn is tested, and so is that a refusal leaves none of its pieces booked.
+- They're about commands that finish. They don't rule out that one panics, or runs out of time, memory or disk.
 - They take the store's word that a row reads back as it was saved, and don't cover a data folder that was edited by hand.
 
 ## What's checked as it runs
