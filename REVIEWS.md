@@ -41,3 +41,54 @@ README.md or NOTES.md names each of these, or the ticket asks for it. I saw each
 6. **One caller can fill the node.** After it advertised 10,000 windows and canceled them all, another's `CONTACT` still got `ERR full`. Canceled windows count for a day, so clearing up doesn't help until then.
 7. **One change can hold up every cancellation.** A `CANCEL` beside a chain of 10,000 stops took 15 s, and another station's waited for it. Meanwhile `BATCH` still gave a route over that station's window.
 8. **`DROP` frees a hop that's under way.** With no notice, the next batch was booked on that room at once, while the first could still be sending.
+
+## 2027-01-08, at 9789086
+This looked where the first review didn't, at the same code, so that one's bug is still there. There are two more, which show when a few corrections overlap. Neither needs two commands sent together, unread replies or a shortage of memory. I saw no wrong route, lost write or panic.
+
+### What I tried
+On the built server:
+- Changes from several connections at once, timing each reply and `WATCH` against its hops. Callers that close their sending side, or hang up during a cancellation, and a shutdown during one.
+- Folders saved by four earlier commits, after a clean stop and after a kill. All gave the same answers, and could then be corrected and shipped on.
+- Forgetting after a day, on a folder of 9,000 ten-hop pieces that a scratch build had dated back, and then a kill and reuse of the names. Each thing went when NOTES.md says.
+- 1,940 random worlds, with a separate checker of who was displaced. None of the 78,709 routes that displaced someone could have spared a batch. One route that displaces 10,000 batches took 1 to 5 s.
+
+I tried a full disk and a clock that jumps only in simulated scenes, which run the real `main`. I didn't try the backup tool or a deploy.
+
+### Bug 1: a shipment's owner hears of its new route only after other callers' corrections, when its hops were to have left
+This is with `STET_MEMORY=1G`, which README.md advises for a full node, and a notice that covers the slowest change.
+
+**Input.** Start with `STET_MEMORY=1G` and `--notice 1300`. N is the clock, E is 4000000000000, and Z is E + 10^9. Bob sends the first `SHIP`, cy the other 13, and ann the rest.
+
+    CONTACT z{i} z{i} z{i+1} N Z 1000          for i from 0 to 8999, to make a search slow
+    CONTACT d{k} a{k} gs N+600000 Z 1000       these three for each k from 0 to 13
+    SHIP o{k} a{k} gs 500 normal 0 Z 1
+    CONTACT e{k} a{k} z0 N Z 1000
+    CONTACT f z0 gs E Z 1000
+
+Bob sends `WATCH 500`, which waits. Then ann sends `RETIME d{k} Z+1 Z+2` for each k in order, 10 ms apart, each on a connection of its own. Each takes about 0.5 s.
+
+**Right answer.** Bob's `WATCH` returns once the first correction is saved, 0.8 s before his first new hop departs. README.md says that such a notice is enough, and that `WATCH` waits for memory only while that's short. It does return in time without `STET_MEMORY`, or with `CANCEL` in place of `RETIME`.
+
+**What it did.** Ann had her first reply after 0.5 s. In four runs, bob's came after 4.9 to 6.3 s, which was 3.6 to 5.0 s after that hop was to depart. By then all 500 pieces were to have left. With six corrections he was 1.8 s late. The process never used more than 22 MB.
+
+**Looking a shipment up is held too.** At 1G, with three corrections waiting behind a `CANCEL` of 16 s, `BATCH` and `WATCH` of an unrelated three-piece shipment took 15 s. `BATCH` of a plain batch took 1 ms, and so did all three without `STET_MEMORY`. README.md says only that other writes wait.
+
+### Bug 2: an almost empty node drops corrections and shipments from callers that close their sending side
+A script that pipes its lines into `nc -N` is such a caller.
+
+**Input.** Start with `STET_MEMORY=1G`, and send `CONTACT p{k} sat gs E E+60000 1000` for k from 0 to 13. Sign in on 14 connections. On each, without waiting for the others, send `RETIME p{k} E E+30000` and then `shutdown(SHUT_WR)`. Then read them all.
+
+**Right answer.** Each gets `OK 0`, and its window ends sooner. That's what happens to one alone, and to all 14 if they keep their sending sides open. README.md allows no reply only if the disk or memory is short, and the wait is too long or the caller stops reading.
+
+**What it did.** Two got `OK 0`. The other 12 were closed at once with no reply, and their windows kept the old times. The process used 6 MB. `SHIP` does the same, and `ROUTE` and `CANCEL` don't. Three at once were enough to lose one. Without `STET_MEMORY`, on a machine of 24 GB, 59 of 100 were lost.
+
+The requests have to overlap. Callers that sent `AUTH` and `RETIME` in one write were all answered by an idle node, but 12 of 14 were dropped during a `CANCEL` of 0.5 s. Each of those read just the `OK 0` for its `AUTH`, which is also what a correction that moves nothing gets.
+
+### For the owner to decide
+These follow the first review's eight. I saw each one, and each could hurt a user.
+
+9. **A full disk soon stops cancellations.** README.md speaks of room that's kept for them, but that's 1.3 MB. With 3,000 pieces booked on a shared onward link, six cancellations of one batch each worked, and the next 24 got `ERR down`. On another node, so did the first one, which had 9,000 pieces to move, and `BATCH` still gave routes over its window. It worked once there was space. Should more be kept?
+10. **A clock that's briefly wrong loses the plan, or strands what has arrived.** After a minute with the clock two days ahead, a window and a batch that were an hour away were gone for good. With it set back an hour, a `CANCEL` reported a batch that had arrived as undeliverable at the satellite. Should the node put off forgetting after a jump?
+11. **After an older copy of the data is restored, `WATCH` can skip news.** Bob's cursor got `ERR bad` only until others' changes had caught up with it. It was then accepted, and never told him that his batch had become undeliverable. README.md doesn't tell callers to go back to `WATCH 0` after a restore.
+12. **An undeliverable batch with a distant deadline stays until it's dropped.** One that was due in 9999 outlasted the clean-up, and so did the finished window that it had crossed. Both count toward the quotas, and the station's next `CONTACT` by that name got `ERR exists`. Only the batch's owner can free them.
+13. **With little memory, a small shipment is never booked.** At `STET_MEMORY=64M`, on an idle node with one window from each of 120 satellites, a `SHIP` of 1,000 one-hop pieces was closed unanswered after 30 s. At 128M it took 7 ms. Should README.md give a least amount?
