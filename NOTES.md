@@ -1,7 +1,7 @@
 # Notes
 
 ## Open questions
-**Should a correction be able to take a hop that has begun?** The ticket says that any hop outside the new times is lost, but rule 7 lets only a cancellation take one with less than the notice, and the ticket doesn't name that rule. So the rule is kept: a `RETIME` that would leave out a hop that departs before the horizon gets `ERR begun`, whether that hop is about to leave, under way or finished. The cost is that a station whose pass really ends in the middle of such a hop still has to cancel the whole window. If rule 7 should let corrections off too, should a batch whose hop has already finished be sent again?
+None.
 
 ## Rules that must always hold
 1. No contact is booked for more bytes than it can carry.
@@ -24,6 +24,7 @@
 - A window that has already ended is refused, and so is a correction to times that have. That, canceling and forgetting go by the clock, and not by the horizon.
 - A hop that has begun is never displaced. If its window is canceled before it finishes, the batch loses it and all its later hops, however soon they depart. The whole batch is sent again from the stop that it was leaving.
 - A correction changes only a window's times. A batch with a hop there that isn't wholly within them gives up all the hops that it hasn't begun, on any window, and is replanned.
+- A correction never takes a hop that has begun. A station whose pass ends in the middle of one cancels the window.
 - A window that has ended can still be corrected to end later, until it's forgotten.
 - A replanned batch keeps the hops that it has begun, and goes on from where they end, even if it's then undeliverable.
 - Batches are replanned from the highest priority down, and the oldest first within a priority. A replanned batch may displace lower ones in turn, and those are listed too.
