@@ -389,3 +389,24 @@ test "a correction that can't be saved changes nothing" {
     expect send("ops", "BATCH b") == route_by("oslo", 0)
   })
 }
+
+test "each reply is sent within the notice, whatever follows it on the connection" {
+  with_server(() => {
+    start(["--listen", "127.0.0.1:8090", "--notice", "1300"])
+    sign_in("setup", "oslo")
+    for k in 0..3 {
+      expect send("setup", "CONTACT d{k} a{k} gs {at(0)} {at(60)} 1000") == "OK 0"
+      expect send("setup", "ROUTE b{k} a{k} gs 1 normal 0 {at(60)}").starts_with("OK 2")
+      expect send("setup", "CONTACT e{k} a{k} gs 0 {at(60)} 1000") == "OK 0"
+    }
+
+    scenarios.set_disk_fault(:slow(1s))
+    requests = "AUTH token-for-oslo-0000\nBATCH none\nCANCEL d0\nCANCEL d1\nCANCEL d2"
+    expect send("script", requests) == "OK 0\nERR missing"
+    for k in 0..3 {
+      reply = receive("script", 10s)
+      expect reply.strip_prefix("OK 1\nROUTED oslo/b{k} ")?.to_int() is some(arrival)
+        and checkpoint().at < arrival - 1  // Its one hop takes a millisecond.
+    }
+  })
+}

@@ -7,19 +7,33 @@ import server/listener
 
 pub type Client { socket: net.Conn, connection: listener.Connection }
 
+const tokens = exec.EnvVar {
+  name: "TOKENS",
+  value: "oslo:token-for-oslo-0000,ops:token-for-ops-0000,ann:token-for-ann-0000,bob:token-for-bob-0000,cy:token-for-cy-0000",
+}
+
 fn port_number() -> net.Port { settings.port("PORT") else panic("PORT isn't set") }
 
 // Each call starts the server on the same data, and has to end with a clean shutdown.
 pub fn with_server(settings: [exec.EnvVar] = [], options: [Text] = [], scenario: fn()) {
   program = Env.get("PROGRAM") else panic("PROGRAM isn't set")
   command = exec.any_program(program, ["--listen", "127.0.0.1:{port_number()}"] + options)
-  tokens = exec.EnvVar { name: "TOKENS", value: "oslo:token-for-oslo-0000,ops:token-for-ops-0000" }
   how = exec.Start { output: :pipe, error: :inherit, settings: [tokens] + settings }
   :started(server) = exec.start(command, how) else panic("the server didn't start")
   if Exec.stream(server, :output)?.next() is none { panic("the server didn't start") }
 
   scenario()
   if exec.stop(server, :term, 10s) is not :exited(0) { panic("the server didn't stop cleanly") }
+}
+
+// Starts the server on data of its own. `memory` is its limit, such as "1G".
+pub fn with_empty_server(memory: Literal?, options: [Text] = [], scenario: fn()) {
+  var settings = List<exec.EnvVar>()
+  if memory is some(limit) {
+    settings.push(exec.EnvVar { name: "STET_MEMORY", value: "{limit}" })
+  }
+
+  with_server(settings, ["--data", "data-{Clock.now().micros()}"] + options, scenario)
 }
 
 pub fn sign_in(caller: Str) -> Client {
@@ -30,15 +44,25 @@ pub fn sign_in(caller: Str) -> Client {
   client
 }
 
+pub fn Client.send(edit self, request: Str) {
+  @connection.send("{request}\n") catch e { panic("can't send {request}: {e}") }
+}
+
 // Sends a request, and reads just the first line of its reply.
 pub fn Client.status_of(edit self, request: Str) -> Text {
-  @connection.send("{request}\n") catch e { panic("can't send {request}: {e}") }
+  @send(request)
   @read_line()
 }
 
 // Returns the lines after the reply's "OK", and panics on any other reply.
 pub fn Client.ask(edit self, request: Str) -> List<Text> {
-  status = @status_of(request)
+  @send(request)
+  @reply_to(request)
+}
+
+// The second half of `ask`, for a request that has been sent already.
+pub fn Client.reply_to(edit self, request: Str) -> List<Text> {
+  status = @read_line()
   count = status.strip_prefix("OK ")?.to_int() else panic("{request} got {status}")
   var lines = List<Text>()
   for _ in 0..count { lines.push(@read_line()) }

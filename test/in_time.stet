@@ -1,0 +1,48 @@
+// A station makes several slow changes, each of which moves a shipment to a hop that's about to
+// depart. A change's time depends on the machine, so this checks that each is heard of before the
+// next is saved. A notice that covers one change is then enough.
+import ./harness { confirm, send_all, sign_in, with_empty_server }
+
+const epoch = 4_000_000_000_000
+const end = epoch + 1_000_000_000
+
+fn owner(k: Int) -> Str {
+  if k == 0 { "bob" } else { "cy" }
+}
+
+// The chain makes each search slow, once a shipment has lost its direct window.
+fn build_slow_network(shipments: Int, pieces: Int) {
+  now = Clock.now().ms()
+  send_all("ann", 9_000, i => "CONTACT z{i} z{i} z{i + 1} {now} {end} 1000")
+  var ann = sign_in("ann")
+  for k in 0..shipments {
+    var peer = sign_in(owner(k))
+    _ = ann.ask("CONTACT d{k} a{k} gs {now + 600_000} {end} 1000")
+    _ = peer.ask("SHIP o{k} a{k} gs {pieces} normal 0 {end} 1")
+    _ = ann.ask("CONTACT e{k} a{k} z0 {now} {end} 1000")
+  }
+
+  _ = ann.ask("CONTACT f z0 gs {epoch} {end} 1000")
+}
+
+fn has_moved(k: Int) -> Bool {
+  var peer = sign_in(owner(k))
+  not peer.ask("BATCH o{k}")[2].starts_with("HOP ann/d{k} ")
+}
+
+fn cancel_in_one_write() {
+  build_slow_network(shipments: 6, pieces: 1_000)
+  var ann = sign_in("ann")
+  requests = List.filled_by(6, k => "CANCEL d{k}")
+  ann.send(requests.join("\n"))
+  for k, request in requests {
+    outcomes = ann.reply_to(request)
+    confirm(outcomes.size == 1_000, "every piece is reported")
+    confirm(outcomes[0].starts_with("ROUTED {owner(k)}/o{k}:1 "), "replies keep their order")
+    confirm(k == 5 or not has_moved(k + 1), "a reply comes before the next change is saved")
+  }
+}
+
+fn main() {
+  with_empty_server("1G", ["--notice", "1300"], cancel_in_one_write)
+}
