@@ -29,6 +29,11 @@ pub fn handle_connection(
   tokens: config.Tokens,
   notice: Notice,
 ) {
+  // **No reply is held back.** Each one has left before the connection's next request is read.
+  claim before listener.Connection.read_line {
+    after listener.Connection.send returned _ { listener.Connection.flush returned _ }
+  }
+
   connection.mark_idle()
   first_line = connection.read_line(max_line_size)
   caller = sign_in(connection, first_line, tokens) catch reason {
