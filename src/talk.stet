@@ -37,7 +37,7 @@ pub fn handle_connection(
   connection.mark_idle()
   first_line = connection.read_line(max_line_size)
   caller = sign_in(connection, first_line, tokens) catch reason {
-    return connection.send("ERR {reason.name}\n")
+    return send_now(edit connection, "ERR {reason.name}\n")
   }
 
   send_ok(edit connection, [])
@@ -47,15 +47,15 @@ pub fn handle_connection(
     lines = respond(edit connection, caller, line, notice) catch e {
       match e {
         // The client may be speaking another protocol, so its later lines mustn't run as commands.
-        Rejection(:unknown) => return connection.send("ERR unknown\n")
+        Rejection(:unknown) => return send_now(edit connection, "ERR unknown\n")
         Rejection(reason) => {
-          connection.send("ERR {reason.name}\n")
+          send_now(edit connection, "ERR {reason.name}\n")
           continue
         }
         listener.EndReason(reason) => fail reason
         error.Error(failure) => {
           Log.line("the store failed: {failure}")
-          return connection.send("ERR down\n")
+          return send_now(edit connection, "ERR down\n")
         }
       }
     }
@@ -102,7 +102,6 @@ fn run_command(caller: Name, command: Command, notice: Notice) -> List<Text> {
 fn wait_for_news(edit connection: listener.Connection, caller: Name, cursor: Int) {
   if cursor > database.state().last_revision { return }
 
-  connection.flush()
   give_up_at = Clock.monotonic() + max_watch
   while Clock.monotonic() < give_up_at and not listener.is_draining() {
     if queries.has_news(database.state(), caller, cursor) { return }
@@ -115,7 +114,13 @@ fn wait_for_news(edit connection: listener.Connection, caller: Name, cursor: Int
 fn send_ok(edit connection: listener.Connection, take lines: List<Text>) {
   var reply = "OK {lines.size}\n"
   for line in take lines { reply.add("{line}\n") }
+  send_now(edit connection, reply)
+}
+
+// `send` alone holds a reply back while more requests are waiting, and those may take seconds.
+fn send_now(edit connection: listener.Connection, reply: Str) {
   connection.send(reply)
+  connection.flush()
 }
 
 // The protocol has no message for the end of a connection.
