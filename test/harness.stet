@@ -36,12 +36,38 @@ pub fn with_empty_server(memory: Literal?, options: [Text] = [], scenario: fn())
   with_server(settings, ["--data", "data-{Clock.now().micros()}"] + options, scenario)
 }
 
-pub fn sign_in(caller: Str) -> Client {
+pub fn connect() -> Client {
   socket = net.connect("127.0.0.1", port_number()) catch e { panic("can't connect: {e}") }
   connection = listener.wrap_outgoing(socket.id(), 5m)
-  var client = Client { socket, connection }
-  _ = client.ask("AUTH token-for-{caller}-0000")
-  client
+  Client { socket, connection }
+}
+
+// Returns none if the caller has too many connections.
+pub fn try_sign_in(caller: Str) -> Client? {
+  var client = connect()
+  match client.status_of("AUTH token-for-{caller}-0000") {
+    "OK 0" => client
+    "ERR busy" => none
+    else => panic("{caller} can't sign in")
+  }
+}
+
+// It tries again for a while, since the server may not have seen the end of earlier connections.
+pub fn sign_in(caller: Str) -> Client {
+  for _ in 0..6_000 {
+    if try_sign_in(caller) is some(client) { return client }
+    _ = tasks.sleep(10ms)
+  }
+
+  panic("none of {caller}'s places came free")
+}
+
+// Tries to sign in on so many connections, and returns those that are let in.
+pub fn flood(caller: Str, tries: Int) -> List<Client> {
+  var clients = List<Client>()
+  for _ in 0..min(tries, 256) { clients.push(sign_in(caller)) }
+  for _ in 256..tries { clients.push(try_sign_in(caller) else continue) }
+  clients
 }
 
 pub fn Client.send(edit self, request: Str) {
@@ -73,6 +99,8 @@ pub fn Client.reply_to(edit self, request: Str) -> List<Text> {
 pub fn Client.send_unread(edit self, requests: Str) {
   @connection.send(requests) catch _ {}
 }
+
+pub fn Client.reset(take self) { net.reset(@socket) }
 
 fn Client.read_line(edit self) -> Text {
   line = @connection.read_line(1_024) catch e { panic("there was no reply: {e}") }
