@@ -79,7 +79,7 @@ A request is one line of words. The reply is `OK n` followed by n lines, or `ERR
 
 | Request | What it does | The lines in its reply |
 |-|-|-|
-| `AUTH token` | Signs in. It has to be the first line. | |
+| `AUTH token` | Signs in. It has to be the first line. A caller may have 256 connections signed in at once, and a further one gets `ERR busy`. | |
 | `CONTACT name from to start end rate` | Advertises a one-way window. | |
 | `CANCEL name` | Withdraws your window, from now on. | The outcome of each batch that was replanned |
 | `RETIME name start end` | Corrects your window's times. | The outcome of each batch that was replanned |

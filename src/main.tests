@@ -410,3 +410,11 @@ test "each reply is sent within the notice, whatever follows it on the connectio
     }
   })
 }
+
+test "of the connections that race for a caller's last place, one gets it" {
+  with_server(() => {
+    for i in 0..254 { sign_in("ops-{i}", "ops") }
+    replies = tasks.map(["a", "b", "c"], name => send(name, "AUTH token-for-ops-0000"))
+    expect replies.sorted() == ["ERR busy", "ERR busy", "OK 0"]
+  })
+}

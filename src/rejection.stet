@@ -5,6 +5,7 @@ pub type Rejection =
   | bad            // An argument is malformed or out of range.
   | auth           // The caller hasn't signed in, or its token is wrong.
   | later          // Its address has tried too many wrong tokens.
+  | busy           // The caller already has as many connections signed in as it may.
   | exists         // That name is in use for something different.
   | missing        // The caller has nothing by that name.
   | past           // The window has already ended, or would have by its new times.

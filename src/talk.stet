@@ -6,6 +6,7 @@ import server/auth_throttle
 import server/config
 import server/listener
 import server/rules
+import server/slots
 import ./commands
 import ./memory
 import ./protocol { Command }
@@ -17,6 +18,7 @@ import ./units { Name, Notice, time_of }
 
 const max_line_size = 1_024
 const max_watch = 30s
+const places = slots.Limit { name: "signed-in connections", max_per_key: 256 }  // For each caller.
 
 pub const options: listener.Options = listener.Options {
   request_read_timeout: 30s,
@@ -29,15 +31,20 @@ pub fn handle_connection(
   tokens: config.Tokens,
   notice: Notice,
 ) {
-  // **No reply is held back.** Each one has left before the connection's next request is read.
-  claim before listener.Connection.read_line {
-    after listener.Connection.send returned _ { listener.Connection.flush returned _ }
-  }
-
   connection.mark_idle()
   first_line = connection.read_line(max_line_size)
   caller = sign_in(connection, first_line, tokens) catch reason {
-    return send_now(edit connection, "ERR {reason.name}\n")
+    return refuse(edit connection, reason)
+  }
+
+  served = slots.try_run(places, caller, () => serve(edit connection, caller, notice))
+  if served is none { refuse(edit connection, :busy) }
+}
+
+fn serve(edit connection: listener.Connection, caller: Name, notice: Notice) {
+  // **No reply is held back.** Each one has left before the connection's next request is read.
+  claim before listener.Connection.read_line {
+    after listener.Connection.send returned _ { listener.Connection.flush returned _ }
   }
 
   send_ok(edit connection, [])
@@ -47,9 +54,9 @@ pub fn handle_connection(
     lines = respond(edit connection, caller, line, notice) catch e {
       match e {
         // The client may be speaking another protocol, so its later lines mustn't run as commands.
-        Rejection(:unknown) => return send_now(edit connection, "ERR unknown\n")
+        Rejection(:unknown) => return refuse(edit connection, :unknown)
         Rejection(reason) => {
-          send_now(edit connection, "ERR {reason.name}\n")
+          refuse(edit connection, reason)
           continue
         }
         listener.EndReason(reason) => fail reason
@@ -115,6 +122,10 @@ fn send_ok(edit connection: listener.Connection, take lines: List<Text>) {
   var reply = "OK {lines.size}\n"
   for line in take lines { reply.add("{line}\n") }
   send_now(edit connection, reply)
+}
+
+fn refuse(edit connection: listener.Connection, reason: Rejection) {
+  send_now(edit connection, "ERR {reason.name}\n")
 }
 
 // `send` alone holds a reply back while more requests are waiting, and those may take seconds.

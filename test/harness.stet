@@ -100,6 +100,13 @@ pub fn Client.send_unread(edit self, requests: Str) {
   @connection.send(requests) catch _ {}
 }
 
+// Whether the server closes the connection cleanly, with nothing more to say.
+pub fn Client.is_closed(edit self) -> Bool {
+  _ = @connection.read_some(1) catch reason { return reason is :closed }
+  false
+}
+
+pub fn Client.close(take self) { Net.close(@socket) }
 pub fn Client.reset(take self) { net.reset(@socket) }
 
 fn Client.read_line(edit self) -> Text {

@@ -2,7 +2,7 @@
 // replies. That mustn't use up the memory that another caller's cancellation needs.
 import exec
 import tasks
-import ./harness { Client, confirm, send_all, sign_in, with_server }
+import ./harness { confirm, flood, send_all, sign_in, with_server }
 
 const epoch = 4_000_000_000_000
 const end = epoch + 1_000_000_000
@@ -17,8 +17,7 @@ fn main() {
     send_all("ops", 1, _ => "CONTACT drifting probe base {times(0)} 1000")
     send_all("ops", 4, i => "SHIP {i.zero_pad(32)} probe base 1000 bulk 0 {end} 1")
 
-    var stalled = List<Client>(), turn = 0
-    for _ in 0..600 { stalled.push(sign_in("ops")) }
+    var stalled = flood("ops", 600), turn = 0
     for edit client in stalled {
       client.send_unread(List.filled_by(20, i => "RETIME drifting {times(turn + i)}\n").join(""))
       turn += 20

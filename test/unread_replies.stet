@@ -2,7 +2,7 @@
 // That mustn't use up the memory that another caller's cancellation needs.
 import exec
 import tasks
-import ./harness { Client, confirm, send_all, sign_in, with_server }
+import ./harness { confirm, flood, send_all, sign_in, with_server }
 
 const epoch = 4_000_000_000_000
 const end = epoch + 1_000_000
@@ -14,8 +14,7 @@ fn long_route(i: Int) -> Text { "ROUTE long{i} {stop(0)} {stop(chain_size)} 1 bu
 
 // The batches move from each pass to the next as it's canceled.
 fn cancel_despite(request: Str, connection_count: Int, pass: Int) {
-  var stalled = List<Client>()
-  for _ in 0..connection_count { stalled.push(sign_in("ops")) }
+  var stalled = flood("ops", connection_count)
   for edit client in stalled { client.send_unread("{request}\n".repeat(30)) }
   _ = tasks.sleep(5s)
 

@@ -2,7 +2,7 @@
 // mustn't use up the memory that another caller's cancellation needs.
 import exec
 import tasks
-import ./harness { Client, confirm, send_all, sign_in, with_server }
+import ./harness { Client, confirm, flood, send_all, sign_in, with_server }
 
 const epoch = 4_000_000_000_000
 const end = epoch + 1_000_000
@@ -23,8 +23,7 @@ fn confirm_cancels(pass: Int) {
 }
 
 fn cancel_despite(request: Str, connection_count: Int, pass: Int) {
-  var stalled = List<Client>()
-  for _ in 0..connection_count { stalled.push(sign_in("ops")) }
+  var stalled = flood("ops", connection_count)
   for edit client in stalled { client.send_unread("{request}\n".repeat(40)) }
   _ = tasks.sleep(3s)
   confirm_cancels(pass)

@@ -1,0 +1,50 @@
+// A caller may have 256 connections signed in, and each frees its place however it ends.
+import tasks
+import ./harness { Client, confirm, connect, flood, sign_in, try_sign_in, with_empty_server }
+
+type Ending = closed | reset | reset_while_watching | unknown_command | long_line
+
+fn end(take client: Client, ending: Ending) {
+  match ending {
+    :closed => client.close()
+    :reset => client.reset()
+    :reset_while_watching => {
+      start_watching(edit client)
+      client.reset()
+    }
+    :unknown_command =>
+      confirm(client.status_of("HELLO") == "ERR unknown" and client.is_closed(), "it's closed")
+    :long_line => {
+      client.send("x".repeat(2_000))
+      confirm(client.is_closed(), "it's closed")
+    }
+  }
+}
+
+fn start_watching(edit client: Client) {
+  client.send("WATCH 0")
+  _ = tasks.sleep(200ms)
+}
+
+fn refuse_one_more(edit signed_in: Client) {
+  var extra = connect(), stranger = connect()
+  status = extra.status_of("AUTH token-for-bob-0000\nCONTACT p sat gs 0 4000000000000 1000")
+  confirm(status == "ERR busy" and extra.is_closed(), "one more connection is refused")
+  confirm(signed_in.status_of("CANCEL p") == "ERR missing", "its later line isn't run")
+  confirm(try_sign_in("ann") is not none, "another caller can sign in")
+  confirm(stranger.status_of("AUTH wrong") == "ERR auth", "a wrong token is told so")
+}
+
+fn main() {
+  with_empty_server("1G", () => {
+    var clients = flood("bob", 256)
+    refuse_one_more(edit clients[0])
+    for ending in Ending.all {
+      end(clients.remove(0), ending)
+      ended_at = Clock.monotonic()
+      clients.push(sign_in("bob"))
+      confirm(Clock.monotonic() - ended_at < 10s, "a place is soon free after {ending.name}")
+      confirm(try_sign_in("bob") is none, "only one place is free after {ending.name}")
+    }
+  })
+}
