@@ -39,5 +39,6 @@ None.
 - A shipment's pieces are booked in order, all by one horizon, and the batches that they displace are replanned after the last. So a piece finds free the room that an earlier piece's displaced batches gave up, and their lost hops don't count against its limit.
 - Pieces are as old as their shipment, the lower number first.
 - A `SHIP` is a repeat only if all its words are the same, even if another `piece` would cut it the same way.
+- A connection that its caller closes with a request outstanding looks like one that has only closed its sending side, so it keeps its place until that's answered. If the caller has no free place, a waiting `WATCH` finds out by sending its reply's `OK` ahead of the rest, and a closed connection's place is then free within about 0.2 s. A change that's in line for its turn keeps its place until it's done, even after a reset.
 - A name can't be used for something different until the node has forgotten it. So a window that's restored, or has other stops or another rate, needs a new name, and the old one has to be canceled.
 - The node forgets a batch a day after its arrival, or a day after its deadline if it's undeliverable. It forgets a shipment whole, once that's true of every piece. It forgets a window a day after its cancellation or its end as last corrected, once the batches that crossed it are forgotten. Until then, they all count toward the quotas.

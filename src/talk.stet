@@ -47,18 +47,15 @@ fn serve(edit connection: listener.Connection, caller: Name, notice: Notice) {
     after listener.Connection.send returned _ { listener.Connection.flush returned _ }
   }
 
-  send_ok(edit connection, [])
+  send_now(edit connection, ok([]))
   loop {
     connection.mark_idle()  // A shutdown doesn't wait for a connection that is between requests.
     line = connection.read_line(max_line_size)
-    lines = respond(edit connection, caller, line, notice) catch e {
+    respond(edit connection, caller, line, notice) catch e {
       match e {
         // The client may be speaking another protocol, so its later lines mustn't run as commands.
         Rejection(:unknown) => return refuse(edit connection, :unknown)
-        Rejection(reason) => {
-          refuse(edit connection, reason)
-          continue
-        }
+        Rejection(reason) => refuse(edit connection, reason)
         listener.EndReason(reason) => fail reason
         error.Error(failure) => {
           Log.line("the store failed: {failure}")
@@ -66,8 +63,6 @@ fn serve(edit connection: listener.Connection, caller: Name, notice: Notice) {
         }
       }
     }
-
-    send_ok(edit connection, lines)
   }
 }
 
@@ -80,22 +75,19 @@ fn sign_in(connection: listener.Connection, line: [u8], tokens: config.Tokens) -
   }
 }
 
-fn respond(
-  edit connection: listener.Connection,
-  caller: Name,
-  line: [u8],
-  notice: Notice,
-) -> List<Text> {
+fn respond(edit connection: listener.Connection, caller: Name, line: [u8], notice: Notice) {
   message = protocol.parse(line)
-  if message is :watch(cursor) { wait_for_news(edit connection, caller, cursor) }
+  sent = if message is :watch(cursor) { wait_for_news(edit connection, caller, cursor) } else { 0 }
 
   // A reply is held until it's read, and a few bytes can ask for megabytes of hops.
   connection.reserve_memory(memory.to_reserve(database.state(), caller, message, Quotas {}))
-  match message {
+  reply = ok(match message {
     :command(command) => run_command(caller, command, notice)
     :look_up(name) => queries.look_up(database.state(), caller, name)
     :watch(cursor) => queries.news(database.state(), caller, cursor)
-  }
+  })
+
+  send_now(edit connection, reply[sent..])
 }
 
 fn run_command(caller: Name, command: Command, notice: Notice) -> List<Text> {
@@ -105,23 +97,46 @@ fn run_command(caller: Name, command: Command, notice: Notice) -> List<Text> {
   })
 }
 
-// Returns early if the server is shutting down.
-fn wait_for_news(edit connection: listener.Connection, caller: Name, cursor: Int) {
-  if cursor > database.state().last_revision { return }
+// Returns how many bytes of the reply it has sent. It returns early if the server is shutting down.
+fn wait_for_news(edit connection: listener.Connection, caller: Name, cursor: Int) -> Size {
+  if cursor > database.state().last_revision { return 0 }
 
   give_up_at = Clock.monotonic() + max_watch
+  var may_be_gone = false, sent: Size = 0
   while Clock.monotonic() < give_up_at and not listener.is_draining() {
-    if queries.has_news(database.state(), caller, cursor) { return }
-    watch = database.watch(state => queries.has_news(state, caller, cursor))
-    _ = connection.wait_for(watch.key, 1s, () => watch.is_due())
+    if queries.has_news(database.state(), caller, cursor) { break }
+
+    // Only a write tells a peer that's gone from one that has just closed its sending side. So if
+    // its place is needed, the reply's first word goes ahead, which draws a reset if it's gone.
+    if may_be_gone and sent == 0 and not has_free_place(caller) {
+      send_now(edit connection, "OK")
+      sent = "OK".size
+    }
+
+    watch = database.watch(state => queries.has_news(state, caller, cursor)) catch e {
+      if sent > 0 { fail listener.EndReason.aborted }  // It's too late to reply with an error.
+      fail e
+    }
+
+    pause = if may_be_gone { 100ms } else { 1s }
+    if connection.wait_for(watch.key, pause, () => watch.is_due()) is :peer_closed {
+      may_be_gone = true
+    }
+
+    if Net.peek(connection.socket) is :broken { fail listener.EndReason.aborted }
   }
+
+  sent
 }
 
-// It's sent in one piece, since the first `send` ends a reservation of memory.
-fn send_ok(edit connection: listener.Connection, take lines: List<Text>) {
+fn has_free_place(caller: Name) -> Bool {
+  slots.try_run(places, caller, () => {}) is not none
+}
+
+fn ok(take lines: List<Text>) -> Text {
   var reply = "OK {lines.size}\n"
   for line in take lines { reply.add("{line}\n") }
-  send_now(edit connection, reply)
+  reply
 }
 
 fn refuse(edit connection: listener.Connection, reason: Rejection) {

@@ -2,12 +2,22 @@
 import tasks
 import ./harness { Client, confirm, connect, flood, sign_in, try_sign_in, with_empty_server }
 
-type Ending = closed | reset | reset_while_watching | unknown_command | long_line
+type Ending =
+  | closed
+  | reset
+  | closed_while_watching
+  | reset_while_watching
+  | unknown_command
+  | long_line
 
 fn end(take client: Client, ending: Ending) {
   match ending {
     :closed => client.close()
     :reset => client.reset()
+    :closed_while_watching => {
+      start_watching(edit client)
+      client.close()
+    }
     :reset_while_watching => {
       start_watching(edit client)
       client.reset()
@@ -35,6 +45,17 @@ fn refuse_one_more(edit signed_in: Client) {
   confirm(stranger.status_of("AUTH wrong") == "ERR auth", "a wrong token is told so")
 }
 
+fn watch_half_closed(edit watcher: Client, edit sender: Client) {
+  watcher.send("WATCH 0")
+  watcher.close_sending_side()
+  _ = tasks.sleep(1s)
+  confirm(try_sign_in("bob") is none, "a connection that's still reading keeps its place")
+
+  _ = sender.ask("CONTACT p sat gs 4000000000000 4000000060000 1000")
+  route = sender.ask("ROUTE b sat gs 1 bulk 0 4000000060000")
+  confirm(watcher.reply_to("WATCH 0") == ["CURSOR 1"] + route, "it gets its news")
+}
+
 fn main() {
   with_empty_server("1G", () => {
     var clients = flood("bob", 256)
@@ -46,5 +67,7 @@ fn main() {
       confirm(Clock.monotonic() - ended_at < 10s, "a place is soon free after {ending.name}")
       confirm(try_sign_in("bob") is none, "only one place is free after {ending.name}")
     }
+
+    watch_half_closed(edit clients[0], edit clients[1])
   })
 }

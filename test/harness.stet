@@ -106,6 +106,7 @@ pub fn Client.is_closed(edit self) -> Bool {
   false
 }
 
+pub fn Client.close_sending_side(self) { Net.shutdown(@socket) }
 pub fn Client.close(take self) { Net.close(@socket) }
 pub fn Client.reset(take self) { net.reset(@socket) }
 
