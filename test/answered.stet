@@ -1,0 +1,45 @@
+// A node with memory to spare answers each correction and shipment.
+import ./harness { confirm, flood, send_all, sign_in, with_empty_server }
+
+const epoch = 4_000_000_000_000
+const end = epoch + 1_000_000_000
+
+fn window(k: Int) -> Text { "CONTACT p{k} sat gs {epoch} {epoch + 60_000} 1000" }
+
+// Sends 100 requests at once, each on a connection that then closes its sending side.
+fn ask_half_closed(request: fn(Int) -> Text) -> List<List<Text>> {
+  send_all("ann", 100, window)
+  var clients = flood("ann", 100), replies = List<List<Text>>()
+  for k, edit client in clients {
+    client.send(request(k))
+    client.close_sending_side()
+  }
+
+  for k, edit client in clients { replies.push(client.reply_to(request(k))) }
+  replies
+}
+
+fn correct_half_closed() {
+  replies = ask_half_closed(k => "RETIME p{k} {epoch} {epoch + 30_000}")
+  confirm(replies.all(lines => lines.is_empty()), "each correction moves nothing")
+  var ann = sign_in("ann")
+  for k in 0..100 {
+    confirm(ann.status_of(window(k)) == "ERR exists", "p{k} has its new times")
+  }
+}
+
+fn ship_half_closed() {
+  replies = ask_half_closed(k => "SHIP o{k} sat gs 3000 normal 0 {end} 1000")
+  confirm(
+    replies.all(lines => lines.size == 7 and lines[0].starts_with("COMPLETE")),
+    "all are booked",
+  )
+}
+
+fn main() {
+  limits: List<Literal?> = ["1G", none]
+  for memory in limits {
+    with_empty_server(memory, correct_half_closed)
+    with_empty_server(memory, ship_half_closed)
+  }
+}
