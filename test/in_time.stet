@@ -1,7 +1,8 @@
 // A station makes several slow changes, each of which moves a shipment to a hop that's about to
 // depart. A change's time depends on the machine, so this checks that each is heard of before the
 // next is saved. A notice that covers one change is then enough.
-import ./harness { confirm, send_all, sign_in, with_empty_server }
+import tasks
+import ./harness { confirm, flood, send_all, sign_in, with_empty_server }
 
 const epoch = 4_000_000_000_000
 const end = epoch + 1_000_000_000
@@ -43,6 +44,46 @@ fn cancel_in_one_write() {
   }
 }
 
+fn watch_during_corrections() {
+  build_slow_network(shipments: 14, pieces: 500)
+  var bob = sign_in("bob"), stations = flood("ann", 14)
+  bob.send("WATCH 500")
+  for k, edit ann in stations {
+    _ = tasks.sleep(10ms)
+    ann.send("RETIME d{k} {end + 1} {end + 2}")
+  }
+
+  confirm(bob.reply_to("WATCH")[2].starts_with("HOP ann/e0 "), "bob hears of his new route")
+  confirm(not has_moved(1), "he hears before the next correction is saved")
+  for edit ann in stations {
+    confirm(ann.reply_to("RETIME").size == 500, "every piece is reported")
+  }
+}
+
+fn look_up_during_cancellation() {
+  send_all("ann", 3, k => "CONTACT x{k} moon home {epoch} {end} 1000")
+  send_all("ann", 1, _ => "CONTACT d z0 gs {epoch} {end} 1000")
+  send_all("ann", 9, k => "SHIP o{k} z0 gs 1000 normal 0 {end} 1")
+  send_all("ann", 9_000, i => "CONTACT z{i} z{i} z{i + 1} {epoch} {end} 1000")
+  var ann = sign_in("ann"), bob = sign_in("bob"), stations = flood("ann", 3)
+  _ = bob.ask("SHIP small moon home 3 normal 0 {end} 1")
+
+  ann.send("CANCEL d")
+  _ = tasks.sleep(100ms)
+  for k, edit station in stations { station.send("RETIME x{k} {epoch} {end - 1}") }
+  _ = tasks.sleep(100ms)
+
+  small = bob.ask("BATCH small")
+  confirm(small.size == 7 and small[0] == "COMPLETE bob/small {epoch + 1}", "bob gets his answer")
+  var owner = sign_in("ann")
+  confirm(owner.ask("BATCH o0")[0].starts_with("COMPLETE"), "the cancellation is still running")
+
+  confirm(ann.reply_to("CANCEL").size == 9_000, "every piece is reported")
+  for edit station in stations { _ = station.reply_to("RETIME") }
+}
+
 fn main() {
   with_empty_server("1G", ["--notice", "1300"], cancel_in_one_write)
+  with_empty_server("1G", ["--notice", "1300"], watch_during_corrections)
+  with_empty_server("1G", look_up_during_cancellation)
 }
