@@ -36,7 +36,17 @@ fn ship_half_closed() {
   )
 }
 
+fn ship_on_idle_node() {
+  send_all("ann", 120, i => "CONTACT p{i} sat{i} gs {epoch} {end} 1000")
+  var ann = sign_in("ann")
+  asked_at = Clock.monotonic()
+  lines = ann.ask("SHIP o sat0 gs 1000 normal 0 {end} 1")
+  confirm(lines.size == 2_001 and lines[0] == "COMPLETE ann/o {epoch + 1_000}", "it's booked")
+  confirm(Clock.monotonic() - asked_at < 10s, "it doesn't wait for memory")
+}
+
 fn main() {
+  with_empty_server("64M", ship_on_idle_node)
   limits: List<Literal?> = ["1G", none]
   for memory in limits {
     with_empty_server(memory, correct_half_closed)
