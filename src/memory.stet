@@ -1,63 +1,67 @@
-// How much memory has to be free before a reply is built.
+// How much memory a reply may take, and which of its caller's shares that comes out of.
 import runtime
-import ./protocol { Message }
+import ./protocol { Command, Message }
 import ./queries { batches_per_page }
 import ./quotas { Quotas }
-import ./shipments { Order }
 import ./state { State }
-import ./units { Id, id_of, Name, Stop }
+import ./units { BatchNumber, Id, id_of, Name }
 
-const per_line = 400  // The longest line takes about half of that, and is held twice.
+const longest_line = 168  // It's a HOP, with the longest names and the latest times.
 
-// The listener lets replies fill memory right up to where a cancellation would be refused any, and
-// never makes a small one wait. So a reply about a shipment or a correction asks for this much more
-// than it needs.
-fn left_for_canceling() -> Int {
-  limit = runtime.read(:memory_limit) else return 0
-  min(256 << 20, limit / 4)  // The first is enough to replan a full node.
-}
+// A caller has a share for each kind of reply. So a read never waits for a change, and only other
+// cancellations can hold up a cancellation.
+pub type Kind = look_up | news | cancellation | other_change
 
-pub fn to_reserve(state: State, caller: Name, message: Message, quotas: Quotas) -> Int {
+pub fn kind_of(message: Message) -> Kind {
   match message {
-    :look_up(name) => {
-      id = id_of(caller, name)
-      for_saved_batch(state, id) + for_saved_shipment(state, id)
-    }
-    :command(:route(name, _)) => for_saved_batch(state, id_of(caller, name))
-    // A repeat may be new again by the time that its turn comes.
-    :command(:ship(name, order)) =>
-      max(for_saved_shipment(state, id_of(caller, name)), for_new_shipment(state, order, quotas))
-    // It may list every piece of every shipment, and can be sent again and again.
-    :command(:retime(_, _)) => per_line * state.batches.size() + left_for_canceling()
-    :watch(cursor) => for_news(state, caller, cursor)
-    :command(:advertise(_, _) | :cancel(_) | :drop(_)) => 0
+    :look_up(_) => :look_up
+    :watch(_) => :news
+    :command(:cancel(_)) => :cancellation
+    :command(_) => :other_change
   }
 }
 
-fn for_saved_batch(state: State, id: Id) -> Int {
+// A caller's four shares come to a quarter of the limit. The rest is for the plan, the change
+// that's running and the other callers.
+pub fn share_size() -> Int { (runtime.read(:memory_limit) else (1 << 30)) / 16 }
+
+// The most bytes that the reply can have.
+pub fn largest_reply(state: State, caller: Name, message: Message, quotas: Quotas) -> Int {
+  longest_line * (1 + most_lines(state, caller, message, quotas))
+}
+
+// The most lines that can follow its "OK".
+pub fn most_lines(state: State, caller: Name, message: Message, quotas: Quotas) -> Int {
+  match message {
+    :look_up(name) => lines_to_look_up(state, id_of(caller, name))
+    :watch(cursor) => {
+      page = state.numbers_after(caller, cursor, batches_per_page)
+      1 + lines_in_full(state, page) + page.size
+    }
+    :command(command) => most_lines_of_change(command, quotas)
+  }
+}
+
+// These go by the quotas, since other changes may fill the node before this one has its turn. No
+// route crosses a window twice, and no batch is listed twice.
+fn most_lines_of_change(command: Command, quotas: Quotas) -> Int {
+  outcomes = quotas.urgent.batches
+  match command {
+    :advertise(_, _) | :drop(_) => 0
+    :cancel(_) | :retime(_, _) => outcomes
+    :route(_, _) => outcomes + quotas.contacts
+    :ship(_, order) =>
+      1 + outcomes + min(order.piece_count() * quotas.contacts, quotas.hops_to_replan)
+  }
+}
+
+fn lines_to_look_up(state: State, id: Id) -> Int {
+  if state.shipments.get(id) is some(shipment) { return 1 + lines_in_full(state, shipment.pieces) }
+
   (_, batch) = state.find_batch(id) else return 0
-  per_line * batch.hops.size
+  1 + batch.hops.size
 }
 
-fn for_saved_shipment(state: State, id: Id) -> Int {
-  shipment = state.shipments.get(id) else return 0
-  lines = shipment.pieces.sum(number => 1 + state.read_batch(number, piece => piece.hops.size))
-  per_line * lines + left_for_canceling()
-}
-
-// Its routes aren't known yet. But none leaves a stop twice, and no batch is replanned twice.
-fn for_new_shipment(state: State, order: Order, quotas: Quotas) -> Int {
-  var stops = Set<Stop>()
-  for row in state.contacts.all() { stops.add(row.value().window.from) }
-
-  pieces = order.piece_count()
-  hops = min(pieces * stops.size, quotas.to_admit(order.request.priority).hops)
-  per_line * (pieces + hops + state.batches.size()) + left_for_canceling()
-}
-
-fn for_news(state: State, caller: Name, cursor: Int) -> Int {
-  page = state.numbers_after(caller, cursor, batches_per_page)
-  hops = page.sum(number => state.read_batch(number, batch => batch.hops.size))
-  has_piece = page.any(number => state.read_batch(number, batch => batch.piece is not none))
-  per_line * hops + if has_piece { left_for_canceling() } else { 0 }
+fn lines_in_full(state: State, numbers: [BatchNumber]) -> Int {
+  numbers.sum(number => 1 + state.read_batch(number, batch => batch.hops.size))
 }

@@ -2,6 +2,7 @@
 import server/saved_state
 import ./commands
 import ./expiry
+import ./memory
 import ./protocol
 import ./queries
 import ./quotas { Quotas }
@@ -44,11 +45,16 @@ pub fn Node.tidy_at(edit self, now: Time) {
 }
 
 fn Node.respond(self, edit state: State, caller: Name, line: Str) -> List<Text> {
-  match protocol.parse(line) {
+  message = protocol.parse(line)
+  most_lines = memory.most_lines(state, caller, message, @quotas)
+  lines = match message {
     :command(command) => commands.run(edit state, caller, command, @now, @notice, @quotas)
     :look_up(name) => queries.look_up(state, caller, name)
     :watch(cursor) => queries.news(state, caller, cursor)
   }
+
+  expect lines.size <= most_lines
+  lines
 }
 
 pub fn follows_rules(before: State, after: State) -> Bool {

@@ -13,6 +13,7 @@ import ./protocol { Command }
 import ./quotas { Quotas }
 import ./rejection { Rejection }
 import ./queries
+import ./shares
 import ./state { database }
 import ./units { Name, Notice, time_of }
 
@@ -79,21 +80,22 @@ fn respond(edit connection: listener.Connection, caller: Name, line: [u8], notic
   message = protocol.parse(line)
   sent = if message is :watch(cursor) { wait_for_news(edit connection, caller, cursor) } else { 0 }
 
-  // A reply is held until it's read, and a few bytes can ask for megabytes of hops.
-  connection.reserve_memory(memory.to_reserve(database.state(), caller, message, Quotas {}))
-  reply = ok(match message {
+  largest = memory.largest_reply(database.state(), caller, message, Quotas {})
+  hold = shares.wait_for_room(edit connection, caller, memory.kind_of(message), largest)
+  reply = match message {
     :command(command) => run_command(caller, command, notice)
-    :look_up(name) => queries.look_up(database.state(), caller, name)
-    :watch(cursor) => queries.news(database.state(), caller, cursor)
-  })
+    :look_up(name) => ok(queries.look_up(database.state(), caller, name))
+    :watch(cursor) => ok(queries.news(database.state(), caller, cursor))
+  }
 
+  hold.resize(reply.size)
   send_now(edit connection, reply[sent..])
 }
 
-fn run_command(caller: Name, command: Command, notice: Notice) -> List<Text> {
+fn run_command(caller: Name, command: Command, notice: Notice) -> Text {
   database.change(rules.no_caller(), (state, tx) => {
     if command is :cancel(_) | :drop(_) { tx.allow_when_full() }
-    commands.run(edit state, caller, command, time_of(tx.now), notice, Quotas {})
+    ok(commands.run(edit state, caller, command, time_of(tx.now), notice, Quotas {}))
   })
 }
 
@@ -133,10 +135,11 @@ fn has_free_place(caller: Name) -> Bool {
   slots.try_run(places, caller, () => {}) is not none
 }
 
+// Joining leaves no spare capacity, which a share wouldn't count.
 fn ok(take lines: List<Text>) -> Text {
-  var reply = "OK {lines.size}\n"
-  for line in take lines { reply.add("{line}\n") }
-  reply
+  lines.insert(0, "OK {lines.size}")
+  lines.push("")
+  lines.join("\n")
 }
 
 fn refuse(edit connection: listener.Connection, reason: Rejection) {
