@@ -25,6 +25,8 @@ fn Share.next(self) -> Ticket? {
 
 // Returns false if the reply has to wait, and then it keeps its place in line.
 fn Share.admit(edit self, ticket: Ticket, bytes: Int) -> Bool {
+  claim if result and bytes > small_reply { (old self).held.values().sum() < @size }
+
   @waiting.push_unique(ticket)
   if bytes > small_reply and @next() != ticket { return false }
 
