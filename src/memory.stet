@@ -21,9 +21,16 @@ pub fn kind_of(message: Message) -> Kind {
   }
 }
 
+fn limit() -> Int { runtime.read(:memory_limit) else (1 << 30) }  // A scene has none.
+
 // A caller's four shares come to a quarter of the limit. The rest is for the plan, the change
 // that's running and the other callers.
-pub fn share_size() -> Int { (runtime.read(:memory_limit) else (1 << 30)) / 16 }
+pub fn share_size() -> Int { limit() / 16 }
+
+// The runtime stops a large change at three quarters of the limit, so this leaves it a quarter.
+pub fn is_short_of(bytes: Int) -> Bool {
+  runtime.read(:memory) is some(in_use) and in_use + bytes > limit() / 2
+}
 
 // The most bytes that the reply can have.
 pub fn largest_reply(state: State, caller: Name, message: Message, quotas: Quotas) -> Int {

@@ -1,5 +1,7 @@
 import ./units { Priority }
 
+pub const connections_per_caller = 256
+
 // The most that the node holds, for all callers together. These bound the time and memory of one
 // request, so that a cancellation is never too large to carry out. Tests pass smaller ones.
 pub data Quotas {

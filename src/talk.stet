@@ -10,7 +10,7 @@ import server/slots
 import ./commands
 import ./memory
 import ./protocol { Command }
-import ./quotas { Quotas }
+import ./quotas { connections_per_caller, Quotas }
 import ./rejection { Rejection }
 import ./queries
 import ./shares
@@ -19,7 +19,7 @@ import ./units { Name, Notice, time_of }
 
 const max_line_size = 1_024
 const max_watch = 30s
-const places = slots.Limit { name: "signed-in connections", max_per_key: 256 }  // For each caller.
+const places = slots.Limit { name: "signed-in connections", max_per_key: connections_per_caller }
 
 pub const options: listener.Options = listener.Options {
   request_read_timeout: 30s,
@@ -88,7 +88,7 @@ fn respond(edit connection: listener.Connection, caller: Name, line: [u8], notic
     :watch(cursor) => ok(queries.news(database.state(), caller, cursor))
   }
 
-  hold.resize(reply.size)
+  hold.start_sending(reply.size)
   send_now(edit connection, reply[sent..])
 }
 

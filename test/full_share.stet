@@ -1,39 +1,63 @@
-// Bob leaves more replies unread than his shares hold. That holds up only his own large ones, which
-// are answered once he reads.
+// Bob leaves large replies unread. That holds up only his own large ones, which are answered once
+// he reads.
 import tasks
 import ./harness { confirm, flood, send_all, sign_in, with_empty_server }
 
 const epoch = 4_000_000_000_000
 const end = epoch + 1_000_000_000
-const hops = 70  // A reply is then over 9 MB, and a share is 8 MB.
-const line_count = 1 + 1_000 * (1 + hops)
 
 fn stop(i: Int) -> Text { i.zero_pad(32) }
-fn ship() -> Text { "SHIP large {stop(0)} {stop(hops)} 1000 normal 0 {end} 1" }
+
+// Its reply takes about 140 KB for each hop.
+fn ship(name: Str, hops: Int) -> Text { "SHIP {name} {stop(0)} {stop(hops)} 1000 normal 0 {end} 1" }
+
+fn book_large(hops: Int) {
+  send_all("bob", hops, i => "CONTACT {stop(i)} {stop(i)} {stop(i + 1)} {epoch} {end} 1000")
+  send_all("bob", 1, _ => "CONTACT spare sat home {epoch} {end} 1000")
+  send_all("bob", 1, _ => ship("large", hops))
+}
+
+fn fill_shares() {
+  book_large(hops: 70)
+  var bob = sign_in("bob"), clients = flood("bob", 255)
+
+  // Two replies fill a share, and the others wait behind them.
+  for i, edit client in clients[..9] {
+    client.send(if i % 2 == 0 { "BATCH large" } else { ship("large", hops: 70) })
+    client.close_sending_side()
+    _ = tasks.sleep(300ms)
+  }
+
+  since = Clock.monotonic()
+  confirm(bob.ask("CANCEL spare").is_empty(), "he can still cancel")
+  confirm(bob.ask("WATCH 0")[0] == "CURSOR 100", "he still gets his news")
+  confirm(bob.status_of("BATCH none") == "ERR missing", "a small reply doesn't wait")
+  clients.remove(8).reset()
+  _ = sign_in("bob")  // A connection that's reset as it waits frees its place.
+  confirm(Clock.monotonic() - since < 10s, "none of that waits for the unread replies")
+
+  tasks.each(edit clients[..8], (_, client) => {
+    confirm(client.reply_to("a held request").size == 71_001, "it gets its whole reply")
+  })
+}
+
+// The largest reply that a shipment can have would take over half of this node's memory.
+fn run_short() {
+  book_large(hops: 20)
+  var stalled = sign_in("bob"), shipper = sign_in("bob"), bob = sign_in("bob"), ann = sign_in("ann")
+  stalled.send_unread("BATCH large\n".repeat(10))
+  _ = tasks.sleep(2s)
+  shipper.send(ship("new", hops: 1))
+  _ = tasks.sleep(300ms)
+
+  confirm(ann.ask(ship("new", hops: 1)).size == 2_001, "another caller can ship")
+  confirm(bob.ask("CANCEL spare").is_empty(), "he can still cancel")
+  confirm(bob.status_of("BATCH new") == "ERR missing", "his shipment waits while memory is short")
+  for _ in 0..10 { _ = stalled.reply_to("BATCH large") }
+  confirm(shipper.reply_to("SHIP new").size == 2_001, "it's booked once he has read")
+}
 
 fn main() {
-  with_empty_server("128M", () => {
-    send_all("bob", hops + 1, i => "CONTACT {stop(i)} {stop(i)} {stop(i + 1)} {epoch} {end} 1000")
-    var bob = sign_in("bob"), clients = flood("bob", 255)
-    _ = bob.ask(ship())
-
-    // The first two fill a share each, and the others wait behind them.
-    for i, edit client in clients[..7] {
-      client.send(if i % 2 == 0 { "BATCH large" } else { ship() })
-      client.close_sending_side()
-      _ = tasks.sleep(300ms)
-    }
-
-    since = Clock.monotonic()
-    confirm(bob.ask("CANCEL {stop(hops)}").is_empty(), "he can still cancel")
-    confirm(bob.ask("WATCH 0")[0] == "CURSOR 100", "he still gets his news")
-    confirm(bob.status_of("BATCH none") == "ERR missing", "a small reply doesn't wait")
-    clients.remove(6).reset()
-    _ = sign_in("bob")  // A connection that's reset as it waits frees its place.
-    confirm(Clock.monotonic() - since < 10s, "none of that waits for the unread replies")
-
-    tasks.each(edit clients[..6], (_, client) => {
-      confirm(client.reply_to("a held request").size == line_count, "it gets its whole reply")
-    })
-  })
+  with_empty_server("256M", fill_shares)
+  with_empty_server("64M", run_short)
 }
