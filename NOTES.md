@@ -17,6 +17,9 @@ None.
 11. Every rule for a batch holds for each piece.
 12. A caller that doesn't read its shipments' replies can't stop a cancellation.
 13. A correction that's refused changes nothing for anybody, and README.md gives each reason for a refusal.
+14. While the node has memory and disk to spare, every request from a caller that reads its replies is answered, even if it has closed its sending side.
+15. Once a change is saved, neither its reply nor the news of it waits for any later request.
+16. With the memory that README.md advises, one caller's unread replies, of any kind, can't stop another caller from canceling, correcting or hearing of its batches.
 
 ## Other rules
 - A hop takes its bytes divided by the window's rate, rounded up to a millisecond. A signal's travel time isn't counted, and a stop can hold any amount of waiting data.
@@ -40,5 +43,7 @@ None.
 - Pieces are as old as their shipment, the lower number first.
 - A `SHIP` is a repeat only if all its words are the same, even if another `piece` would cut it the same way.
 - A connection that its caller closes with a request outstanding looks like one that has only closed its sending side, so it keeps its place until that's answered. If the caller has no free place, a waiting `WATCH` finds out by sending its reply's `OK` ahead of the rest, and a closed connection's place is then free within about 0.2 s. A change that's in line for its turn keeps its place until it's done, even after a reset.
+- If a reply can't be sent, as when its caller has closed the whole connection, the lines after that request aren't run.
+- Changes that overlap on different connections may take their turns in either order, even if one caller sent both.
 - A name can't be used for something different until the node has forgotten it. So a window that's restored, or has other stops or another rate, needs a new name, and the old one has to be canceled.
 - The node forgets a batch a day after its arrival, or a day after its deadline if it's undeliverable. It forgets a shipment whole, once that's true of every piece. It forgets a window a day after its cancellation or its end as last corrected, once the batches that crossed it are forgotten. Until then, they all count toward the quotas.

@@ -101,20 +101,31 @@ A request is one line of words. The reply is `OK n` followed by n lines, or `ERR
 - Times are milliseconds since 1970 in UTC, up to the year 9999. A rate is 1 to 10^12 bytes a second, and a batch, a shipment or a piece is 1 to 10^15 bytes. A shipment has at most 1,000 pieces. A priority is `bulk`, `normal` or `urgent`.
 - A hop may depart exactly at the horizon. With no notice, that's before the reply can reach whoever sends the batch.
 - After `ERR down` or no reply, a write may or may not have happened, and it's safe to send again. A repeat doesn't list the replanned batches again, but their owners still hear through `WATCH`.
-- The server closes the connection after a failed sign-in, `ERR down`, a line that isn't a command or is over 1,024 bytes, or a minute of silence. While memory is short, a correction or a request that would list many hops, or anything of a shipment, waits for it, and the connection is closed if that takes too long or the caller stops reading.
+- A caller may send several requests without waiting, and may close its sending side once it has. Each reply is sent as soon as it's ready, in order, and a write's only once it's saved. `BATCH` and `WATCH` answer from what's saved, and don't wait for other changes.
+- The server closes the connection after a failed sign-in, `ERR busy`, `ERR down`, a line that isn't a command or is over 1,024 bytes, a minute of silence, or a minute in which the caller reads none of a reply. Its later lines aren't run. A connection frees its place among the 256 however it ends.
 
 ## Limits
 - The node holds 10,000 windows. It admits a bulk or normal batch up to 10,000 batches and 100,000 hops, and an urgent one up to 11,000 and 110,000. These count every batch, of any caller and priority, and nothing is thrown out to make room.
 - Replanning may take the node up to 200,000 hops, which can use up the room for urgent batches. Past that, a batch is reported as undeliverable with `full`, though it had a route.
 - A batch crosses each hop whole, in one unbroken stretch of one window. So it can be undeliverable even though several gaps would hold it between them.
 - Overlapping windows are separate channels, so a station has to offer each moment of a dish only once.
-- A reply about a shipment or a correction is built only if there's memory for it with a quarter of the memory limit (`STET_MEMORY`) to spare, up to 256 MB. That's what unread ones leave for a cancellation. One that replans a full node takes over 100 MB, so give such a node 1 GB. Replies about plain batches leave no such margin, so unread ones on thousands of connections can still cut a cancellation off.
-- Callers are trusted. Each may name any stop and priority, and none has a share of its own, so one can fill the node for all.
+- Callers are trusted. Each may name any stop and priority, and none has a quota of its own, so one can fill the node for all.
 - A new window rescues no undeliverable batch. Its owner can ask again under a new name, from the stop that the report gives, and ready once any hops that it kept have ended.
 - To clear up after a caller that's gone, restart the node with a new token for that name. Then sign in with it, cancel its windows and drop its batches.
 - The clock is believed, so keep it synchronized. If it's set back, a batch that has arrived can be replanned or reported as undeliverable. If it jumps ahead, routes that are still to come can be forgotten for good.
 
 With two weeks of passes filling the node, a route takes a few milliseconds plus the write to disk, a cancellation that moves 550 batches takes about 0.2 s, and one that strands all 10,000 takes about 4 s. One that moves 11,000 batches of ten hops each takes about 10 s, and a correction that moves as many takes no longer. A shipment of 1,000 pieces takes under half a second, or about 3 s if it displaces 10,000 batches of ten hops. Other writes wait meanwhile. On a chain of 10,000 stops, one cancellation (slow/long_chain.stet), correction or route that displaces every batch has held them up for 20 seconds to 2 minutes, depending on the machine and its load. Nothing limits that time.
+
+### Memory and unread replies
+**Give a full node `STET_MEMORY=1G`.** One caller's unread replies, of any kind, then can't stop another from canceling, correcting or hearing of its batches. They can hold about 430 MB, and the plan and the largest cancellation need about 220 MB. A smaller plan needs less, and an idle node books 1,000 one-hop pieces at 64M.
+
+A reply is held in memory until it's read. So each caller has four *shares*, each a sixteenth of the memory limit: one for its replies to `BATCH`, one for `WATCH`, one for `CANCEL`, and one for its other changes.
+- A request waits while its share is full, behind only that caller's earlier requests, and for as long as they take. Once there's any room, it goes ahead however large its reply is.
+- A small reply never waits. That's one that can't be over a 256th of a share, which is about 1,500 lines at 1G, so it includes every `CONTACT` and `DROP`.
+- Until it's done, a change counts as the largest reply that it could have: 2 MB for `CANCEL` or `RETIME`, 4 MB for `ROUTE`, and up to 35 MB for `SHIP`. That limits how many of one caller's changes are in line at once, and so how many can share a write to disk.
+- Memory is *short* if a reply could take what's in use past half of the limit. Unless it's small or a cancellation's, its request then also waits until the caller has read its other large replies.
+
+**If several callers stop reading at once,** each can fill its own shares, and can hold a few large replies even while memory is short. Together they can use up the memory, and so can one caller on a node that has less than its plan needs. Near three quarters of the limit, a write that adds data gets `ERR down`, and any caller's request that needs much memory, even a `CANCEL`, is cut off with no reply. A connection that isn't reading may then be closed after 2 s. That lasts until those callers read or their connections end, which can take many minutes, since each waiting request takes the room of one that was closed.
 
 ## What's proved
 A route is saved twice: its batch lists the hops, and each window lists what's booked on it. **The two always agree,** on the batch's size and priority too. Every change has to keep that true, including any that's added later (`State.rules`).
@@ -156,12 +167,14 @@ Also:
 - **The step that plans one batch picks the earliest way,** given the room at its turn, and displaces no higher a priority than it has to (`Planner.route`). That every piece and replanned batch ends up with that step's route is only tested.
 - Every batch that changes is marked as news. That `WATCH` then reports it is only tested.
 - `DROP` removes the batch or shipment that it names, and changes no other batch.
+- Each reply on a signed-in connection has been handed to the network before its next request is read (`serve` in src/talk.stet).
 - The regular clean-up keeps a batch for a day after its last hop, and an undeliverable one for a day after its deadline.
 
 ### Where the proofs stop
 - **What a reply says is mostly only tested.** The proofs say that it has an outcome for each replanned batch, and that an outcome or a summary begins with the right word. They don't cover the rest of those lines, or that `ROUTE`, `SHIP` and `BATCH` send back the route that's saved.
 - They begin once a request has been read. That a command gets the caller's words, the clock and `--notice`, and that a caller can name only what's its own, is tested.
 - They count the notice from the start of a change, and don't say that anyone hears of it in time.
+- Of memory, they say only that a full share admits no large reply (`Share.admit`). That every request is answered, and that unread replies stop nobody else, is tested.
 - They don't say that `CONTACT`, or a repeated `ROUTE` or `CANCEL`, leaves every batch as it was. That's tested.
 - They let any change add, cancel or forget a window, if every route stays valid. That a window is open from its `CONTACT` until its owner cancels it, and is kept for a day after it ends, is tested.
 - They let any batch be turned away as `full`. That this happens only at a quota, and for an urgent batch only at its higher ones, is tested.
@@ -182,5 +195,7 @@ A slow model of the spec (src/model.tests) judges random requests from three cal
 
 Other tests cover parsing, sign-in, a bad or changed `--notice`, the limits for new batches and shipments at their real sizes, waiting in `WATCH` and its pages, callers that race or don't read their replies, and that a confirmed write survives a crash, a power failure or a failing disk, none of which leaves part of a shipment or of a correction.
 
+Scripts on the built server cover callers that close their sending side, replies and news during slow changes, the limit of 256 connections, and each kind of reply left unread on a full node at 1G. Several callers that stop reading at once have only been tried by hand.
+
 ## The code
-**talk** handles a connection, **protocol** parses its lines, and **commands**, **queries** and **reports** answer them, once there's the **memory**. **planner** books routes, and replans the batches in its **backlog**. **search** finds the earliest path in a working copy of the contacts (**network**), **paths** picks one as early that displaces no higher a priority than it has to, and **sparing** steers it around the batches that it can do without. **contacts**, **batches** and **shipments** have the rules for one of each, and **state** has the stored tables. **ways** defines the terms that the claims use, and src/proofs has lemmas.
+**talk** handles a connection, **protocol** parses its lines, and **commands**, **queries** and **reports** answer them, once the caller's **shares** have room for the **memory** that a reply may take. **planner** books routes, and replans the batches in its **backlog**. **search** finds the earliest path in a working copy of the contacts (**network**), **paths** picks one as early that displaces no higher a priority than it has to, and **sparing** steers it around the batches that it can do without. **contacts**, **batches** and **shipments** have the rules for one of each, and **state** has the stored tables. **ways** defines the terms that the claims use, and src/proofs has lemmas.
