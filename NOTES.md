@@ -12,38 +12,30 @@ None.
 6. What the node has confirmed survives a crash.
 7. No hop is booked, moved or displaced with less than the notice, apart from those that a cancellation cuts off.
 8. An urgent batch is refused as `full` only at its own, higher limits.
-9. A shipment is booked whole or not at all, even across a crash. One that's refused changes nothing for anybody.
-10. While the node knows a shipment, its pieces add up to exactly its bytes, and it's called `COMPLETE` only if every piece has a valid route.
+9. A new batch, a shipment or a correction that's refused changes nothing for anybody. README.md gives each reason for refusing a correction.
+10. A shipment is booked whole or not at all, even across a crash. While the node knows it, its pieces add up to exactly its bytes, and it's called `COMPLETE` only if every piece has a valid route.
 11. Every rule for a batch holds for each piece.
-12. A caller that doesn't read its shipments' replies can't stop a cancellation.
-13. A correction that's refused changes nothing for anybody, and README.md gives each reason for a refusal.
-14. While the node has memory and disk to spare, every request from a caller that reads its replies is answered, even if it has closed its sending side.
-15. Once a change is saved, neither its reply nor the news of it waits for any later request.
-16. With the memory that README.md advises, one caller's unread replies, of any kind, can't stop another caller from canceling, correcting or hearing of its batches.
+12. While the node has memory and disk to spare, every request from a caller that reads its replies is answered, even if it has closed its sending side.
+13. Once a change is saved, neither its reply nor the news of it waits for any later request.
+14. With the memory that README.md advises, one caller's unread replies, of any kind, can't stop another caller from canceling, correcting or hearing of its batches. Those about its shipments can't stop its own cancellations either.
 
 ## Other rules
 - A hop takes its bytes divided by the window's rate, rounded up to a millisecond. A signal's travel time isn't counted, and a stop can hold any amount of waiting data.
-- The node goes by its own clock, and assumes that batches move as planned. A change's horizon is the clock plus the notice. No hop is planned to depart before it, and a booked hop that departs before it counts as begun.
-- A window that has already ended is refused, and so is a correction to times that have. That, canceling and forgetting go by the clock, and not by the horizon.
-- A hop that has begun is never displaced. If its window is canceled before it finishes, the batch loses it and all its later hops, however soon they depart. The whole batch is sent again from the stop that it was leaving.
-- A correction changes only a window's times. A batch with a hop there that isn't wholly within them gives up all the hops that it hasn't begun, on any window, and is replanned.
-- A correction never takes a hop that has begun. A station whose pass ends in the middle of one cancels the window.
+- The node assumes that batches move as planned.
+- A new window that has already ended is refused. That, canceling and forgetting go by the node's clock, and not by the horizon.
 - A window that has ended can still be corrected to end later, until it's forgotten.
-- A replanned batch keeps the hops that it has begun, and goes on from where they end, even if it's then undeliverable.
-- Batches are replanned from the highest priority down, and the oldest first within a priority. A replanned batch may displace lower ones in turn, and those are listed too.
-- A higher priority takes its earliest arrival even if that makes a lower one undeliverable. It displaces nobody if a free route arrives as early, and only bulk if that's enough.
+- A replanned batch goes on from where the hops that it keeps end. If a cancellation cuts off a hop that's under way, the whole batch is sent again from the stop that it was leaving.
+- Batches are replanned from the highest priority down, and the oldest first within a priority. Pieces are as old as their shipment, the lower number first. A replanned batch may displace lower ones in turn, and those are listed too.
+- A higher priority takes its earliest arrival even if that makes a lower one undeliverable.
 - No batch is displaced that the route could do without, given the room of the others that it displaces. Normal batches are spared before bulk. A way that would spare one is passed over only if it's over the quota of hops.
 - On each hop, a route takes free room on any window between those two stops if that doesn't delay its next hop, going by the room that there was before it displaced anyone.
-- Room that's freed, or gained by a correction, doesn't move the batches that already have routes.
+- Room that's freed doesn't move the batches that already have routes.
 - An undeliverable batch is replanned only if it loses a hop that it kept: to a cancellation, or after a restart with a shorter notice, to a correction or a higher priority.
-- A new batch's hops are counted against its priority's limit before it displaces anyone. Nothing is thrown out to make room, and it isn't offered a later route with fewer hops.
-- Replanning may use up the room for urgent batches, since saving a booked batch comes first.
-- A new batch that can't be delivered isn't kept, and displaces nobody.
-- A shipment's pieces are booked in order, all by one horizon, and the batches that they displace are replanned after the last. So a piece finds free the room that an earlier piece's displaced batches gave up, and their lost hops don't count against its limit.
-- Pieces are as old as their shipment, the lower number first.
+- A new batch's hops are counted against its priority's limit before it displaces anyone, and it isn't offered a later route with fewer hops.
+- A piece finds free the room that an earlier piece's displaced batches gave up, and their lost hops don't count against its limit.
 - A `SHIP` is a repeat only if all its words are the same, even if another `piece` would cut it the same way.
 - A connection that its caller closes with a request outstanding looks like one that has only closed its sending side, so it keeps its place until that's answered. If the caller has no free place, a waiting `WATCH` finds out by sending its reply's `OK` ahead of the rest, and a closed connection's place is then free within about 0.2 s. A change that's in line for its turn keeps its place until it's done, even after a reset.
 - If a reply can't be sent, as when its caller has closed the whole connection, the lines after that request aren't run.
 - Changes that overlap on different connections may take their turns in either order, even if one caller sent both.
 - A name can't be used for something different until the node has forgotten it. So a window that's restored, or has other stops or another rate, needs a new name, and the old one has to be canceled.
-- The node forgets a batch a day after its arrival, or a day after its deadline if it's undeliverable. It forgets a shipment whole, once that's true of every piece. It forgets a window a day after its cancellation or its end as last corrected, once the batches that crossed it are forgotten. Until then, they all count toward the quotas.
+- The node forgets a batch a day after its arrival, or a day after its deadline if it's undeliverable. It forgets a window a day after its cancellation or its end, once the batches that crossed it are forgotten. Until then, they all count toward the quotas.
