@@ -1,5 +1,8 @@
 // These tests run the real main on a simulated network, disk and clock.
+import json
+import net
 import tasks
+import server/listener
 import server/scenarios { checkpoint, power_loss, send_sigterm, start, write_bytes }
 
 with scenarios
@@ -416,5 +419,122 @@ test "of the connections that race for a caller's last place, one gets it" {
     for i in 0..254 { sign_in("ops-{i}", "ops") }
     replies = tasks.map(["a", "b", "c"], name => send(name, "AUTH token-for-ops-0000"))
     expect replies.sorted() == ["ERR busy", "ERR busy", "OK 0"]
+  })
+}
+
+// Starts the server with these options, and signs ann in.
+fn with_ann(options: [Str] = [], scenario: fn()) {
+  settings = ["TOKENS=ann:token-for-ann-0000,bob:token-for-bob-0000", "--listen", "127.0.0.1:8090"]
+  scenarios.run(main, settings: settings + options, () => {
+    sign_in("ann", "ann")
+    scenario()
+  })
+}
+
+fn contact_p(rate: Int = 1_000) -> Text { "CONTACT p sat gs {at(0)} {at(1_000_000)} {rate}" }
+
+fn route_a_on_p() -> Text {
+  "OK 2\nROUTED ann/a {at(1)}\nHOP ann/p sat gs {at(0)} {at(1)}"
+}
+
+fn book_a_on_p() {
+  expect send("ann", contact_p()) == "OK 0"
+  expect send("ann", "ROUTE a sat gs 1000 normal 0 {at(1_000_000)}") == route_a_on_p()
+}
+
+// Signs in on a new connection, sends these bytes in one write, and closes the sending side.
+// Returns all that the server sends from then until it closes the connection.
+fn send_and_half_close(caller: Str, bytes: Str) -> Text {
+  socket = net.connect("127.0.0.1", scenarios.port)
+  var connection = listener.wrap_outgoing(socket.id(), 1m), received = ""
+  connection.send("AUTH token-for-{caller}-0000\n")
+  expect connection.read_line(1_024) == "OK 0"
+
+  connection.send(bytes)
+  Net.shutdown(socket)
+  loop {
+    part = connection.read_some(1_024) catch :closed { return received }
+    received.add(part.utf8_lossy())
+  }
+}
+
+data CanceledWindow is json.Json { withdrawn_at: Int }
+
+// What the node's clock said as it canceled the first window.
+fn time_of_cancellation() -> Int {
+  json.decode<CanceledWindow>(scenarios.stored_rows("contacts")[0].value).withdrawn_at
+}
+
+test "a cancellation's new route departs exactly the notice after it starts" {
+  with_ann(["--notice", "30000"], () => {
+    book_a_on_p()
+    expect send("ann", "CONTACT q sat gs 0 {at(1_000_000)} 1000") == "OK 0"
+
+    sent_at = checkpoint().at
+    reply = send("ann", "CANCEL p")
+    now = time_of_cancellation()
+    expect sent_at <= now <= sent_at + 10
+    expect reply == "OK 1\nROUTED ann/a {now + 31_000}"
+    expect send("ann", "BATCH a")
+      == "OK 2\nROUTED ann/a {now + 31_000}\nHOP ann/q sat gs {now + 30_000} {now + 31_000}"
+  })
+}
+
+test "extra spaces, tabs and a carriage return don't change a request" {
+  with_ann(() => {
+    expect send("ann", "  CONTACT p\tsat  gs {at(0)} {at(1_000_000)} 1000 \r") == "OK 0"
+    expect send("ann", contact_p()) == "OK 0"
+    expect send("ann", contact_p(rate: 1)) == "ERR exists"
+  })
+}
+
+test "a line may have 1,024 bytes, and a longer one closes the connection" {
+  with_ann(() => {
+    expect send("ann", "BATCH a".pad_end(1_024)) == "ERR missing"
+    reply = write_bytes("ann", "{"BATCH a".pad_end(1_025)}\n", 1s)
+    expect reply.bytes() == "" and reply.is_closed()
+  })
+}
+
+test "a last line that has no newline isn't run" {
+  with_ann(() => {
+    expect send_and_half_close("ann", "{contact_p()}\nCANCEL p") == "OK 0\n"
+    sign_in("again", "ann")
+    expect send("again", contact_p()) == "OK 0"
+  })
+}
+
+test "a connection can't sign in a second time" {
+  with_ann(() => {
+    reply = write_bytes("ann", "AUTH token-for-bob-0000\n", 1s)
+    expect reply.bytes() == "ERR unknown\n" and reply.is_closed()
+  })
+}
+
+test "a second server can't open the same data, and the first carries on" {
+  with_ann(() => {
+    book_a_on_p()
+    expect scenarios.run_command("--listen 127.0.0.1:8091").exit_code == 3
+    expect send("ann", "BATCH a") == route_a_on_p()
+  })
+}
+
+test "a caller's new token takes over what the old one made" {
+  with_ann(() => {
+    book_a_on_p()
+    start(["TOKENS=ann:new-token-for-ann-0000"])
+    expect send("old", "AUTH token-for-ann-0000") == "ERR auth"
+    expect send("new", "AUTH new-token-for-ann-0000") == "OK 0"
+    expect send("new", "CANCEL p") == "OK 1\nUNDELIVERABLE ann/a sat"
+    expect send("new", "DROP a") == "OK 0"
+  })
+}
+
+test "a half-closed watch in its caller's last place gets its whole reply, and so does the next line" {
+  with_ann(() => {
+    for i in 0..255 { sign_in("bob-{i}", "bob") }
+    since = checkpoint()
+    expect send_and_half_close("bob", "WATCH 0\nBATCH none\n") == "OK 1\nCURSOR 0\nERR missing\n"
+    expect 30_000 <= checkpoint().at - since.at < 31_000
   })
 }
