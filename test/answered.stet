@@ -1,10 +1,8 @@
 // A node with memory to spare answers each correction and shipment.
 import ./harness { confirm, flood, send_all, sign_in, with_empty_server }
+import ./requests { contact, end, epoch, ship }
 
-const epoch = 4_000_000_000_000
-const end = epoch + 1_000_000_000
-
-fn window(k: Int) -> Text { "CONTACT p{k} sat gs {epoch} {epoch + 60_000} 1000" }
+fn window(k: Int) -> Text { contact("p{k}", "sat", "gs", closes: epoch + 60_000) }
 
 // Sends 100 requests at once, each on a connection that then closes its sending side.
 fn ask_half_closed(request: fn(Int) -> Text) -> List<List<Text>> {
@@ -37,10 +35,10 @@ fn ship_half_closed() {
 }
 
 fn ship_on_idle_node() {
-  send_all("ann", 120, i => "CONTACT p{i} sat{i} gs {epoch} {end} 1000")
+  send_all("ann", 120, i => contact("p{i}", "sat{i}", "gs"))
   var ann = sign_in("ann")
   asked_at = Clock.monotonic()
-  lines = ann.ask("SHIP o sat0 gs 1000 normal 0 {end} 1")
+  lines = ann.ask(ship("o", "sat0", "gs", pieces: 1_000))
   confirm(lines.size == 2_001 and lines[0] == "COMPLETE ann/o {epoch + 1_000}", "it's booked")
   confirm(Clock.monotonic() - asked_at < 10s, "it doesn't wait for memory")
 }

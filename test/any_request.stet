@@ -4,9 +4,8 @@
 import random
 import tasks
 import ./harness { confirm, send_all, sign_in, with_empty_server }
+import ./requests { advertise_chain, contact, end, epoch, long_name, route, ship, short_name }
 
-const epoch = 4_000_000_000_000
-const end = epoch + 1_000_000_000
 const callers: List<Text> = ["ann", "bob", "cy"]
 const request_count = 180
 
@@ -23,17 +22,16 @@ table Kind      | is_read: Bool | lines: Int {
   watch         | true          | 1_102
 }
 
-fn stop(i: Int) -> Text { i.zero_pad(32) }
-fn ship_large() -> Text { "SHIP large {stop(0)} {stop(10)} 1000 normal 0 {end} 1" }
+fn ship_large() -> Text { ship("large", long_name(0), long_name(10), pieces: 1_000) }
 
 // Each request has a window and a shipment of its own, so the order of the changes doesn't matter.
 fn request(kind: Kind, k: Int) -> Text {
   match kind {
-    :advertise => "CONTACT new{k} moon home {epoch} {end} 1000"
+    :advertise => contact("new{k}", "moon", "home")
     :cancel => "CANCEL w{k}"
     :retime => "RETIME w{k} {epoch + 100} {end}"
-    :route => "ROUTE new{k} sat{k} home 1 normal 0 {end}"
-    :ship => "SHIP new{k} sat{k} home 3 normal 0 {end} 1"
+    :route => route("new{k}", "sat{k}", "home", "normal")
+    :ship => ship("new{k}", "sat{k}", "home", pieces: 3)
     :ship_again => ship_large()
     :drop => "DROP s{k}"
     :look_up => "BATCH s{k}"
@@ -43,19 +41,20 @@ fn request(kind: Kind, k: Int) -> Text {
 }
 
 fn fill_node() {
-  send_all("ann", 10, i => "CONTACT {stop(i)} {stop(i)} {stop(i + 1)} {epoch} {end} 1000")
+  advertise_chain("ann", 10, long_name)
   for first, caller in callers {
     var client = sign_in(caller)
     _ = client.ask(ship_large())
     for k in first..request_count by callers.size {
-      _ = client.ask("CONTACT w{k} sat{k} home {epoch} {end} 1000")
-      _ = client.ask("SHIP s{k} sat{k} home 3 normal 0 {end} 1")
+      _ = client.ask(contact("w{k}", "sat{k}", "home"))
+      _ = client.ask(ship("s{k}", "sat{k}", "home", pieces: 3))
     }
   }
 
-  send_all("ann", 1, _ => "CONTACT slow z0 gs {epoch} {end} 1000")
-  send_all("ann", 5, k => "SHIP slow{k} z0 gs 1000 normal 0 {end} 1")
-  send_all("ann", 9_000, i => "CONTACT z{i} z{i} z{i + 1} {epoch} {end} 1000")
+  // Canceling this window is slow, since each piece then searches the whole chain.
+  send_all("ann", 1, _ => contact("slow", short_name(0), "gs"))
+  send_all("ann", 5, k => ship("slow{k}", short_name(0), "gs", pieces: 1_000))
+  advertise_chain("ann", 9_000, short_name)
 }
 
 fn is_still_canceling() -> Bool {

@@ -1,6 +1,7 @@
 // A caller may have 256 connections signed in, and each frees its place however it ends.
 import tasks
 import ./harness { Client, confirm, connect, flood, sign_in, try_sign_in, with_empty_server }
+import ./requests { contact, route }
 
 type Ending =
   | closed
@@ -10,7 +11,7 @@ type Ending =
   | unknown_command
   | long_line
 
-fn end(take client: Client, ending: Ending) {
+fn end_connection(take client: Client, ending: Ending) {
   match ending {
     :closed => client.close()
     :reset => client.reset()
@@ -38,7 +39,7 @@ fn start_watching(edit client: Client) {
 
 fn refuse_one_more(edit signed_in: Client) {
   var extra = connect(), stranger = connect()
-  status = extra.status_of("AUTH token-for-bob-0000\nCONTACT p sat gs 0 4000000000000 1000")
+  status = extra.status_of("AUTH token-for-bob-0000\n{contact("p", "sat", "gs")}")
   confirm(status == "ERR busy" and extra.is_closed(), "one more connection is refused")
   confirm(signed_in.status_of("CANCEL p") == "ERR missing", "its later line isn't run")
   confirm(try_sign_in("ann") is not none, "another caller can sign in")
@@ -51,9 +52,9 @@ fn watch_half_closed(edit watcher: Client, edit sender: Client) {
   _ = tasks.sleep(1s)
   confirm(try_sign_in("bob") is none, "a connection that's still reading keeps its place")
 
-  _ = sender.ask("CONTACT p sat gs 4000000000000 4000000060000 1000")
-  route = sender.ask("ROUTE b sat gs 1 bulk 0 4000000060000")
-  confirm(watcher.reply_to("WATCH 0") == ["CURSOR 1"] + route, "it gets its news")
+  _ = sender.ask(contact("p", "sat", "gs"))
+  booked = sender.ask(route("b", "sat", "gs"))
+  confirm(watcher.reply_to("WATCH 0") == ["CURSOR 1"] + booked, "it gets its news")
 }
 
 fn main() {
@@ -61,7 +62,7 @@ fn main() {
     var clients = flood("bob", 256)
     refuse_one_more(edit clients[0])
     for ending in Ending.all {
-      end(clients.remove(0), ending)
+      end_connection(clients.remove(0), ending)
       ended_at = Clock.monotonic()
       clients.push(sign_in("bob"))
       confirm(Clock.monotonic() - ended_at < 10s, "a place is soon free after {ending.name}")

@@ -2,8 +2,8 @@
 // it cancels a station's link, restarts the server, and checks every route.
 import random
 import ./harness { confirm, send_all, sign_in, with_server }
+import ./requests { epoch }
 
-const epoch = 4_000_000_000_000
 const two_weeks = 14 * 86_400_000
 const rate = 10_000_000
 const bytes = 500_000_000
@@ -28,14 +28,14 @@ fn batch(i: Int) -> Text {
 fn number(word: Str) -> Int { word.to_int() else panic("{word} isn't a number") }
 
 fn check_routes() {
-  var client = sign_in("ops"), slots = List<(Text, Int, Int)>()
+  var client = sign_in("bob"), slots = List<(Text, Int, Int)>()
   for i in 0..10_000 {
     lines = client.ask("BATCH b{i}")
     confirm(lines[0].starts_with("ROUTED"), "every batch has a route")
     var stop: Text = "sat{i / 1_000}", time = epoch
     for line in lines[1..] {
       [_, contact, from, to, depart, arrive] = line.words().list() else panic("{line} isn't a hop")
-      confirm(contact != "oslo/c0", "no route uses the canceled link")
+      confirm(contact != "ann/c0", "no route uses the canceled link")
       confirm(from == stop and number(depart) >= time, "a batch leaves only once it has arrived")
       confirm((number(arrive) - number(depart)) * rate >= bytes * 1_000, "a slot is long enough")
       slots.push((contact, number(depart), number(arrive)))
@@ -54,9 +54,9 @@ fn check_routes() {
 
 fn main() {
   with_server(() => {
-    send_all("oslo", 10_000, window)
-    send_all("ops", 10_000, batch)
-    var station = sign_in("oslo")
+    send_all("ann", 10_000, window)
+    send_all("bob", 10_000, batch)
+    var station = sign_in("ann")
     confirm(station.ask("CANCEL c0").size > 100, "the cancellation moves many batches")
   })
 

@@ -2,19 +2,17 @@
 // he reads.
 import tasks
 import ./harness { confirm, flood, send_all, sign_in, with_empty_server }
-
-const epoch = 4_000_000_000_000
-const end = epoch + 1_000_000_000
-
-fn stop(i: Int) -> Text { i.zero_pad(32) }
+import ./requests { advertise_chain, contact, long_name, ship }
 
 // Its reply takes about 140 KB for each hop.
-fn ship(name: Str, hops: Int) -> Text { "SHIP {name} {stop(0)} {stop(hops)} 1000 normal 0 {end} 1" }
+fn shipment(name: Str, hops: Int) -> Text {
+  ship(name, long_name(0), long_name(hops), pieces: 1_000)
+}
 
 fn book_large(hops: Int) {
-  send_all("bob", hops, i => "CONTACT {stop(i)} {stop(i)} {stop(i + 1)} {epoch} {end} 1000")
-  send_all("bob", 1, _ => "CONTACT spare sat home {epoch} {end} 1000")
-  send_all("bob", 1, _ => ship("large", hops))
+  advertise_chain("bob", hops, long_name)
+  send_all("bob", 1, _ => contact("spare", "sat", "home"))
+  send_all("bob", 1, _ => shipment("large", hops))
 }
 
 fn fill_shares() {
@@ -23,7 +21,7 @@ fn fill_shares() {
 
   // Two replies fill a share, and the others wait behind them.
   for i, edit client in clients[..9] {
-    client.send(if i % 2 == 0 { "BATCH large" } else { ship("large", hops: 70) })
+    client.send(if i % 2 == 0 { "BATCH large" } else { shipment("large", hops: 70) })
     client.close_sending_side()
     _ = tasks.sleep(300ms)
   }
@@ -47,10 +45,10 @@ fn run_short() {
   var stalled = sign_in("bob"), shipper = sign_in("bob"), bob = sign_in("bob"), ann = sign_in("ann")
   stalled.send_unread("BATCH large\n".repeat(10))
   _ = tasks.sleep(2s)
-  shipper.send(ship("new", hops: 1))
+  shipper.send(shipment("new", hops: 1))
   _ = tasks.sleep(300ms)
 
-  confirm(ann.ask(ship("new", hops: 1)).size == 2_001, "another caller can ship")
+  confirm(ann.ask(shipment("new", hops: 1)).size == 2_001, "another caller can ship")
   confirm(bob.ask("CANCEL spare").is_empty(), "he can still cancel")
   confirm(bob.status_of("BATCH new") == "ERR missing", "his shipment waits while memory is short")
   for _ in 0..10 { _ = stalled.reply_to("BATCH large") }

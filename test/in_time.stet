@@ -3,9 +3,7 @@
 // next is saved. A notice that covers one change is then enough.
 import tasks
 import ./harness { confirm, flood, send_all, sign_in, with_empty_server }
-
-const epoch = 4_000_000_000_000
-const end = epoch + 1_000_000_000
+import ./requests { advertise_chain, contact, end, epoch, ship, short_name }
 
 fn owner(k: Int) -> Str {
   if k == 0 { "bob" } else { "cy" }
@@ -14,16 +12,16 @@ fn owner(k: Int) -> Str {
 // The chain makes each search slow, once a shipment has lost its direct window.
 fn build_slow_network(shipments: Int, pieces: Int) {
   now = Clock.now().ms()
-  send_all("ann", 9_000, i => "CONTACT z{i} z{i} z{i + 1} {now} {end} 1000")
+  advertise_chain("ann", 9_000, short_name, opens: now)
   var ann = sign_in("ann")
   for k in 0..shipments {
     var peer = sign_in(owner(k))
-    _ = ann.ask("CONTACT d{k} a{k} gs {now + 600_000} {end} 1000")
-    _ = peer.ask("SHIP o{k} a{k} gs {pieces} normal 0 {end} 1")
-    _ = ann.ask("CONTACT e{k} a{k} z0 {now} {end} 1000")
+    _ = ann.ask(contact("d{k}", "a{k}", "gs", opens: now + 600_000))
+    _ = peer.ask(ship("o{k}", "a{k}", "gs", pieces))
+    _ = ann.ask(contact("e{k}", "a{k}", short_name(0), opens: now))
   }
 
-  _ = ann.ask("CONTACT f z0 gs {epoch} {end} 1000")
+  _ = ann.ask(contact("f", short_name(0), "gs"))
 }
 
 fn has_moved(k: Int) -> Bool {
@@ -61,12 +59,12 @@ fn watch_during_corrections() {
 }
 
 fn look_up_during_cancellation() {
-  send_all("ann", 3, k => "CONTACT x{k} moon home {epoch} {end} 1000")
-  send_all("ann", 1, _ => "CONTACT d z0 gs {epoch} {end} 1000")
-  send_all("ann", 9, k => "SHIP o{k} z0 gs 1000 normal 0 {end} 1")
-  send_all("ann", 9_000, i => "CONTACT z{i} z{i} z{i + 1} {epoch} {end} 1000")
+  send_all("ann", 3, k => contact("x{k}", "moon", "home"))
+  send_all("ann", 1, _ => contact("d", short_name(0), "gs"))
+  send_all("ann", 9, k => ship("o{k}", short_name(0), "gs", pieces: 1_000))
+  advertise_chain("ann", 9_000, short_name)
   var ann = sign_in("ann"), bob = sign_in("bob"), stations = flood("ann", 3)
-  _ = bob.ask("SHIP small moon home 3 normal 0 {end} 1")
+  _ = bob.ask(ship("small", "moon", "home", pieces: 3))
 
   ann.send("CANCEL d")
   _ = tasks.sleep(100ms)
