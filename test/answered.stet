@@ -1,5 +1,5 @@
 // A node with memory to spare answers each correction and shipment.
-import ./harness { confirm, flood, send_all, sign_in, with_empty_server }
+import ./harness { confirm, send_all, sign_in, sign_in_many, with_empty_server }
 import ./requests { contact, end, epoch, ship }
 
 fn window(k: Int) -> Text { contact("p{k}", "sat", "gs", closes: epoch + 60_000) }
@@ -7,7 +7,7 @@ fn window(k: Int) -> Text { contact("p{k}", "sat", "gs", closes: epoch + 60_000)
 // Sends 100 requests at once, each on a connection that then closes its sending side.
 fn ask_half_closed(request: fn(Int) -> Text) -> List<List<Text>> {
   send_all("ann", 100, window)
-  var clients = flood("ann", 100), replies = List<List<Text>>()
+  var clients = sign_in_many("ann", 100), replies = List<List<Text>>()
   for k, edit client in clients {
     client.send(request(k))
     client.close_sending_side()

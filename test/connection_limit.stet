@@ -1,6 +1,8 @@
 // A caller may have 256 connections signed in, and each frees its place however it ends.
 import tasks
-import ./harness { Client, confirm, connect, flood, sign_in, try_sign_in, with_empty_server }
+import ./harness {
+  Client, confirm, connect, sign_in, take_every_place, try_sign_in, with_empty_server,
+}
 import ./requests { contact, route }
 
 type Ending =
@@ -46,6 +48,13 @@ fn refuse_one_more(edit signed_in: Client) {
   confirm(stranger.status_of("AUTH wrong") == "ERR auth", "a wrong token is told so")
 }
 
+// If a refused connection left anything behind, it would add up.
+fn refuse_thousands_more() {
+  for _ in 0..12_000 {
+    confirm(try_sign_in("bob") is none, "each further connection is refused")
+  }
+}
+
 fn watch_half_closed(edit watcher: Client, edit sender: Client) {
   watcher.send("WATCH 0")
   watcher.close_sending_side()
@@ -59,8 +68,9 @@ fn watch_half_closed(edit watcher: Client, edit sender: Client) {
 
 fn main() {
   with_empty_server("1G", () => {
-    var clients = flood("bob", 256)
+    var clients = take_every_place("bob")
     refuse_one_more(edit clients[0])
+    refuse_thousands_more()
     for ending in Ending.all {
       end_connection(clients.remove(0), ending)
       ended_at = Clock.monotonic()

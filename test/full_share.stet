@@ -1,7 +1,7 @@
 // Bob leaves large replies unread. That holds up only his own large ones, which are answered once
 // he reads.
 import tasks
-import ./harness { confirm, flood, send_all, sign_in, with_empty_server }
+import ./harness { confirm, send_all, sign_in, sign_in_many, with_empty_server }
 import ./requests { advertise_chain, contact, long_name, ship }
 
 // Its reply takes about 140 KB for each hop.
@@ -17,7 +17,7 @@ fn book_large(hops: Int) {
 
 fn fill_shares() {
   book_large(hops: 70)
-  var bob = sign_in("bob"), clients = flood("bob", 255)
+  var bob = sign_in("bob"), clients = sign_in_many("bob", 255)
 
   // Two replies fill a share, and the others wait behind them.
   for i, edit client in clients[..9] {

@@ -7,9 +7,11 @@ import server/listener
 
 pub type Client { socket: net.Conn, connection: listener.Connection }
 
+pub const max_connections = 256
+
 const tokens = exec.EnvVar {
   name: "TOKENS",
-  value: "oslo:token-for-oslo-0000,ops:token-for-ops-0000,ann:token-for-ann-0000,bob:token-for-bob-0000,cy:token-for-cy-0000",
+  value: "ann:token-for-ann-0000,bob:token-for-bob-0000,cy:token-for-cy-0000",
 }
 
 fn port_number() -> net.Port { settings.port("PORT") else panic("PORT isn't set") }
@@ -62,11 +64,16 @@ pub fn sign_in(caller: Str) -> Client {
   panic("none of {caller}'s places came free")
 }
 
-// Tries to sign in on so many connections, and returns those that are let in.
-pub fn flood(caller: Str, tries: Int) -> List<Client> {
+pub fn sign_in_many(caller: Str, count: Int) -> List<Client> {
   var clients = List<Client>()
-  for _ in 0..min(tries, 256) { clients.push(sign_in(caller)) }
-  for _ in 256..tries { clients.push(try_sign_in(caller) else continue) }
+  for _ in 0..count { clients.push(sign_in(caller)) }
+  clients
+}
+
+// Signs in on as many connections as the server lets one caller have.
+pub fn take_every_place(caller: Str) -> List<Client> {
+  clients = sign_in_many(caller, max_connections)
+  confirm(try_sign_in(caller) is none, "{caller} can have no more connections")
   clients
 }
 

@@ -2,7 +2,7 @@
 // depart. A change's time depends on the machine, so this checks that each is heard of before the
 // next is saved. A notice that covers one change is then enough.
 import tasks
-import ./harness { confirm, flood, send_all, sign_in, with_empty_server }
+import ./harness { confirm, send_all, sign_in, sign_in_many, with_empty_server }
 import ./requests { advertise_chain, contact, end, epoch, ship, short_name }
 
 fn owner(k: Int) -> Str {
@@ -44,7 +44,7 @@ fn cancel_in_one_write() {
 
 fn watch_during_corrections() {
   build_slow_network(shipments: 14, pieces: 500)
-  var bob = sign_in("bob"), stations = flood("ann", 14)
+  var bob = sign_in("bob"), stations = sign_in_many("ann", 14)
   bob.send("WATCH 500")
   for k, edit ann in stations {
     _ = tasks.sleep(10ms)
@@ -63,7 +63,7 @@ fn look_up_during_cancellation() {
   send_all("ann", 1, _ => contact("d", short_name(0), "gs"))
   send_all("ann", 9, k => ship("o{k}", short_name(0), "gs", pieces: 1_000))
   advertise_chain("ann", 9_000, short_name)
-  var ann = sign_in("ann"), bob = sign_in("bob"), stations = flood("ann", 3)
+  var ann = sign_in("ann"), bob = sign_in("bob"), stations = sign_in_many("ann", 3)
   _ = bob.ask(ship("small", "moon", "home", pieces: 3))
 
   ann.send("CANCEL d")

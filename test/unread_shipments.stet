@@ -1,40 +1,39 @@
-// One caller asks about its shipments on many connections, and reads none of the replies. That
-// mustn't use up the memory that another caller's cancellation needs.
-import exec
+// Bob leaves replies about shipments unread. unread.stet says how the unread_ scripts differ.
 import tasks
-import ./harness { Client, confirm, flood, send_all, sign_in, with_server }
+import ./harness { Client, confirm, max_connections, send_all, sign_in, with_empty_server }
+import ./requests { advertise_chain, contact, epoch, long_name, ship }
+import ./unread { book_on_passes, confirm_cancels, repeated, while_unread }
 
-const epoch = 4_000_000_000_000
-const end = epoch + 1_000_000
+const batches = 6_000
 const chain_size = 1_000
-const batch_count = 6_000
 
-fn stop(i: Int) -> Text { i.zero_pad(32) }
-
-fn ship(name: Str, pieces: Int, hops: Int) -> Text {
-  "SHIP {name} {stop(0)} {stop(hops)} {pieces} bulk 0 {end} 1"
+fn shipment(name: Str, pieces: Int, hops: Int) -> Text {
+  ship(name, long_name(0), long_name(hops), pieces, "bulk")
 }
 
-// The batches move from each pass to the next as it's canceled.
-fn confirm_cancels(pass: Int) {
-  var station = sign_in("oslo")
-  confirm(station.ask("CANCEL pass{pass}").size == batch_count, "every batch is reported")
-  confirm(station.ask("WATCH 0").size == 201, "their owner gets a page of news")
+fn cancel_despite(request: Str, pass: Int) {
+  while_unread(_ => repeated(request, 40), 3s, () => confirm_cancels(pass, batches))
 }
 
-fn cancel_despite(request: Str, connection_count: Int, pass: Int) {
-  var stalled = flood("ops", connection_count)
-  for edit client in stalled { client.send_unread("{request}\n".repeat(40)) }
-  _ = tasks.sleep(3s)
-  confirm_cancels(pass)
+// These replies are too small to wait for a share.
+fn small_replies() {
+  send_all("bob", 1, _ => shipment("small", pieces: 15, hops: 9))
+  cancel_despite("BATCH small", pass: 0)
+  cancel_despite("WATCH 0", pass: 1)
+}
+
+// These list thousands of hops. The first SHIP books the shipment, and the others are repeats.
+fn large_replies() {
+  cancel_despite(shipment("long", pieces: 3, hops: chain_size), pass: 2)
+  cancel_despite("BATCH long", pass: 3)
 }
 
 // Each shipment is dropped once it's booked, so there's no saved one to tell its reply's size from.
-fn cancel_despite_new_shipments(pass: Int) {
-  var stalled = List<Client>(), owner = sign_in("ops")
+fn new_shipments() {
+  var stalled = List<Client>(), owner = sign_in("bob")
   for i in 0..80 {
-    var client = sign_in("ops")
-    client.send_unread("{ship("new{i}", pieces: 8, hops: chain_size)}\n")
+    var client = sign_in("bob")
+    client.send_unread("{shipment("new{i}", pieces: 8, hops: chain_size)}\n")
     stalled.push(client)
     for _ in 0..10 {
       _ = tasks.sleep(10ms)
@@ -42,23 +41,47 @@ fn cancel_despite_new_shipments(pass: Int) {
     }
   }
 
-  confirm_cancels(pass)
+  confirm_cancels(pass: 4, batches)
+}
+
+// No two turns overlap, so each correction moves every piece, and lists it.
+fn twenty_corrections(connection: Int) -> Text {
+  List
+    .filled_by(20, i => {
+      opens = epoch + (connection * 20 + i) * 5_000
+      "RETIME drifting {opens} {opens + 5_000}\n"
+    })
+    .join("")
+}
+
+// Bob moves his shipments again and again, so these replies come from real changes.
+fn corrections() {
+  book_on_passes(passes: 2, batches)
+  send_all("bob", 1, _ => contact("drifting", "probe", "base", closes: epoch + 5_000))
+  send_all("bob", 4, i => ship(long_name(i), "probe", "base", 1_000, "bulk"))
+
+  while_unread(twenty_corrections, 3s, () => {
+    confirm_cancels(pass: 0, batches)
+
+    // Filling memory takes a minute, so this checks that the corrections were held back. Each one
+    // that went ahead of the cancellation has moved the cursor on by 4,000.
+    var ann = sign_in("ann")
+    cursor = ann.ask("WATCH 0")[0].trim_prefix("CURSOR ").to_int() else panic("it's a number")
+    confirm(
+      cursor < max_connections * 4_000,
+      "corrections wait for memory, and a cancellation doesn't",
+    )
+  })
 }
 
 fn main() {
-  with_server([exec.EnvVar { name: "STET_MEMORY", value: "128M" }], () => {
-    send_all("oslo", 6, i => "CONTACT pass{i} sat home {epoch + i * 10_000} {end} 1000")
-    send_all("oslo", batch_count, i => "ROUTE b{i} sat home 1 bulk 0 {end}")
-    send_all("ops", chain_size, i => "CONTACT {stop(i)} {stop(i)} {stop(i + 1)} {epoch} {end} 1000")
-
-    // Each of these replies is too small for the listener to hold it back by its own size.
-    send_all("ops", 1, _ => ship("small", pieces: 15, hops: 9))
-    cancel_despite("BATCH small", 1_500, pass: 0)
-    cancel_despite("WATCH 0", 1_500, pass: 1)
-
-    // The first of these requests books it, and the others are repeats.
-    cancel_despite(ship("long", pieces: 3, hops: chain_size), 400, pass: 2)
-    cancel_despite("BATCH long", 400, pass: 3)
-    cancel_despite_new_shipments(pass: 4)
+  with_empty_server("128M", () => {
+    book_on_passes(passes: 6, batches)
+    advertise_chain("bob", chain_size, long_name)
+    small_replies()
+    large_replies()
+    new_shipments()
   })
+
+  with_empty_server("128M", corrections)
 }
