@@ -1,5 +1,5 @@
 // A node with memory to spare answers each correction and shipment.
-import ./harness { confirm, send_all, sign_in, sign_in_many, with_empty_server }
+import ./harness { confirm, send_all, Server, sign_in, sign_in_many }
 import ./requests { contact, end, epoch, ship }
 
 fn window(k: Int) -> Text { contact("p{k}", "sat", "gs", closes: epoch + 60_000) }
@@ -44,10 +44,10 @@ fn ship_on_idle_node() {
 }
 
 fn main() {
-  with_empty_server("64M", ship_on_idle_node)
+  Server(memory: "64M").run(ship_on_idle_node)
   limits: List<Literal?> = ["1G", none]
   for memory in limits {
-    with_empty_server(memory, correct_half_closed)
-    with_empty_server(memory, ship_half_closed)
+    Server(memory).run(correct_half_closed)
+    Server(memory).run(ship_half_closed)
   }
 }

@@ -3,7 +3,7 @@
 // a change.
 import random
 import tasks
-import ./harness { confirm, send_all, sign_in, with_empty_server }
+import ./harness { confirm, send_all, Server, sign_in }
 import ./requests { advertise_chain, contact, end, epoch, long_name, route, ship, short_name }
 
 const callers: List<Text> = ["ann", "bob", "cy"]
@@ -84,5 +84,5 @@ fn ask_all(seed: Int) {
 
 fn main() {
   limits: List<Literal?> = ["1G", none, "64M"]
-  for seed, memory in limits { with_empty_server(memory, () => ask_all(seed)) }
+  for seed, memory in limits { Server(memory).run(() => ask_all(seed)) }
 }

@@ -1,8 +1,6 @@
 // A caller may have 256 connections signed in, and each frees its place however it ends.
 import tasks
-import ./harness {
-  Client, confirm, connect, sign_in, take_every_place, try_sign_in, with_empty_server,
-}
+import ./harness { Client, confirm, connect, Server, sign_in, take_every_place, try_sign_in }
 import ./requests { contact, route }
 
 type Ending =
@@ -67,7 +65,7 @@ fn watch_half_closed(edit watcher: Client, edit sender: Client) {
 }
 
 fn main() {
-  with_empty_server("1G", () => {
+  Server(memory: "1G").run(() => {
     var clients = take_every_place("bob")
     refuse_one_more(edit clients[0])
     refuse_thousands_more()

@@ -1,7 +1,7 @@
 // Fills the built server to its quotas from 50 connections at once, with two weeks of passes. Then
 // it cancels a station's link, restarts the server, and checks every route.
 import random
-import ./harness { confirm, send_all, sign_in, with_server }
+import ./harness { confirm, send_all, Server, sign_in }
 import ./requests { epoch }
 
 const two_weeks = 14 * 86_400_000
@@ -53,12 +53,13 @@ fn check_routes() {
 }
 
 fn main() {
-  with_server(() => {
+  server = Server()
+  server.run(() => {
     send_all("ann", 10_000, window)
     send_all("bob", 10_000, batch)
     var station = sign_in("ann")
     confirm(station.ask("CANCEL c0").size > 100, "the cancellation moves many batches")
   })
 
-  with_server(check_routes)
+  server.run(check_routes)
 }

@@ -1,7 +1,7 @@
 // Bob leaves large replies unread. That holds up only his own large ones, which are answered once
 // he reads.
 import tasks
-import ./harness { confirm, send_all, sign_in, sign_in_many, with_empty_server }
+import ./harness { confirm, send_all, Server, sign_in, sign_in_many }
 import ./requests { advertise_chain, contact, long_name, ship }
 
 // Its reply takes about 140 KB for each hop.
@@ -56,6 +56,6 @@ fn run_short() {
 }
 
 fn main() {
-  with_empty_server("256M", fill_shares)
-  with_empty_server("64M", run_short)
+  Server(memory: "256M").run(fill_shares)
+  Server(memory: "64M").run(run_short)
 }

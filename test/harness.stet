@@ -16,26 +16,31 @@ const tokens = exec.EnvVar {
 
 fn port_number() -> net.Port { settings.port("PORT") else panic("PORT isn't set") }
 
-// Each call starts the server on the same data, and has to end with a clean shutdown.
-pub fn with_server(settings: [exec.EnvVar] = [], options: [Text] = [], scenario: fn()) {
+// A node that has a data folder of its own, so it starts empty.
+pub type Server { memory: Literal?, notice: Int, data: Text }
+
+// `memory` is its limit, such as "1G".
+pub fn Server.new(memory: Literal? = none, notice: Int = 0) -> Server {
+  Server { memory, notice, data: "data-{Clock.now().micros()}" }
+}
+
+// Starts the server, and shuts it down after the scenario. A second run is a restart.
+pub fn Server.run(self, scenario: fn()) {
+  var settings: List<exec.EnvVar> = [tokens]
+  if @memory is some(limit) {
+    settings.push(exec.EnvVar { name: "STET_MEMORY", value: "{limit}" })
+  }
+
   program = Env.get("PROGRAM") else panic("PROGRAM isn't set")
-  command = exec.any_program(program, ["--listen", "127.0.0.1:{port_number()}"] + options)
-  how = exec.Start { output: :pipe, error: :inherit, settings: [tokens] + settings }
+  address: Text = "127.0.0.1:{port_number()}"
+  command =
+    exec.any_program(program, ["--listen", address, "--data", @data, "--notice", "{@notice}"])
+  how = exec.Start { output: :pipe, error: :inherit, settings }
   :started(server) = exec.start(command, how) else panic("the server didn't start")
   if Exec.stream(server, :output)?.next() is none { panic("the server didn't start") }
 
   scenario()
   if exec.stop(server, :term, 10s) is not :exited(0) { panic("the server didn't stop cleanly") }
-}
-
-// Starts the server on data of its own. `memory` is its limit, such as "1G".
-pub fn with_empty_server(memory: Literal?, options: [Text] = [], scenario: fn()) {
-  var settings = List<exec.EnvVar>()
-  if memory is some(limit) {
-    settings.push(exec.EnvVar { name: "STET_MEMORY", value: "{limit}" })
-  }
-
-  with_server(settings, ["--data", "data-{Clock.now().micros()}"] + options, scenario)
 }
 
 pub fn connect() -> Client {

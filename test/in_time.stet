@@ -2,7 +2,7 @@
 // depart. A change's time depends on the machine, so this checks that each is heard of before the
 // next is saved. A notice that covers one change is then enough.
 import tasks
-import ./harness { confirm, send_all, sign_in, sign_in_many, with_empty_server }
+import ./harness { confirm, send_all, Server, sign_in, sign_in_many }
 import ./requests { advertise_chain, contact, end, epoch, ship, short_name }
 
 fn owner(k: Int) -> Str {
@@ -81,7 +81,7 @@ fn look_up_during_cancellation() {
 }
 
 fn main() {
-  with_empty_server("1G", ["--notice", "1300"], cancel_in_one_write)
-  with_empty_server("1G", ["--notice", "1300"], watch_during_corrections)
-  with_empty_server("1G", look_up_during_cancellation)
+  Server(memory: "1G", notice: 1_300).run(cancel_in_one_write)
+  Server(memory: "1G", notice: 1_300).run(watch_during_corrections)
+  Server(memory: "1G").run(look_up_during_cancellation)
 }

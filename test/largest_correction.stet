@@ -1,5 +1,5 @@
 // Corrects a window that every batch crosses, on a built server that's at its real quotas.
-import ./harness { confirm, sign_in, with_server }
+import ./harness { confirm, Server, sign_in }
 import ./requests { advertise_chain, count_routed, epoch, ship, short_name }
 
 const opens = epoch + 20_000
@@ -8,7 +8,8 @@ const opens = epoch + 20_000
 fn correction() -> Text { "RETIME {short_name(5)} {opens} {opens + 10_999}" }
 
 fn main() {
-  with_server(() => {
+  server = Server()
+  server.run(() => {
     advertise_chain("ann", 10, short_name)
     var client = sign_in("bob")
     for i in 0..11 {
@@ -21,7 +22,7 @@ fn main() {
     confirm(outcomes[10_999..] == ["UNDELIVERABLE bob/o10:1000 z0"], "the newest is left over")
   })
 
-  with_server(() => {
+  server.run(() => {
     var client = sign_in("bob"), station = sign_in("ann")
     confirm(station.ask(correction()).is_empty(), "a repeat moves nothing")
     confirm(client.ask("BATCH o0")[0] == "COMPLETE bob/o0 {opens + 1_004}", "the routes are saved")

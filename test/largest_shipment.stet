@@ -1,5 +1,5 @@
 // Takes the built server to its real quotas with shipments, first of hops and then of batches.
-import ./harness { confirm, send_all, sign_in, with_server }
+import ./harness { confirm, send_all, Server, sign_in }
 import ./requests { advertise_chain, epoch, long_name, route, ship }
 
 fn shipment(name: Str, pieces: Int, priority: Str, hops: Int = 1) -> Text {
@@ -40,8 +40,9 @@ fn book_the_most_batches() {
 }
 
 fn main() {
-  with_server(book_the_most_hops)
-  with_server(() => {
+  server = Server()
+  server.run(book_the_most_hops)
+  server.run(() => {
     strand_and_drop_it()
     book_the_most_batches()
   })

@@ -1,7 +1,7 @@
 // On a full node, bob leaves each kind of reply unread in turn, and then all of them at once. Ann
 // can still cancel and correct, and cy still hears of it. unread.stet says how the unread_ scripts
 // differ.
-import ./harness { confirm, max_connections, send_all, sign_in, with_empty_server }
+import ./harness { confirm, max_connections, send_all, Server, sign_in }
 import ./requests { advertise_chain, contact, count_routed, end, epoch, long_name, route, ship }
 import ./unread { repeated, while_unread }
 
@@ -80,7 +80,7 @@ fn confirm_moves(change: Str, pieces: Int) {
 }
 
 fn main() {
-  with_empty_server("1G", () => {
+  Server(memory: "1G").run(() => {
     fill_node()
     for i, kind in Unread.all {
       despite([kind], first_turn: 0, () => {

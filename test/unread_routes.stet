@@ -1,5 +1,5 @@
 // Bob leaves replies about plain batches unread. unread.stet says how the unread_ scripts differ.
-import ./harness { confirm, send_all, sign_in, with_empty_server }
+import ./harness { confirm, send_all, Server, sign_in }
 import ./requests { advertise_chain, count_routed, end, epoch, long_name, route, ship, short_name }
 import ./unread { advertise_passes, book_on_passes, confirm_cancels, repeated, while_unread }
 
@@ -41,7 +41,7 @@ fn small_replies() {
 }
 
 fn main() {
-  with_empty_server("256M", large_replies)
-  with_empty_server("256M", small_replies)
-  with_empty_server("1G", small_replies)
+  Server(memory: "256M").run(large_replies)
+  Server(memory: "256M").run(small_replies)
+  Server(memory: "1G").run(small_replies)
 }

@@ -1,6 +1,6 @@
 // Bob leaves replies about shipments unread. unread.stet says how the unread_ scripts differ.
 import tasks
-import ./harness { Client, confirm, max_connections, send_all, sign_in, with_empty_server }
+import ./harness { Client, confirm, max_connections, send_all, Server, sign_in }
 import ./requests { advertise_chain, contact, epoch, long_name, ship }
 import ./unread { book_on_passes, confirm_cancels, repeated, while_unread }
 
@@ -75,7 +75,7 @@ fn corrections() {
 }
 
 fn main() {
-  with_empty_server("128M", () => {
+  Server(memory: "128M").run(() => {
     book_on_passes(passes: 6, batches)
     advertise_chain("bob", chain_size, long_name)
     small_replies()
@@ -83,5 +83,5 @@ fn main() {
     new_shipments()
   })
 
-  with_empty_server("128M", corrections)
+  Server(memory: "128M").run(corrections)
 }

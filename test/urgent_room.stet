@@ -1,6 +1,6 @@
 // Fills the built server to its real quota of hops, and then to its quota of batches. Each time,
 // there's still room for urgent batches, up to their own limits.
-import ./harness { confirm, send_all, sign_in, with_server }
+import ./harness { confirm, send_all, Server, sign_in }
 import ./requests { advertise_chain, contact, count_routed, route, short_name }
 
 fn batch(name: Str, priority: Str, hops: Int) -> Text {
@@ -21,7 +21,7 @@ fn fill(bulk: Int, urgent: Int, hops: Int) {
 }
 
 fn main() {
-  with_server(options: ["--notice", "5000"], () => {
+  Server(notice: 5_000).run(() => {
     advertise_chain("ann", 1_000, short_name)
     fill(bulk: 100, urgent: 10, hops: 1_000)
     send_all("bob", 110, i => "DROP b{i}")
