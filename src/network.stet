@@ -71,6 +71,15 @@ pub spec fn Network.has_room(self, hops: [Hop], cargo: Cargo, right: RightOfWay)
   every hop in hops { ways.has_room(@contact(hop.contact), hop, cargo, right) }
 }
 
+pub spec fn Network.has_done_its_best(
+  self,
+  number: BatchNumber,
+  batch: Batch,
+  horizon: Time,
+) -> Bool {
+  ways.has_done_its_best(number, batch, horizon, id => @contact(id))
+}
+
 pub spec fn Network.is_copy_of(self, contacts: store.Table<Id, Frozen<Contact>>) -> Bool {
   every id: Id { @original(id) == contacts.row(id) }
 }

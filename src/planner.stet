@@ -288,7 +288,10 @@ pub fn Planner.withdraw(edit self, state: State, id: Id, now: Time) {
   }
 
   bookings = @network.withdraw(id, now)
-  proof if @began_valid { lost_bookings_are_hops(old self, state, id, now, bookings) }
+  proof if @began_valid {
+    lost_bookings_are_hops(old self, state, id, bookings, slot => slot.arrive > now)
+  }
+
   @displace_all(state, bookings)
 }
 
@@ -324,9 +327,10 @@ pub fn Planner.retime(edit self, state: State, id: Id, times: Times) {
 
   bookings = @network.retime(id, times)
   proof if @began_valid {
-    left_out_bookings_are_hops(old self, state, id, times, bookings)
+    lost_bookings_are_hops(old self, state, id, bookings, slot => sticks_out(slot, times))
   }
 
+  prove every lost in bookings { lost.slot.depart >= @horizon }
   @displace_all(state, bookings)
 }
 
@@ -509,10 +513,10 @@ fn Planner.replan_all(edit self, edit state: State) -> List<BatchNumber> {
       batch.cargo(number),
       batch.right_of_way(@horizon),
     )
-    prove has_done_its_best(@network, number, batch, @horizon)
+    prove @network.has_done_its_best(number, batch, @horizon)
     prove every n in replanned {
       if @began_valid and state.batches.row(n) is some(done) {
-        has_done_its_best(@network, n, done, @horizon)
+        @network.has_done_its_best(n, done, @horizon)
       }
     } by {
       if @began_valid and state.batches.row(n) is some(done) {

@@ -115,19 +115,13 @@ pub spec fn State.has_room(self, hops: [Hop], cargo: Cargo, right: RightOfWay) -
   every hop in hops { ways.has_room(@contacts.row(hop.contact), hop, cargo, right) }
 }
 
-// Whether the batch is routed, or is over the quota, or else has no way to meet its deadline, even
-// by displacing all that it may.
 pub spec fn State.has_done_its_best(
   self,
   number: BatchNumber,
   batch: Batch,
   horizon: Time,
 ) -> Bool {
-  batch.is_routed() or batch.is_over_quota or every hops: List<Hop> {
-    if ways.would_deliver(hops, batch, horizon, batch.request.deadline) {
-      not @has_room(hops, batch.cargo(number), batch.right_of_way(horizon))
-    }
-  }
+  ways.has_done_its_best(number, batch, horizon, id => @contacts.row(id))
 }
 
 // A caller's batches and shipments share their names.

@@ -1,7 +1,7 @@
 // The terms in which claims speak of routes. None of this runs.
 import ./batches { Batch, Hop }
 import ./contacts { Booking, Cargo, Contact, RightOfWay }
-import ./units { Time }
+import ./units { BatchNumber, Id, Time }
 
 // Whether these hops take a batch that's at `stop` by `ready` to the stop `to` by `arrival`.
 pub spec fn is_way(hops: [Hop], stop: Str, ready: Int, to: Str, arrival: Int) -> Bool {
@@ -25,6 +25,23 @@ pub spec fn has_room(row: Frozen<Contact>?, hop: Hop, cargo: Cargo, right: Right
     and contact.window.from == hop.from
     and contact.window.to == hop.to
     and contact.can_carry(cargo, hop.slot, right)
+}
+
+// Whether the batch is routed, or is over the quota, or else has no way to meet its deadline, even
+// by displacing all that it may. `contact` looks up a saved contact, or one in a working copy.
+pub spec fn has_done_its_best(
+  number: BatchNumber,
+  batch: Batch,
+  horizon: Time,
+  contact: fn(Id) -> Frozen<Contact>?,
+) -> Bool {
+  batch.is_routed() or batch.is_over_quota or every hops: List<Hop> {
+    if would_deliver(hops, batch, horizon, batch.request.deadline) {
+      any hop in hops {
+        not has_room(contact(hop.contact), hop, batch.cargo(number), batch.right_of_way(horizon))
+      }
+    }
+  }
 }
 
 // Whether the hop's contact joins its two stops, and is booked for this cargo at its times.

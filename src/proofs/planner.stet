@@ -58,20 +58,6 @@ spec fn Planner.has_queued(self, before: Planner, state: State, lost: [Booking])
   }
 }
 
-// This is `State.has_done_its_best`, for contacts that haven't been saved yet.
-spec fn has_done_its_best(
-  network: Network,
-  number: BatchNumber,
-  batch: Batch,
-  horizon: Time,
-) -> Bool {
-  batch.is_routed() or batch.is_over_quota or every hops: List<Hop> {
-    if would_deliver(hops, batch, horizon, batch.request.deadline) {
-      not network.has_room(hops, batch.cargo(number), batch.right_of_way(horizon))
-    }
-  }
-}
-
 // Replanning a batch of the same or a lower priority never opens a way for this one.
 proof fn stays_best(
   before: Network,
@@ -81,8 +67,8 @@ proof fn stays_best(
   horizon: Time,
 ) {
   require after.spares(before, batch.right_of_way(horizon))
-  require has_done_its_best(before, number, batch, horizon)
-  claim has_done_its_best(after, number, batch, horizon)
+  require before.has_done_its_best(number, batch, horizon)
+  claim after.has_done_its_best(number, batch, horizon)
 
   network.room_never_grows(before, after, batch.cargo(number), batch.right_of_way(horizon))
 }
@@ -95,7 +81,7 @@ spec fn Planner.is_done_with(self, state: State, before: State, number: BatchNum
     and before.last_revision < batch.revision <= state.last_revision
     and not @backlog.batches.has(number)
     and @backlog.is_at_most(batch.request.priority)
-    and has_done_its_best(@network, number, batch, @horizon)
+    and @network.has_done_its_best(number, batch, @horizon)
 }
 
 // What holds after each batch's turn, where `start` and `before` are from before the first.
@@ -136,40 +122,44 @@ spec fn Planner.has_replanned(
     and displaces_only_lower
 }
 
-// The bookings that a withdrawal takes are just the unfinished hops on that contact.
+// The bookings that a cancellation or a correction takes are just the hops on that contact whose
+// slots it takes.
 proof fn lost_bookings_are_hops(
   planner: Planner,
   state: State,
   id: Id,
-  now: Time,
   lost: [Booking],
+  is_taken: fn(Slot) -> Bool,
 ) {
   require planner.agrees_with(state, none) and planner.backlog.batches.is_empty()
   require every booking: Booking {
-    lost.has(booking) == (planner.network.holds(id, booking) and booking.slot.arrive > now)
+    lost.has(booking) == (planner.network.holds(id, booking) and is_taken(booking.slot))
   }
 
   claim every booking in lost {
     planner.knows(state, booking.cargo)
       and state.batches.row(booking.cargo.batch) is some(batch)
-      and batch.relies_on(id, now)
+      and any hop in batch.hops { hop.contact == id and is_taken(hop.slot) }
   }
 
   claim every number: BatchNumber {
-    if state.batches.row(number) is some(batch) and batch.relies_on(id, now) {
+    if state.batches.row(number) is some(batch)
+        and any hop in batch.hops { hop.contact == id and is_taken(hop.slot) } {
       any booking in lost { booking.cargo.batch == number }
     }
   }
 
+  // A hop goes with them if it's taken or follows one that is, and otherwise only if it hasn't
+  // begun.
   claim every hop: Hop {
     every cargo: Cargo {
-      if state.is_planned(hop, cargo) {
+      if state.is_planned(hop, cargo) and state.batches.row(cargo.batch) is some(batch) {
         spec goes = goes_with(lost, cargo, hop.slot, planner.horizon)
-        if state.is_cut_off(hop, cargo, id, now) {
-          goes
-        } else {
-          not goes or hop.slot.depart >= planner.horizon
+        spec is_cut_off = any taken in batch.hops {
+          taken.contact == id and is_taken(taken.slot) and taken.slot.depart <= hop.slot.depart
         }
+
+        if is_cut_off { goes } else { not goes or hop.slot.depart >= planner.horizon }
       }
     }
   }
@@ -184,50 +174,7 @@ proof fn lost_bookings_are_hops(
     if state.batches.row(number) is some(batch) {
       every hop in batch.hops {
         planner.network.is_booked(hop, batch.cargo(number))
-          and if hop.contact == id and hop.slot.arrive > now {
-            lost.has(Booking { cargo: batch.cargo(number), slot: hop.slot })
-          }
-      }
-    }
-  }
-}
-
-// The bookings that a correction takes are just the hops on that contact that stick out.
-proof fn left_out_bookings_are_hops(
-  planner: Planner,
-  state: State,
-  id: Id,
-  times: Times,
-  lost: [Booking],
-) {
-  require planner.agrees_with(state, none) and planner.backlog.batches.is_empty()
-  require every booking: Booking {
-    lost.has(booking) == (planner.network.holds(id, booking) and sticks_out(booking.slot, times))
-  }
-
-  claim every booking in lost {
-    planner.knows(state, booking.cargo)
-      and state.batches.row(booking.cargo.batch) is some(batch)
-      and batch.is_left_out(id, times)
-  }
-
-  claim every number: BatchNumber {
-    if state.batches.row(number) is some(batch) and batch.is_left_out(id, times) {
-      any booking in lost { booking.cargo.batch == number }
-    }
-  }
-
-  if planner.network.contact(id) is some(contact) {
-    prove every booking in lost {
-      state.is_planned(Hop.over(id, contact.window, booking.slot), booking.cargo)
-    }
-  }
-
-  prove every number: BatchNumber {
-    if state.batches.row(number) is some(batch) {
-      every hop in batch.hops {
-        planner.network.is_booked(hop, batch.cargo(number))
-          and if hop.contact == id and sticks_out(hop.slot, times) {
+          and if hop.contact == id and is_taken(hop.slot) {
             lost.has(Booking { cargo: batch.cargo(number), slot: hop.slot })
           }
       }
