@@ -31,6 +31,12 @@ pub spec fn Backlog.is_at_most(self, priority: Priority) -> Bool {
   }
 }
 
+pub spec fn Backlog.is_below(self, priority: Priority) -> Bool {
+  every n: BatchNumber {
+    if @batches.get(n) is some(batch) { batch.rank() < priority.rank }
+  }
+}
+
 pub fn Backlog.add(edit self, number: BatchNumber, take batch: Batch) {
   proved require not @batches.has(number)
   claim @batches.get(number) == old batch and @differs_only_at(old self, number)

@@ -3,13 +3,14 @@
 import ./batches { Batch, Hop, Request }
 import ./contacts { Cargo, Contact, RightOfWay, sticks_out, Times, Window }
 import ./planner { Planner }
+import ./promises { accounts_for_batches, changes_only_below, keeps_begun_hops, replans_those_hit }
 import ./protocol { Command }
 import ./quotas { Quotas }
 import ./rejection { Rejection }
 import ./reports
 import ./shipments { Order, Shipment }
 import ./state { none_is_left_out, State, withdrawn_is_unused }
-import ./units { BatchNumber, horizon_of, Id, id_of, Name, Notice, Time }
+import ./units { BatchNumber, horizon_of, Id, id_of, Name, Notice, Priority, Time }
 import ./ways { would_deliver }
 
 // Returns the lines that follow the reply's "OK".
@@ -96,31 +97,9 @@ fn cancel(edit state: State, id: Id, now: Time, horizon: Time, quotas: Quotas) -
     }
   }
 
-  // No batch is dropped. Each that relied on the window, or changes in any way, is listed, and is
-  // undeliverable only if it has no way left or is over the quota.
   claim if succeeds and is_withdrawal {
-    every number: BatchNumber {
-      if (old state).batches.row(number) is some(was) {
-        state.batches.row(number) is some(batch)
-          and batch.is_same_job_as(was)
-          and if was.relies_on(id, now) or batch != was {
-            result.has(reports.outcome(batch)) and state.has_done_its_best(number, batch, horizon)
-          }
-      }
-    }
-  }
-
-  // Any other batch changes only to make room for an affected one of a higher priority.
-  claim if succeeds and is_withdrawal {
-    every number: BatchNumber {
-      if (old state).batches.row(number) is some(was) and state.batches.row(number) != was {
-        was.relies_on(id, now) or any n: BatchNumber {
-          (old state).batches.row(n) is some(other)
-            and other.relies_on(id, now)
-            and other.rank() > was.rank()
-        }
-      }
-    }
+    accounts_for_batches(old state, state, result, horizon)
+      and replans_those_hit(old state, state, result, horizon, batch => batch.relies_on(id, now))
   }
 
   // Before the horizon, it takes away just the hops that it cuts off, and adds none.
@@ -184,42 +163,16 @@ fn retime(
       and open.withdrawn_at is none
   }
 
-  // No batch is dropped. Each that's left out, or changes in any way, is listed, and is
-  // undeliverable only if it has no way left or is over the quota.
   claim if succeeds and was_valid {
-    every number: BatchNumber {
-      if (old state).batches.row(number) is some(was) {
-        state.batches.row(number) is some(batch)
-          and batch.is_same_job_as(was)
-          and if was.is_left_out(id, times) or batch != was {
-            result.has(reports.outcome(batch)) and state.has_done_its_best(number, batch, horizon)
-          }
-      }
-    }
-  }
-
-  // Any other batch changes only to make room for one of a higher priority that's left out.
-  claim if succeeds and was_valid {
-    every number: BatchNumber {
-      if (old state).batches.row(number) is some(was) and state.batches.row(number) != was {
-        was.is_left_out(id, times) or any n: BatchNumber {
-          (old state).batches.row(n) is some(other)
-            and other.is_left_out(id, times)
-            and other.rank() > was.rank()
-        }
-      }
-    }
-  }
-
-  // No hop before the horizon is lost or added.
-  claim if succeeds and was_valid {
-    every hop: Hop {
-      every cargo: Cargo {
-        if hop.slot.depart < horizon {
-          state.is_planned(hop, cargo) == (old state).is_planned(hop, cargo)
-        }
-      }
-    }
+    accounts_for_batches(old state, state, result, horizon)
+      and replans_those_hit(
+        old state,
+        state,
+        result,
+        horizon,
+        batch => batch.is_left_out(id, times),
+      )
+      and keeps_begun_hops(old state, state, horizon)
   }
 
   contact = state.contacts.get(id) else fail Rejection.missing
@@ -271,30 +224,11 @@ fn route(edit state: State, id: Id, request: Request, horizon: Time, quotas: Quo
     }
   }
 
-  // **Priority.** No batch is dropped, and one that changes is of a lower priority, and is listed.
+  // **Priority.** It displaces only lower priorities, and no hop that has begun.
+  claim if succeeds and (old state).is_valid() { keeps_begun_hops(old state, state, horizon) }
   claim if succeeds and is_new {
-    every number: BatchNumber {
-      if (old state).batches.row(number) is some(was) {
-        state.batches.row(number) is some(batch)
-          and batch.is_same_job_as(was)
-          and if batch != was {
-            batch.rank() < request.priority.rank
-              and result.has(reports.outcome(batch))
-              and state.has_done_its_best(number, batch, horizon)
-          }
-      }
-    }
-  }
-
-  // No hop before the horizon is lost or added.
-  claim if succeeds and (old state).is_valid() {
-    every hop: Hop {
-      every cargo: Cargo {
-        if hop.slot.depart < horizon {
-          state.is_planned(hop, cargo) == (old state).is_planned(hop, cargo)
-        }
-      }
-    }
+    changes_only_below(old state, state, request.priority)
+      and accounts_for_batches(old state, state, result, horizon)
   }
 
   // It displaces nobody if a free route arrives as early, and only bulk if that's enough.
@@ -306,11 +240,7 @@ fn route(edit state: State, id: Id, request: Request, horizon: Time, quotas: Quo
           and state.newest() is some(batch)
           and would_deliver(hops, asked, horizon, batch.arrival())
           and (old state).has_room(hops, asked.cargo(state.newest_number()), right) {
-        every number: BatchNumber {
-          if (old state).batches.row(number) is some(was) and was.rank() >= right.priority.rank {
-            state.batches.row(number) == was
-          }
-        }
+        changes_only_below(old state, state, right.priority)
       }
     }
   }
@@ -335,8 +265,15 @@ fn route(edit state: State, id: Id, request: Request, horizon: Time, quotas: Quo
   }
 
   admit(edit state, edit planner, number, batch, limits.hops)
+  spec booked = planner
   replanned = planner.finish(edit state)
   prove if is_new { not replanned.has(number) }
+  prove every priority: Priority {
+    if is_new and booked.backlog.is_below(priority) {
+      changes_only_below(old state, state, priority)
+    }
+  }
+
   reports.in_full(state.batch(number)) + outcomes(state, replanned)
 }
 
@@ -352,30 +289,11 @@ fn ship(edit state: State, id: Id, order: Order, horizon: Time, quotas: Quotas) 
       and reports.shipment_in_full(state, id, shipment).is_prefix_of(result)
   }
 
-  // **Priority.** No batch is dropped, and one that changes is of a lower priority, and is listed.
+  // **Priority.** It displaces only lower priorities, and no hop that has begun.
+  claim if succeeds and (old state).is_valid() { keeps_begun_hops(old state, state, horizon) }
   claim if succeeds and is_new {
-    every number: BatchNumber {
-      if (old state).batches.row(number) is some(was) {
-        state.batches.row(number) is some(batch)
-          and batch.is_same_job_as(was)
-          and if batch != was {
-            batch.rank() < order.request.priority.rank
-              and result.has(reports.outcome(batch))
-              and state.has_done_its_best(number, batch, horizon)
-          }
-      }
-    }
-  }
-
-  // No hop before the horizon is lost or added.
-  claim if succeeds and (old state).is_valid() {
-    every hop: Hop {
-      every cargo: Cargo {
-        if hop.slot.depart < horizon {
-          state.is_planned(hop, cargo) == (old state).is_planned(hop, cargo)
-        }
-      }
-    }
+    changes_only_below(old state, state, order.request.priority)
+      and accounts_for_batches(old state, state, result, horizon)
   }
 
   // A name that's in use books nothing.
