@@ -245,10 +245,11 @@ fn route(edit state: State, id: Id, request: Request, horizon: Time, quotas: Quo
     }
   }
 
-  if state.shipments.has(id) { fail Rejection.exists }
-  if state.find_batch(id) is some((_, known)) {
-    if known.request != request { fail Rejection.exists }
-    return reports.in_full(known)  // A repeated request doesn't book a second route.
+  match state.named(id) {
+    // A repeated request doesn't book a second route.
+    :batch(_, known) if known.request == request => return reports.in_full(known)
+    :batch(_, _) | :shipment(_) => fail Rejection.exists
+    :unused => {}
   }
 
   limits = quotas.to_admit(request.priority)
@@ -299,10 +300,10 @@ fn ship(edit state: State, id: Id, order: Order, horizon: Time, quotas: Quotas) 
   // A name that's in use books nothing.
   claim if not (old state).is_unused(id) { identical(state, old state) }
 
-  if state.find_batch(id) is not none { fail Rejection.exists }
-  if state.shipments.get(id) is some(known) {
-    if known.order != order { fail Rejection.exists }
-    return reports.shipment_in_full(state, id, known)
+  match state.named(id) {
+    :shipment(known) if known.order == order => return reports.shipment_in_full(state, id, known)
+    :batch(_, _) | :shipment(_) => fail Rejection.exists
+    :unused => {}
   }
 
   limits = quotas.to_admit(order.request.priority)
@@ -415,11 +416,11 @@ fn drop(edit state: State, id: Id, horizon: Time) {
     succeeds and state.shipments.row(id) is none
   }
 
-  (batch, shipment) = (state.find_batch(id), state.shipments.get(id))
-  if batch is none and shipment is none { fail Rejection.missing }
+  named = state.named(id)
+  if named is :unused { fail Rejection.missing }
 
   var planner = Planner(state, horizon)
-  if batch is some((number, _)) { planner.forget(edit state, number) }
-  if shipment is some(whole) { planner.forget_shipment(edit state, id, whole) }
+  if named is :batch(number, _) { planner.forget(edit state, number) }
+  if named is :shipment(shipment) { planner.forget_shipment(edit state, id, shipment) }
   _ = planner.finish(edit state)
 }

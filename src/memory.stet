@@ -63,10 +63,11 @@ fn most_lines_of_change(command: Command, quotas: Quotas) -> Int {
 }
 
 fn lines_to_look_up(state: State, id: Id) -> Int {
-  if state.shipments.get(id) is some(shipment) { return 1 + lines_in_full(state, shipment.pieces) }
-
-  (_, batch) = state.find_batch(id) else return 0
-  1 + batch.hops.size
+  match state.named(id) {
+    :batch(_, batch) => 1 + batch.hops.size
+    :shipment(shipment) => 1 + lines_in_full(state, shipment.pieces)
+    :unused => 0
+  }
 }
 
 fn lines_in_full(state: State, numbers: [BatchNumber]) -> Int {

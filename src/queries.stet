@@ -9,12 +9,11 @@ pub const batches_per_page = 100
 
 pub fn look_up(state: State, caller: Name, name: Name) -> List<Text> {
   id = id_of(caller, name)
-  if state.shipments.get(id) is some(shipment) {
-    return reports.shipment_in_full(state, id, shipment)
+  match state.named(id) {
+    :batch(_, batch) => reports.in_full(batch)
+    :shipment(shipment) => reports.shipment_in_full(state, id, shipment)
+    :unused => fail Rejection.missing
   }
-
-  (_, batch) = state.find_batch(id) else fail Rejection.missing
-  reports.in_full(batch)
 }
 
 pub fn has_news(state: State, caller: Name, cursor: Int) -> Bool {

@@ -124,7 +124,6 @@ pub spec fn State.has_done_its_best(
   ways.has_done_its_best(number, batch, horizon, id => @contacts.row(id))
 }
 
-// A caller's batches and shipments share their names.
 pub spec fn State.is_unused(self, id: Id) -> Bool {
   @find_batch(id) is none and @shipments.row(id) is none
 }
@@ -314,6 +313,20 @@ fn State.agrees_on_bookings(self, id: Id, row: Frozen<Contact>?, except: Frozen<
     is_unchanged = except is some(other) and other.has(booking)
     is_unchanged or @agrees_on(Hop.over(id, contact.window, booking.slot), booking)
   })
+}
+
+// What a name in a request stands for. A caller's batches and shipments share their names.
+pub type Named = batch(number: BatchNumber, batch: Batch) | shipment(Shipment) | unused
+
+pub fn State.named(self, id: Id) -> Named {
+  claim (result is :unused) == @is_unused(id)
+
+  // No name stands for both, so it doesn't matter which is looked for first.
+  claim if @is_valid() and result is :shipment(_) { @find_batch(id) is none }
+
+  if @shipments.get(id) is some(shipment) { return :shipment(shipment) }
+  (number, batch) = @find_batch(id) else return :unused
+  :batch(number, batch)
 }
 
 // It never finds a piece, since a request can't name one.
