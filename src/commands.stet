@@ -2,6 +2,7 @@
 // is rejected, so a command doesn't have to undo its earlier edits.
 import ./batches { Batch, Hop, Request }
 import ./contacts { Cargo, Contact, RightOfWay, sticks_out, Times, Window }
+import ./eraser { Eraser }
 import ./planner { Planner }
 import ./promises { accounts_for_batches, changes_only_below, keeps_begun_hops, replans_those_hit }
 import ./protocol { Command }
@@ -53,7 +54,7 @@ pub fn run(
     :route(name, request) => route(edit state, id_of(caller, name), request, horizon, quotas)
     :ship(name, order) => ship(edit state, id_of(caller, name), order, horizon, quotas)
     :drop(name) => {
-      drop(edit state, id_of(caller, name), horizon)
+      drop(edit state, id_of(caller, name))
       []
     }
   }
@@ -400,7 +401,7 @@ fn outcomes(state: State, numbers: [BatchNumber]) -> List<Text> {
   numbers.map(number => reports.outcome(state.batch(number)))
 }
 
-fn drop(edit state: State, id: Id, horizon: Time) {
+fn drop(edit state: State, id: Id) {
   claim if succeeds { state.may_follow(old state) }
   claim if (old state).is_valid() {
     every n: BatchNumber {
@@ -416,11 +417,17 @@ fn drop(edit state: State, id: Id, horizon: Time) {
     succeeds and state.shipments.row(id) is none
   }
 
-  named = state.named(id)
-  if named is :unused { fail Rejection.missing }
-
-  var planner = Planner(state, horizon)
-  if named is :batch(number, _) { planner.forget(edit state, number) }
-  if named is :shipment(shipment) { planner.forget_shipment(edit state, id, shipment) }
-  _ = planner.finish(edit state)
+  match state.named(id) {
+    :batch(number, _) => {
+      var eraser = Eraser(state)
+      eraser.forget_batch(edit state, number)
+      eraser.finish(edit state)
+    }
+    :shipment(shipment) => {
+      var eraser = Eraser(state)
+      eraser.forget_shipment(edit state, id, shipment)
+      eraser.finish(edit state)
+    }
+    :unused => fail Rejection.missing
+  }
 }

@@ -4,7 +4,7 @@ import tasks
 import server/rules
 import ./batches { Batch }
 import ./contacts { Contact }
-import ./planner { Planner }
+import ./eraser { Eraser }
 import ./state { database, State }
 import ./units { BatchNumber, Id, Time, time_of }
 
@@ -39,23 +39,23 @@ pub fn forget_old(edit state: State, now: Time) {
     every number: BatchNumber { is_kept_or_old(old state, state, number, now) }
   }
 
-  var planner = Planner(state, now)
+  var eraser = Eraser(state)
   for number in state.batches.all().keys() {
-    invariant if planner.began_valid { state.has_whole_shipments() }
+    invariant if eraser.began_valid { state.has_whole_shipments() }
 
     batch = state.batch(number)
-    if batch.piece is none and is_batch_old(batch, now) { planner.forget(edit state, number) }
+    if batch.piece is none and is_batch_old(batch, now) { eraser.forget_batch(edit state, number) }
   }
 
   for (id, shipment) in state.shipments.all().to_list() {
     invariant every n: BatchNumber { is_kept_or_old(old state, state, n, now) }
 
     if shipment.pieces.all(number => is_batch_old(state.batch(number), now)) {
-      planner.forget_shipment(edit state, id, shipment)
+      eraser.forget_shipment(edit state, id, shipment)
     }
   }
 
-  _ = planner.finish(edit state)
+  eraser.finish(edit state)
   forget_old_contacts(edit state, now)
 }
 

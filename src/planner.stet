@@ -10,7 +10,6 @@ import ./network { Network }
 import ./paths
 import ./quotas { Quotas }
 import ./search { Leg, Path, Trip }
-import ./shipments { Shipment }
 import ./sparing
 import ./state { State }
 import ./units { BatchNumber, Id, Priority, Time }
@@ -58,7 +57,7 @@ pub spec fn Planner.spares(self, before: Planner, right: RightOfWay) -> Bool {
     }
 }
 
-pub fn Planner.new(state: State, horizon: Time, quotas: Quotas = Quotas {}) -> Planner {
+pub fn Planner.new(state: State, horizon: Time, quotas: Quotas) -> Planner {
   claim result.horizon == horizon and result.began_valid == state.is_valid()
   claim result.backlog.batches.is_empty()
   claim every id: Id { result.network.contact(id) == state.contacts.row(id) }
@@ -332,49 +331,6 @@ pub fn Planner.retime(edit self, state: State, id: Id, times: Times) {
 
   prove every lost in bookings { lost.slot.depart >= @horizon }
   @displace_all(state, bookings)
-}
-
-// Removes a batch, and frees its bookings.
-pub fn Planner.forget(edit self, edit state: State, number: BatchNumber) {
-  proved require not @backlog.batches.has(number)
-  proved require if @began_valid { @agrees_with(state, none) }
-  claim if @began_valid { @agrees_with(state, none) }
-  claim @network.has_windows_of(old @network)
-  claim every n: BatchNumber {
-    state.batches.row(n) == if n == number { none } else { (old state).batches.row(n) }
-  }
-
-  batch = state.batch(number)
-  @network.release(batch.cargo(number), batch.hops)
-  state.remove_batch(number)
-}
-
-// Removes a shipment and all of its pieces, and frees their bookings.
-pub fn Planner.forget_shipment(edit self, edit state: State, id: Id, shipment: Shipment) {
-  proved require @backlog.batches.is_empty() and state.shipments.row(id) == shipment
-  proved require if @began_valid { @agrees_with(state, none) and state.has_whole_shipments() }
-  claim if @began_valid { @agrees_with(state, none) and state.has_whole_shipments() }
-  claim @network.has_windows_of(old @network)
-  claim every n: BatchNumber {
-    state.batches.row(n) == if shipment.pieces.has(n) { none } else { (old state).batches.row(n) }
-  }
-
-  claim every other: Id {
-    state.shipments.row(other) == if other == id { none } else { (old state).shipments.row(other) }
-  }
-
-  for done, number in shipment.pieces {
-    invariant if @began_valid { @agrees_with(state, none) }
-    invariant @network.has_windows_of(old @network)
-    invariant every n: BatchNumber {
-      state.batches.row(n)
-        == if shipment.pieces[..done].has(n) { none } else { (old state).batches.row(n) }
-    }
-
-    @forget(edit state, number)
-  }
-
-  state.shipments.remove(id)
 }
 
 fn Planner.displace_all(edit self, state: State, bookings: [Booking]) {
