@@ -443,18 +443,19 @@ fn book_a_on_p() {
 }
 
 // Signs in on a new connection, sends these bytes in one write, and closes the sending side.
-// Returns all that the server sends from then until it closes the connection.
-fn send_and_half_close(caller: Str, bytes: Str) -> Text {
+// Returns what the server sends in each second from then on, until it closes the connection.
+fn send_and_half_close(caller: Str, bytes: Str) -> Map<Int, Text> {
   socket = net.connect("127.0.0.1", scenarios.port)
-  var connection = listener.wrap_outgoing(socket.id(), 1m), received = ""
+  var connection = listener.wrap_outgoing(socket.id(), 1m), received = Map<Int, Text>()
   connection.send("AUTH token-for-{caller}-0000\n")
   expect connection.read_line(1_024) == "OK 0"
 
+  sent_at = Clock.monotonic()
   connection.send(bytes)
   Net.shutdown(socket)
   loop {
     part = connection.read_some(1_024) catch :closed { return received }
-    received.add(part.utf8_lossy())
+    received.get_or_insert((Clock.monotonic() - sent_at).seconds(), "").add(part.utf8_lossy())
   }
 }
 
@@ -498,7 +499,7 @@ test "a line may have 1,024 bytes, and a longer one closes the connection" {
 
 test "a last line that has no newline isn't run" {
   with_ann(() => {
-    expect send_and_half_close("ann", "{contact_p()}\nCANCEL p") == "OK 0\n"
+    expect send_and_half_close("ann", "{contact_p()}\nCANCEL p").values() == ["OK 0\n"]
     sign_in("again", "ann")
     expect send("again", contact_p()) == "OK 0"
   })
@@ -530,11 +531,18 @@ test "a caller's new token takes over what the old one made" {
   })
 }
 
-test "a half-closed watch in its caller's last place gets its whole reply, and so does the next line" {
+test "a half-closed watch in its caller's last place gets its OK early, and the rest in time" {
   with_ann(() => {
     for i in 0..255 { sign_in("bob-{i}", "bob") }
-    since = checkpoint()
-    expect send_and_half_close("bob", "WATCH 0\nBATCH none\n") == "OK 1\nCURSOR 0\nERR missing\n"
-    expect 30_000 <= checkpoint().at - since.at < 31_000
+    expect send_and_half_close("bob", "WATCH 0\nBATCH none\n")
+      == Map.of_pairs([(0, "OK"), (30, " 1\nCURSOR 0\nERR missing\n")])
+  })
+}
+
+test "while its caller has a free place, a half-closed watch gets its reply in one piece" {
+  with_ann(() => {
+    for i in 0..254 { sign_in("bob-{i}", "bob") }
+    expect send_and_half_close("bob", "WATCH 0\nBATCH none\n")
+      == Map.of_pairs([(30, "OK 1\nCURSOR 0\nERR missing\n")])
   })
 }
