@@ -6,11 +6,11 @@ import server/auth_throttle
 import server/config
 import server/listener
 import server/rules
-import server/slots
 import ./commands
 import ./memory
+import ./places { Places }
 import ./protocol { Command }
-import ./quotas { connections_per_caller, Quotas }
+import ./quotas { Quotas }
 import ./rejection { Rejection }
 import ./queries
 import ./shares
@@ -19,7 +19,6 @@ import ./units { Name, Notice, time_of }
 
 const max_line_size = 1_024
 const max_watch = 30s
-const places = slots.Limit { name: "signed-in connections", max_per_key: connections_per_caller }
 
 pub const options: listener.Options = listener.Options {
   request_read_timeout: 30s,
@@ -38,8 +37,8 @@ pub fn handle_connection(
     return refuse(edit connection, reason)
   }
 
-  served = slots.try_run(places, caller, () => serve(edit connection, caller, notice))
-  if served is none { refuse(edit connection, :busy) }
+  _place = Places.take_place(caller) else return refuse(edit connection, :busy)
+  serve(edit connection, caller, notice)
 }
 
 fn serve(edit connection: listener.Connection, caller: Name, notice: Notice) {
@@ -110,7 +109,7 @@ fn wait_for_news(edit connection: listener.Connection, caller: Name, cursor: Int
 
     // Only a write tells a peer that's gone from one that has just closed its sending side. So if
     // its place is needed, the reply's first word goes ahead, which draws a reset if it's gone.
-    if may_be_gone and sent == 0 and not has_free_place(caller) {
+    if may_be_gone and sent == 0 and not Places.has_free_place(caller) {
       send_now(edit connection, "OK")
       sent = "OK".size
     }
@@ -129,10 +128,6 @@ fn wait_for_news(edit connection: listener.Connection, caller: Name, cursor: Int
   }
 
   sent
-}
-
-fn has_free_place(caller: Name) -> Bool {
-  slots.try_run(places, caller, () => {}) is not none
 }
 
 // Joining leaves no spare capacity, which a share wouldn't count.
