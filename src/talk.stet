@@ -13,9 +13,11 @@ import ./protocol { Command }
 import ./quotas { Quotas }
 import ./rejection { Rejection }
 import ./queries
+import ./replies { ok, refuse, send_now }
 import ./shares
 import ./state { database }
 import ./units { Name, Notice, time_of }
+import ./watcher { Watcher }
 
 const max_line_size = 1_024
 const max_watch = 30s
@@ -77,18 +79,19 @@ fn sign_in(connection: listener.Connection, line: [u8], tokens: config.Tokens) -
 
 fn respond(edit connection: listener.Connection, caller: Name, line: [u8], notice: Notice) {
   message = protocol.parse(line)
-  sent = if message is :watch(cursor) { wait_for_news(edit connection, caller, cursor) } else { 0 }
+  var watcher = Watcher.connected
+  if message is :watch(cursor) { wait_for_news(edit connection, edit watcher, caller, cursor) }
 
   largest = memory.largest_reply(database.state(), caller, message, Quotas {})
   hold = shares.wait_for_room(edit connection, caller, memory.kind_of(message), largest)
   reply = match message {
     :command(command) => run_command(caller, command, notice)
     :look_up(name) => ok(queries.look_up(database.state(), caller, name))
-    :watch(cursor) => ok(queries.news(database.state(), caller, cursor))
+    :watch(cursor) => watcher.rest_of_reply(queries.news(database.state(), caller, cursor))
   }
 
   hold.start_sending(reply.size)
-  send_now(edit connection, reply[sent..])
+  send_now(edit connection, reply)
 }
 
 fn run_command(caller: Name, command: Command, notice: Notice) -> Text {
@@ -98,53 +101,20 @@ fn run_command(caller: Name, command: Command, notice: Notice) -> Text {
   })
 }
 
-// Returns how many bytes of the reply it has sent. It returns early if the server is shutting down.
-fn wait_for_news(edit connection: listener.Connection, caller: Name, cursor: Int) -> Size {
-  if cursor > database.state().last_revision { return 0 }
+// It returns early if the server is shutting down.
+fn wait_for_news(
+  edit connection: listener.Connection,
+  edit watcher: Watcher,
+  caller: Name,
+  cursor: Int,
+) {
+  if cursor > database.state().last_revision { return }  // `queries.news` refuses it.
 
   give_up_at = Clock.monotonic() + max_watch
-  var may_be_gone = false, sent: Size = 0
   while Clock.monotonic() < give_up_at and not listener.is_draining() {
     if queries.has_news(database.state(), caller, cursor) { break }
-
-    // Only a write tells a peer that's gone from one that has just closed its sending side. So if
-    // its place is needed, the reply's first word goes ahead, which draws a reset if it's gone.
-    if may_be_gone and sent == 0 and not Places.has_free_place(caller) {
-      send_now(edit connection, "OK")
-      sent = "OK".size
-    }
-
-    watch = database.watch(state => queries.has_news(state, caller, cursor)) catch e {
-      if sent > 0 { fail listener.EndReason.aborted }  // It's too late to reply with an error.
-      fail e
-    }
-
-    pause = if may_be_gone { 100ms } else { 1s }
-    if connection.wait_for(watch.key, pause, () => watch.is_due()) is :peer_closed {
-      may_be_gone = true
-    }
-
-    if Net.peek(connection.socket) is :broken { fail listener.EndReason.aborted }
+    watcher.wait(edit connection, caller, state => queries.has_news(state, caller, cursor))
   }
-
-  sent
-}
-
-// Joining leaves no spare capacity, which a share wouldn't count.
-fn ok(take lines: List<Text>) -> Text {
-  lines.insert(0, "OK {lines.size}")
-  lines.push("")
-  lines.join("\n")
-}
-
-fn refuse(edit connection: listener.Connection, reason: Rejection) {
-  send_now(edit connection, "ERR {reason.name}\n")
-}
-
-// `send` alone holds a reply back while more requests are waiting, and those may take seconds.
-fn send_now(edit connection: listener.Connection, reply: Str) {
-  connection.send(reply)
-  connection.flush()
 }
 
 // The protocol has no message for the end of a connection.
