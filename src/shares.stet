@@ -8,6 +8,10 @@ import ./units { Name }
 
 const turn_came = tasks.Notify.new()
 
+// Nothing wakes a waiting reply when memory stops being short, or when a peer that has closed its
+// sending side resets the connection.
+const recheck_after = 1s
+
 type Ticket = distinct Int
 
 type Share {
@@ -17,24 +21,19 @@ type Share {
   waiting: List<Ticket> = [],      // The oldest is first.
 }
 
-// A small reply never waits. One on each of a caller's connections would come to just one share.
+// A small reply on each of a caller's connections would come to just one share.
 fn Share.is_small(self, bytes: Int) -> Bool { bytes <= @size / connections_per_caller }
 
-// A reply may overfill the share, so that even one that's larger than all of it gets sent.
-fn Share.next(self) -> Ticket? {
-  if @held.values().sum() < @size { @waiting.first() } else { none }
+// Any room at all will do for a reply, so that even one that's larger than the share gets sent.
+fn Share.is_full(self) -> Bool { @held.values().sum() >= @size }
+
+fn Share.has_one_ahead_of(self, ticket: Ticket) -> Bool {
+  @waiting.first() is some(first) and first != ticket
 }
 
-// Returns false if the reply has to wait, and then it keeps its place in line.
-fn Share.admit(edit self, ticket: Ticket, bytes: Int, is_paused: Bool = false) -> Bool {
-  claim if result and not @is_small(bytes) { (old self).held.values().sum() < @size }
-
-  @waiting.push_unique(ticket)
-  if not @is_small(bytes) and (is_paused or @next() != ticket) { return false }
-
+fn Share.start_building(edit self, ticket: Ticket, bytes: Int) {
   @waiting.retain(other => other != ticket)
   @held[ticket] = bytes
-  true
 }
 
 fn Share.start_sending(edit self, ticket: Ticket, bytes: Int) {
@@ -52,7 +51,7 @@ data Key { caller: Name, kind: Kind }
 
 pub type Ledger { shares: Map<Key, Share> = Map(), tickets_issued: Int = 0 }
 
-pub shared port Shares = Ledger { new_hold, admit, is_next, start_sending, release }
+pub shared port Shares = Ledger { new_hold, must_wait, admit, start_sending, release }
 
 default Shares = Ledger {}
 
@@ -65,23 +64,38 @@ fn Ledger.new_hold(edit self, key: Key, share_size: Int) -> Hold {
   Hold { key, ticket: Ticket(@tickets_issued) }
 }
 
-// While memory is short, a caller has to read a large reply before it gets another of any kind,
-// apart from a cancellation's.
-fn Ledger.is_paused(self, key: Key, is_short: Bool) -> Bool {
-  is_short and key.kind is not :cancellation and Kind.all.any(kind => {
-    @shares.get(Key { ..key, kind }) is some(share) and not share.sending.is_empty()
-  })
+// **When a reply waits.** This is the whole rule.
+fn Ledger.must_wait(self, key: Key, ticket: Ticket, bytes: Int, is_memory_short: Bool) -> Bool {
+  share = @shares[key]
+  if share.is_small(bytes) { return false }
+  if share.is_full() or share.has_one_ahead_of(ticket) { return true }
+
+  // While memory is short, a caller has to read a large reply before it gets another of any kind,
+  // apart from a cancellation's.
+  is_memory_short and key.kind is not :cancellation and @has_unread_large_reply(key.caller)
 }
 
-fn Ledger.admit(edit self, key: Key, ticket: Ticket, bytes: Int, is_short: Bool) -> Bool {
-  is_paused = @is_paused(key, is_short)
-  is_admitted = @shares[key].admit(ticket, bytes, is_paused)
-  if is_admitted { @wake_next(key.caller) }
-  is_admitted
+fn Ledger.has_unread_large_reply(self, caller: Name) -> Bool {
+  Kind.all.any(
+    kind => @shares.get(Key { caller, kind }) is some(share) and not share.sending.is_empty()
+  )
 }
 
-fn Ledger.is_next(self, key: Key, ticket: Ticket, is_short: Bool) -> Bool {
-  @shares[key].next() == ticket and not @is_paused(key, is_short)
+// Returns false if the reply must wait, and then it keeps its place in line.
+fn Ledger.admit(edit self, key: Key, ticket: Ticket, bytes: Int, is_memory_short: Bool) -> Bool {
+  // A full share admits no large reply.
+  claim if result and (old @shares).get(key) is some(share) and not share.is_small(bytes) {
+    share.held.values().sum() < share.size
+  }
+
+  if @must_wait(key, ticket, bytes, is_memory_short) {
+    @shares[key].waiting.push_unique(ticket)
+    return false
+  }
+
+  @shares[key].start_building(ticket, bytes)
+  @wake_next(key.caller)
+  true
 }
 
 fn Ledger.start_sending(edit self, key: Key, ticket: Ticket, bytes: Int) {
@@ -94,16 +108,19 @@ fn Ledger.release(edit self, key: Key, ticket: Ticket) {
   @wake_next(key.caller)
 }
 
+// Wakes the replies that may no longer have to wait, so that they ask again.
 fn Ledger.wake_next(self, caller: Name) {
   for kind in Kind.all {
-    ticket = @shares.get(Key { caller, kind })?.next() else continue
-    turn_came.derive(Int(ticket)).wake_all()
+    share = @shares.get(Key { caller, kind }) else continue
+    if share.waiting.first() is some(ticket) and not share.is_full() {
+      turn_came.derive(Int(ticket)).wake_all()
+    }
   }
 }
 
-// Waits until a reply of up to so many bytes may be built. Unlike `connection.reserve_memory`, it
-// goes on waiting if the peer closes its sending side. It needs no time limit, since each reply
-// that's ahead of it is either read, or ends with its connection at the write timeout.
+// Waits until a reply of up to so many bytes may be built. It goes on waiting if the peer closes
+// its sending side, since that peer is still owed the reply. It needs no time limit, since each
+// reply that's ahead of it is either read, or ends with its connection at the write timeout.
 pub fn wait_for_room(
   edit connection: listener.Connection,
   caller: Name,
@@ -112,11 +129,13 @@ pub fn wait_for_room(
 ) -> Hold {
   hold = Shares.new_hold(Key { caller, kind }, memory.share_size())
   loop {
-    is_short = memory.is_short_of(bytes)
-    if Shares.admit(hold.key, hold.ticket, bytes, is_short) { return hold }
+    is_memory_short = memory.is_short_of(bytes)
+    if Shares.admit(hold.key, hold.ticket, bytes, is_memory_short) { return hold }
 
-    turn = turn_came.derive(Int(hold.ticket))
-    _ = connection.wait_for(turn, 1s, () => Shares.is_next(hold.key, hold.ticket, is_short))
+    _ = connection.wait_for(turn_came.derive(Int(hold.ticket)), recheck_after, () => {
+      not Shares.must_wait(hold.key, hold.ticket, bytes, is_memory_short)
+    })
+
     if Net.peek(connection.socket) is :broken { fail listener.EndReason.aborted }
   }
 }
