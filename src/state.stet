@@ -358,16 +358,18 @@ pub fn State.new_batch_number(edit self) -> BatchNumber {
   BatchNumber(@batches_numbered)
 }
 
-// Returns an owner's batches that were saved after this revision, in that order.
+pub type NewsRows = store.Iter<BatchNumber, Batch, store.InMemory, store.ByIndex<(Text, Int)>>
+
+// An owner's batches that were saved after this revision, in that order, to be read in place.
+pub fn State.rows_after(self, owner: Name, revision: Int, limit: Size) -> NewsRows {
+  @batches.all_by(it => it.news).under(owner).after((owner, revision)).limit(limit)
+}
+
+// Returns copies of them.
 pub fn State.batches_after(self, owner: Name, revision: Int, limit: Size) -> List<Batch> {
   claim every batch in result { owner_of(batch.id) == owner and batch.revision > revision }
 
-  @batches.all_by(it => it.news).under(owner).after((owner, revision)).limit(limit).values()
-}
-
-// The numbers of the batches that `batches_after` returns.
-pub fn State.numbers_after(self, owner: Name, revision: Int, limit: Size) -> List<BatchNumber> {
-  @batches.all_by(it => it.news).under(owner).after((owner, revision)).limit(limit).keys()
+  @rows_after(owner, revision, limit).values()
 }
 
 // Each save gets the next revision, which is how the batch's owner finds out about it.
