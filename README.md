@@ -1,12 +1,17 @@
 # Satellite Contact Router
-A TCP server that plans routes for batches of data through future satellite passes. Stations advertise, correct and cancel contact windows. A peer asks for a route, and gets the one that arrives earliest, with room booked on every hop. If a cancellation, a correction or a higher priority takes that room, the node replans the batch, or reports it as undeliverable. Data that's too much for one pass can be shipped in pieces. The plan is saved on disk.
+A weather satellite can reach each ground station only during brief passes. This TCP server plans how the satellite's data gets through those passes to where it's needed.
 
-## Running it
-Build it with `stet build`. Give each caller a name and a random token of at least 16 bytes:
+A station advertises each *window*, or *contact*, in which one *stop*, such as a satellite, can send to another. A peer then asks for a route for a *batch* of data. It gets the route that arrives earliest, with room booked on every *hop*, which is one crossing of one window. If a station cancels or corrects a window, or a batch of higher priority needs the room, the router finds the batch another route, or reports it as undeliverable. The plan is saved on disk.
 
-    TOKENS=demo:not-a-secret-0123456789 tmp/main --listen 127.0.0.1:4556 --data data --notice 30000
+It's proved that no window is overbooked, that a batch never leaves a stop before all of it has arrived, and that after a cancellation every affected batch has a valid route or is reported as undeliverable. That the plan survives a crash is only tested, and so is most of what replies say and how connections are handled. [What's proved](#whats-proved) and [What's only tested](#whats-only-tested) give the details.
 
-Tokens are sent in the clear, so keep the port on a trusted network or inside a tunnel. Then, in bash:
+## Routing your first batch
+Build the server and start it. It runs until you press Ctrl-C, so it needs a terminal of its own.
+
+    stet build
+    TOKENS=demo:not-a-secret-0123456789 tmp/main --listen 127.0.0.1:4556 --data data
+
+Once it prints `listening on 127.0.0.1:4556`, run these lines in bash, in a second terminal. They sign in, advertise two passes and a fiber link, route two batches, and cancel the first pass. The times are in milliseconds since 1970, and fall in 2096.
 
     exec 3<>/dev/tcp/127.0.0.1/4556
     cat >&3 <<END
@@ -20,8 +25,12 @@ Tokens are sent in the clear, so keep the port on a trusted network or inside a 
     END
     timeout 1 cat <&3
 
-The first four lines each get `OK 0`. The archive is then booked on the first pass, and the storm's batch pushes it to the second. Once the first pass is canceled, the storm's batch can't meet its deadline:
+The first four requests each get `OK 0`. The archive is then booked on the first pass, and the storm's urgent batch pushes it to the second. Once the first pass is canceled, the storm's batch can't meet its deadline:
 
+    OK 0
+    OK 0
+    OK 0
+    OK 0
     OK 3
     ROUTED demo/archive 4000000055000
     HOP demo/pass-1 noaa svalbard 4000000000000 4000000050000
@@ -34,9 +43,63 @@ The first four lines each get `OK 0`. The archive is then booked on the first pa
     OK 1
     UNDELIVERABLE demo/storm noaa
 
+The server remembers all of that, so to get the same replies again, stop it and start it with a new `--data` folder.
+
+## Requests and replies
+A request is one line of words. The reply is `OK n` followed by n lines, or `ERR` and a word that gives the reason. `ERR down` means that the server couldn't be sure of saving a change, and src/rejection.stet explains the other words.
+
+| Request | What it does | The lines in its reply |
+|-|-|-|
+| `AUTH token` | Signs you in. It has to be the first line. | |
+| `CONTACT name from to start end rate` | Advertises a one-way window. | |
+| `ROUTE name from to bytes priority ready deadline` | Books the earliest route for a batch that can leave at `ready`, or gets `ERR undeliverable`. | Its outcome and hops, and then the outcome of each batch that had to be replanned |
+| `BATCH name` | Looks up your batch or shipment. | A batch's outcome and hops, or a shipment's summary and then each piece's outcome and hops |
+| `CANCEL name` | Withdraws your window, from now on. | The outcome of each batch that was replanned |
+| `RETIME name start end` | Corrects your window's times ([Corrections](#corrections)). | The outcome of each batch that was replanned |
+| `SHIP name from to bytes priority ready deadline piece` | Books a *shipment*, which is data that's cut into pieces because it's too much for one pass ([Shipments](#shipments)). | Its summary, each piece's outcome and hops, and then the outcome of each batch that had to be replanned |
+| `WATCH cursor` | Waits for any of your batches to be routed or replanned ([Hearing of changes](#hearing-of-changes)). | `CURSOR next`, and then the news |
+| `DROP name` | Forgets your batch or shipment, and frees its room. | |
+
+| Line | Meaning |
+|-|-|
+| `ROUTED owner/batch arrival` | An outcome. All of the batch reaches its destination at that time. |
+| `UNDELIVERABLE owner/batch stop` | An outcome. No route from that stop meets the deadline. With `full` after it, there was a route, but the node had no room to keep it. |
+| `COMPLETE owner/shipment arrival` | A summary. Every piece is routed, and the last to arrive does so at that time. |
+| `SHORT owner/shipment bytes` | A summary. Its undeliverable pieces come to that many bytes. |
+| `HOP owner/contact from to depart arrive` | The batch has that contact to itself between those times. Hops that it has already made are listed too. |
+
+- A name or a stop is 1 to 32 of `a-z`, `0-9`, `-`, `_` and `.`. Each caller has its own names for windows and batches, and stops are shared. A caller's shipments and batches share their names.
+- Times are milliseconds since 1970 in UTC, up to the year 9999. A rate is 1 to 10^12 bytes a second, and a batch, a shipment or a piece is 1 to 10^15 bytes. A shipment has at most 1,000 pieces. A priority is `bulk`, `normal` or `urgent`.
+
+## Running a node
+| Setting | Meaning |
+|-|-|
+| `TOKENS=name:token,…` | This variable lists the callers. Give each a name and a random token of at least 16 bytes. |
+| `--listen HOST:PORT` | Stations and peers connect here. Tokens are sent in the clear, so keep the port on a trusted network or inside a tunnel. |
+| `--data DIR` | This folder holds the plan. It's `data` by default. |
+| `--notice MS` | No hop is booked or displaced less than this long before it departs. It's 0 by default, which gives a sender no time to act, so a real node needs more, such as 30000 ([Notice](#notice)). |
+| `STET_MEMORY=1G` | This variable limits the server's memory. A full node needs 1G ([Memory and unread replies](#memory-and-unread-replies)). |
+
+Ctrl-C or SIGTERM shuts the server down cleanly. Its exit code says why it ended:
+
+| Exit code | Meaning |
+|-|-|
+| 0 | It was shut down cleanly. |
+| 1 | It failed for a reason that isn't below, such as a port that's in use. |
+| 2 | A setting is missing or bad. |
+| 3 | Another server is using the data folder. |
+| 4 | The data is damaged. |
+| 101, 102 or 143 | Stet's runtime ended it, after a panic outside any request (101), because it ran out of memory (102), or because a shutdown interrupted a write (143). |
+
+## The details
+### Hearing of changes
+Another caller's request can move your batch, and `WATCH` is how you find out. Send `WATCH 0` first, and after that the number from the last reply's `CURSOR` line. It waits up to 30 seconds for any of your batches to be routed or replanned.
+
+The news is the outcome and hops of up to 100 batches or pieces. After those comes the current summary of each shipment that has a piece among them, in the order that they first appear.
+
 ### Notice
 `--notice MS` gives senders time to follow a change of plan. It's 0 to 3,600,000 milliseconds, and 0 by default. A change's *horizon* is the node's clock as the change starts, plus the notice.
-- No hop is planned to depart before the horizon.
+- No hop is planned to depart before the horizon. One may depart exactly at it, and with no notice, that's before the reply can reach whoever sends the batch.
 - A booked hop that departs before the horizon counts as *begun*. It isn't displaced, and a replanned batch keeps it, even if the batch is then undeliverable.
 - `CANCEL` still closes its window at once. Each unfinished hop on it is lost, and so are that batch's later hops, however soon they depart.
 - `RETIME` never takes a hop that has begun. It's refused if it would.
@@ -74,32 +137,8 @@ A correction that's refused changes nothing for anybody. It gets the first of th
 
 After `ERR begun`, send times that still cover those hops, such as the old start with the new end. If the window can't carry them after all, `CANCEL` it. While the disk or memory is full, a correction can also get `ERR down` or no reply, since it can't use the room that's kept for cancellations.
 
-## The protocol
-A request is one line of words. The reply is `OK n` followed by n lines, or `ERR word` (src/rejection.stet explains each word but `down`).
-
-| Request | What it does | The lines in its reply |
-|-|-|-|
-| `AUTH token` | Signs in. It has to be the first line. A caller may have 256 connections signed in at once, and a further one gets `ERR busy`. | |
-| `CONTACT name from to start end rate` | Advertises a one-way window. | |
-| `CANCEL name` | Withdraws your window, from now on. | The outcome of each batch that was replanned |
-| `RETIME name start end` | Corrects your window's times. | The outcome of each batch that was replanned |
-| `ROUTE name from to bytes priority ready deadline` | Books the earliest route, or gets `ERR undeliverable`. | Its outcome and hops, and then the outcome of each batch that had to be replanned |
-| `SHIP name from to bytes priority ready deadline piece` | Books a shipment. | Its summary, each piece's outcome and hops, and then the outcome of each batch that had to be replanned |
-| `BATCH name` | Looks up your batch or shipment. | A batch's outcome and hops, or a shipment's summary and then each piece's outcome and hops |
-| `WATCH cursor` | Waits up to 30 seconds for any of your batches to be routed or replanned. Start with 0. | `CURSOR next`, the outcome and hops of up to 100 batches or pieces, and then the current summary of each shipment that has a piece among them, in the order that they first appear |
-| `DROP name` | Forgets your batch or shipment, and frees its room. | |
-
-| Line | Meaning |
-|-|-|
-| `ROUTED owner/batch arrival` | An outcome. All of the batch reaches its destination at that time. |
-| `UNDELIVERABLE owner/batch stop` | An outcome. No route from that stop meets the deadline. With `full` after it, there was a route, but the node had no room to keep it. |
-| `COMPLETE owner/shipment arrival` | A summary. Every piece is routed, and the last to arrive does so at that time. |
-| `SHORT owner/shipment bytes` | A summary. Its undeliverable pieces come to that many bytes. |
-| `HOP owner/contact from to depart arrive` | The batch has that contact to itself between those times. Hops that it has already made are listed too. |
-
-- A name or a stop is 1 to 32 of `a-z`, `0-9`, `-`, `_` and `.`. Each caller has its own names for windows and batches, and stops are shared. A caller's shipments and batches share their names.
-- Times are milliseconds since 1970 in UTC, up to the year 9999. A rate is 1 to 10^12 bytes a second, and a batch, a shipment or a piece is 1 to 10^15 bytes. A shipment has at most 1,000 pieces. A priority is `bulk`, `normal` or `urgent`.
-- A hop may depart exactly at the horizon. With no notice, that's before the reply can reach whoever sends the batch.
+### Connections
+- A caller may have 256 connections signed in at once, and a further one gets `ERR busy`.
 - After `ERR down` or no reply, a write may or may not have happened, and it's safe to send again. A repeat doesn't list the replanned batches again, but their owners still hear through `WATCH`.
 - A caller may send several requests without waiting, and may close its sending side once it has. Each reply is sent as soon as it's ready, in order, and a write's only once it's saved. `BATCH` and `WATCH` answer from what's saved, and don't wait for other changes.
 - The server closes the connection after a failed sign-in, `ERR busy`, `ERR down`, a line that isn't a command or is over 1,024 bytes, a minute of silence, or a minute in which the caller reads none of a reply. Its later lines aren't run. A connection frees its place among the 256 however it ends.
@@ -113,6 +152,8 @@ A request is one line of words. The reply is `OK n` followed by n lines, or `ERR
 - A new window rescues no undeliverable batch. Its owner can ask again under a new name, from the stop that the report gives, and ready once any hops that it kept have ended.
 - To clear up after a caller that's gone, restart the node with a new token for that name. Then sign in with it, cancel its windows and drop its batches.
 - The clock is believed, so keep it synchronized. If it's set back, a batch that has arrived can be replanned or reported as undeliverable. If it jumps ahead, routes that are still to come can be forgotten for good.
+- After an older copy of the data is restored, callers have to go back to `WATCH 0`, or they can miss news. An old cursor gets `ERR bad` only until other changes have caught up with it.
+- Little room is kept for cancellations on a full disk, so a `CANCEL` can get `ERR down` there too.
 
 With two weeks of passes filling the node, a route takes a few milliseconds plus the write to disk, a cancellation that moves 550 batches takes about 0.2 s, and one that strands all 10,000 takes about 4 s. One that moves 11,000 batches of ten hops each takes about 10 s, and a correction that moves as many takes no longer. A shipment of 1,000 pieces takes under half a second, or about 3 s if it displaces 10,000 batches of ten hops. Other writes wait meanwhile. On a chain of 10,000 stops, one cancellation (slow/long_chain.stet), correction or route that displaces every batch has held them up for 20 seconds to 2 minutes, depending on the machine and its load. Nothing limits that time.
 
@@ -174,7 +215,7 @@ Also:
 - **What a reply says is mostly only tested.** The proofs say that it has an outcome for each replanned batch, and that an outcome or a summary begins with the right word. They don't cover the rest of those lines, or that `ROUTE`, `SHIP` and `BATCH` send back the route that's saved.
 - They begin once a request has been read. That a command gets the caller's words, the clock and `--notice`, and that a caller can name only what's its own, is tested.
 - They count the notice from the start of a change, and don't say that anyone hears of it in time.
-- Of memory, they say only that a full share admits no large reply (`Share.admit`). That every request is answered, and that unread replies stop nobody else, is tested.
+- Of memory, they say only that a full share admits no large reply (`Ledger.admit` in src/shares.stet). That every request is answered, and that unread replies stop nobody else, is tested.
 - They don't say that `CONTACT`, or a repeated `ROUTE` or `CANCEL`, leaves every batch as it was. That's tested.
 - They let any change add, cancel or forget a window, if every route stays valid. That a window is open from its `CONTACT` until its owner cancels it, and is kept for a day after it ends, is tested.
 - They let any batch be turned away as `full`. That this happens only at a quota, and for an urgent batch only at its higher ones, is tested.
@@ -193,9 +234,15 @@ A slow model of the spec (src/model.tests) judges random requests from three cal
 - That pieces are booked in order, before anyone is replanned. The numbers in a summary, and which replies have one.
 - Repeated requests, each caller's own names, the quotas, and that what's old is forgotten.
 
-Other tests cover parsing, sign-in, a bad or changed `--notice`, the limits for new batches and shipments at their real sizes, waiting in `WATCH` and its pages, callers that race or don't read their replies, and that a confirmed write survives a crash, a power failure or a failing disk, none of which leaves part of a shipment or of a correction.
+Other tests cover parsing, odd spacing, lines that are too long or unfinished, sign-in, a change of token, a second server on the same data, a bad or changed `--notice`, the limits for new batches and shipments at their real sizes, waiting in `WATCH` and its pages, callers that race or don't read their replies, and that a confirmed write survives a crash, a power failure or a failing disk, none of which leaves part of a shipment or of a correction.
 
-Scripts on the built server cover callers that close their sending side, replies and news during slow changes, the limit of 256 connections, and each kind of reply left unread on a full node at 1G. Several callers that stop reading at once have only been tried by hand.
+Scripts on the built server cover callers that close their sending side, replies and news during slow changes, the limit of 256 connections, and each kind of reply left unread on a full node at 1G. They try some kinds with less memory too, which test/unread.stet lists. Several callers that stop reading at once have only been tried by hand.
 
 ## The code
-**talk** handles a connection, **protocol** parses its lines, and **commands**, **queries** and **reports** answer them, once the caller's **shares** have room for the **memory** that a reply may take. **planner** books routes, and replans the batches in its **backlog**. **search** finds the earliest path in a working copy of the contacts (**network**), **paths** picks one as early that displaces no higher a priority than it has to, and **sparing** steers it around the batches that it can do without. **contacts**, **batches** and **shipments** have the rules for one of each, and **state** has the stored tables. **ways** defines the terms that the claims use, and src/proofs has lemmas.
+- **talk** handles a connection, which takes one of its caller's **places**. **protocol** parses its lines, and **replies** sends the answers. While a `WATCH` waits, **watcher** finds out whether its peer has gone.
+- A request waits until its caller's **shares** have room for the **memory** that its reply may take. Then **commands** or **queries** answers it, in the lines that **reports** writes.
+- **planner** books routes, and replans the batches in its **backlog**. **search** finds the earliest path in a working copy of the contacts (**network**), **paths** picks one as early that displaces no higher a priority than it has to, and **sparing** steers it around the batches that it can do without.
+- **eraser** frees the room of what's dropped, or of what **expiry** finds to be old.
+- **contacts**, **batches** and **shipments** have the rules for one of each, and **state** has the stored tables.
+- **ways** defines the terms that the claims use, **promises** has those that several commands make, and src/proofs has lemmas.
+- The scripts in test/ start the built server through **harness**, and write their lines with **requests**.
