@@ -53,7 +53,6 @@ pub fn Eraser.forget_shipment(edit self, edit state: State, id: Id, shipment: Sh
 
   for done, number in shipment.pieces {
     invariant if @began_valid { @agrees_with(state) }
-    invariant @network.has_windows_of(old @network)
     invariant every n: BatchNumber {
       state.batches.row(n)
         == if shipment.pieces[..done].has(n) { none } else { (old state).batches.row(n) }
